@@ -1,0 +1,52 @@
+// Pixels and their places. x counts right from a letter's origin, and y counts up from the row that
+// sits on the baseline.
+
+// How far anything that the maker places or sets can be from zero.
+pub const reach = 999
+
+pub type Coordinate = Int where -reach <= it <= reach
+pub type Distance = Int where 0 <= it <= reach
+
+// A place that the maker can draw on.
+pub data Pixel { x: Coordinate, y: Coordinate }
+
+// A place that was worked out, and so may be beyond `reach`.
+pub data Point { x: Int, y: Int }
+
+// All four edges are inside the box.
+pub data Bounds { left: Int, right: Int, bottom: Int, top: Int }
+
+// A letter as it's printed. `advance` is how far the pen moves on after it.
+pub data Shape { ink: List<Point>, advance: Distance }
+
+// Returns none if that would be out of reach.
+pub fn Pixel.moved(self, by: Pixel) -> Pixel? {
+  Pixel { x: try Coordinate.of(@x + by.x), y: try Coordinate.of(@y + by.y) }
+}
+
+pub fn Pixel.point(self) -> Point { Point { x: @x, y: @y } }
+
+pub fn points(pixels: Set<Pixel>) -> List<Point> { pixels.keys().map(pixel => pixel.point()) }
+
+// Returns the smallest box around the ink, or none if there is no ink.
+pub fn bounds(ink: [Point]) -> Bounds? {
+  first = try ink.first()
+  var box = Bounds { left: first.x, right: first.x, bottom: first.y, top: first.y }
+  for point in ink {
+    box = Bounds {
+      left: min(box.left, point.x),
+      right: max(box.right, point.x),
+      bottom: min(box.bottom, point.y),
+      top: max(box.top, point.y),
+    }
+  }
+
+  box
+}
+
+expect bounds([]) is none
+
+expect bounds([Point { x: 2, y: -1 }, Point { x: -3, y: 4 }])
+  == Bounds { left: -3, right: 2, bottom: -1, top: 4 }
+
+expect Pixel { x: reach, y: 0 }.moved(Pixel { x: 1, y: 0 }) is none
