@@ -71,7 +71,8 @@ fn App.apply(edit self, edit draft: Font, action: Action) {
     :shift(direction) => @shift_pixels(edit draft, direction)
     :change_advance(change) => @set_advance(edit draft, draft.shape(@char).advance + change.amount)
     :fit_advance => {
-      box = ink.bounds(draft.shape(@char).ink) else fail Refusal { message: "Draw something first" }
+      box = ink.bounds(ink.points(draft.letter_or_blank(@char).pixels))
+        else fail Refusal { message: "Draw something first" }
       @set_advance(edit draft, box.right + 1 + draft.guides.gap)
     }
   }

@@ -1,5 +1,5 @@
-// A font: its guides and its letters.
-import ./ink { Distance, Pixel, Shape }
+// A font: its guides, its letters and the adjustments between pairs of them.
+import ./ink { Coordinate, Distance, Pixel, Point, Shape }
 
 // Heights are rows above the baseline, and `descent` is rows below it. `gap` is the number of blank
 // columns that the maker likes between letters.
@@ -13,10 +13,15 @@ pub data Guides {
 
 pub data Letter { pixels: Set<Pixel> = Set(), advance: Distance }
 
+pub data Pair { left: Char, right: Char }
+
+pub type Kerning = by_hand(Coordinate)
+
 pub type Font {
   pub guides: Guides = Guides {},
   // Frozen, so that the versions kept for undo share the letters that didn't change.
   pub readonly letters: Map<Char, Frozen<Letter>> = Map(),
+  pub readonly kerning: Map<Pair, Kerning> = Map(),
 }
 
 pub fn Font.new() -> Font { Font {} }
@@ -31,7 +36,30 @@ pub fn Font.set_letter(edit self, char: Char, take letter: Letter) {
   @letters[char] = Frozen.of(letter)
 }
 
+// A letter that isn't drawn yet is printed as an empty box, unless it's a space.
+fn Font.stand_in(self, char: Char) -> Shape {
+  advance = @guides.x_height
+  var outline = List<Point>()
+  if char.is_space() { return Shape { ink: outline, advance } }
+  (right, top) = (advance - 2, @guides.x_height - 1)
+  for x in 0..=right { outline.extend([Point { x, y: 0 }, Point { x, y: top }]) }
+  for y in 1..top { outline.extend([Point { x: 0, y }, Point { x: right, y }]) }
+  Shape { ink: outline, advance }
+}
+
 pub fn Font.shape(self, char: Char) -> Shape {
-  letter = @letter_or_blank(char)
+  letter = @letters.get(char) else return @stand_in(char)
   Shape { ink: ink.points(letter.pixels), advance: letter.advance }
+}
+
+pub fn Font.set_by_hand(edit self, pair: Pair, amount: Coordinate) {
+  @kerning[pair] = :by_hand(amount)
+}
+
+// Returns what's added to the left letter's advance when the right one follows it.
+pub fn Font.adjustment(self, pair: Pair) -> Int {
+  match @kerning.get(pair) {
+    none => 0
+    some(:by_hand(amount)) => amount
+  }
 }

@@ -3,6 +3,7 @@ import extra/term_ui as ui
 import extra/tui { Run, Style }
 import ./app { App }
 import ./grid { Scene, Source }
+import ./ink
 import ./keys { Shortcut }
 
 // This runs again after every key or timer, so it changes the state only inside a handler.
@@ -26,7 +27,10 @@ fn drawing_board(state: App) {
   shape = state.font.shape(state.char)
   scene = Scene {
     guides: state.font.guides,
-    ink: Map.of(shape.ink, point => (point, Source.own)),
+    ink: Map.of(
+      ink.points(state.font.letter_or_blank(state.char).pixels),
+      point => (point, Source.own),
+    ),
     advance: shape.advance,
     cursor: state.cursor,
   }
