@@ -1,6 +1,7 @@
 // The state of the workbench, and what the maker can do to it. It knows nothing about the screen.
 import ./font { Font }
 import ./ink { Distance, Pixel }
+import ./raster { Zoom }
 
 pub table Direction | step: Pixel {
   left              | Pixel { x: -1, y: 0 }
@@ -24,6 +25,7 @@ pub type Action =
   | shift(Direction)
   | change_advance(Change)
   | fit_advance
+  | switch_zoom
 
 // Why an action did nothing, in words for the maker.
 pub data Refusal { message: Text }
@@ -33,6 +35,7 @@ pub type App {
   pub readonly char: Char = 'A',
   pub readonly cursor: Pixel = Pixel { x: 0, y: 0 },
   pub readonly pen: Pen = :lifted,
+  pub readonly zoom: Zoom = :blocks,
   // What the last action has to say.
   pub readonly notice: Text = "",
 }
@@ -70,6 +73,7 @@ fn App.apply(edit self, edit draft: Font, action: Action) {
     }
     :shift(direction) => @shift_pixels(edit draft, direction)
     :change_advance(change) => @set_advance(edit draft, draft.shape(@char).advance + change.amount)
+    :switch_zoom => @zoom = if @zoom is :blocks { :dots } else { :blocks }
     :fit_advance => {
       box = ink.bounds(ink.points(draft.letter_or_blank(@char).pixels))
         else fail Refusal { message: "Draw something first" }

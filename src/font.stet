@@ -13,12 +13,18 @@ pub data Guides {
 
 pub data Letter { pixels: Set<Pixel> = Set(), advance: Distance }
 
+// The proof paragraph. It has to fit on one line of the file.
+pub type Sample = Text where it.char_list().all(char => not char.is_unsafe_to_print())
+
+const first_sample = "AVA To a lazy fox, Ty: pack my café box with five dozen quirky jugs."
+
 pub data Pair { left: Char, right: Char }
 
 pub type Kerning = by_hand(Coordinate)
 
 pub type Font {
   pub guides: Guides = Guides {},
+  pub sample: Sample = first_sample,
   // Frozen, so that the versions kept for undo share the letters that didn't change.
   pub readonly letters: Map<Char, Frozen<Letter>> = Map(),
   pub readonly kerning: Map<Pair, Kerning> = Map(),

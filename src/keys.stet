@@ -54,3 +54,7 @@ pub const drawing: List<Shortcut> = [
   },
   Shortcut { label: "f", help: "fit the advance to the ink", keys: [(:char('f'), :fit_advance)] },
 ]
+
+pub const everywhere: List<Shortcut> = [
+  Shortcut { label: "z", hint: "zoom", help: "zoom the proof", keys: [(:char('z'), :switch_zoom)] },
+]

@@ -1,5 +1,6 @@
 // Sets text in a font: where each letter goes, and where the lines break.
 import ./font { Font, Pair }
+import ./ink { Point }
 
 // `origins` has the column of each letter's origin. Only `set_line` makes one.
 pub type Line {
@@ -68,4 +69,32 @@ pub fn wrap(face: Font, text: Str, max_width: Int) -> List<Line> {
   }
 
   lines
+}
+
+// Returns each of the line's pixels, with the position in `chars` of the letter that it belongs to.
+pub fn Line.ink(self, face: Font) -> List<(Point, Int)> {
+  var placed = List<(Point, Int)>()
+  for at, char in @chars {
+    for point in face.shape(char).ink {
+      placed.push((Point { x: @origins[at] + point.x, y: point.y }, at))
+    }
+  }
+
+  placed
+}
+
+// Returns the pixels that lie on or next to one of another letter, even at a corner.
+pub fn touching(placed: [(Point, Int)]) -> Set<Point> {
+  owners = Map.of(placed, each => each)
+  var found = Set<Point>()
+  for (point, letter) in placed {
+    for dx in -1..=1 {
+      for dy in -1..=1 {
+        near = Point { x: point.x + dx, y: point.y + dy }
+        if owners.get(near) is some(owner) and owner != letter { found.extend([point, near]) }
+      }
+    }
+  }
+
+  found
 }

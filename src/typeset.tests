@@ -49,3 +49,10 @@ test "wrapping loses no letter, and each line fits" (picks: List<u8>, max_width:
     expect line.width <= max_width or line.chars.size == 1
   }
 }
+
+test "pixels of two letters touch at a side or a corner, and those of one letter don't" {
+  (origin, corner) = (Point { x: 0, y: 0 }, Point { x: 1, y: 1 })
+  expect touching([(origin, 0), (corner, 1), (Point { x: 3, y: 1 }, 2)]) == Set.of([origin, corner])
+  expect touching([(origin, 0), (origin, 1)]) == Set.of([origin])
+  expect touching([(origin, 0), (corner, 0)]).is_empty()
+}

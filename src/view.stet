@@ -5,13 +5,15 @@ import ./app { App }
 import ./grid { Scene, Source }
 import ./ink
 import ./keys { Shortcut }
+import ./paragraph { Look }
 
 // This runs again after every key or timer, so it changes the state only inside a handler.
 pub fn show(edit state: App) {
   drawing_board(state)
-  ui.spacer()
-  foot(state, keys.drawing)
-  listen(edit state, keys.drawing)
+  live_proof(state, [state.char])
+  shortcuts = keys.drawing + keys.everywhere
+  foot(state, shortcuts)
+  listen(edit state, shortcuts)
   if ui.is_pressed(:char('q')) { ui.quit() }
 }
 
@@ -38,6 +40,17 @@ fn drawing_board(state: App) {
   ui.label("Letter {state.char}, advance {shape.advance}, pen {state.pen.name}")
   (bottom, top) = scene.row_span()
   ui.canvas(height: :fixed(top - bottom + 1), (edit frame) => grid.draw(edit frame, scene))
+}
+
+// The sample, from a line that shows what the maker is working on.
+fn live_proof(state: App, chosen: [Char]) {
+  ui.separator()
+  look = Look { zoom: state.zoom, chosen }
+  ui.canvas((edit frame) => {
+    lines = paragraph.sample_lines(state.font.value, frame.columns, look.zoom)
+    first = paragraph.first_line(state.font.value, lines, frame.rows, look)
+    paragraph.draw(edit frame, state.font.value, lines[first..], look)
+  })
 }
 
 // Shows what the last action had to say, or else the main keys.

@@ -44,3 +44,22 @@ test "the advance is stepped or fitted, and is never negative" {
 test "the grid scrolls to follow the cursor" {
   for key in ["h", "j", "k", "l"] { expect screen_after(key.repeat(50)).contains("[]") }
 }
+
+fn with_sample(sample: Str) -> App {
+  var face = Font.new()
+  face.sample = sample
+  App.new(face)
+}
+
+test "the proof changes with each pixel, and shows the line's width" {
+  var state = with_sample("AAA")
+  expect press(edit state, " ").contains("  ▄    ▄    ▄ ")
+  expect press(edit state, "k ").contains("  █    █    █ ")
+  expect press(edit state, "").contains("15 px") and press(edit state, "f").contains(" 6 px")
+  expect press(edit state, "z").contains("⠃⠃⠃")
+}
+
+test "the proof goes to a line that has the letter being drawn" {
+  var state = with_sample("{"bbbb ".repeat(30)}AAA")
+  expect press(edit state, " ").contains("▄    ▄    ▄")
+}
