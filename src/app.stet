@@ -1,6 +1,8 @@
 // The state of the workbench, and what the maker can do to it. It knows nothing about the screen.
-import ./font { Font }
+import unicode
+import ./font { Font, Sample }
 import ./ink { Distance, Pixel }
+import ./names
 import ./raster { Zoom }
 
 pub table Direction | step: Pixel {
@@ -18,6 +20,12 @@ pub table Change | amount: Int {
 // What moving the cursor leaves behind.
 pub type Pen = lifted | drawing | erasing
 
+// What the maker can be asked to type.
+pub table Question | prompt: Str {
+  go_to            | "Go to letter:"
+  sample           | "Sample:"
+}
+
 pub type Action =
   | move(Direction)
   | toggle_pixel
@@ -26,9 +34,19 @@ pub type Action =
   | change_advance(Change)
   | fit_advance
   | switch_zoom
+  | browse(Change)
+  | delete
+  | undo
+  | redo
+  | ask(Question)
+  | answer
+  | cancel
 
 // Why an action did nothing, in words for the maker.
 pub data Refusal { message: Text }
+
+// A font as it was, and the letter whose change replaced it.
+type Version { font: Frozen<Font>, char: Char }
 
 pub type App {
   pub readonly font: Frozen<Font>,
@@ -38,6 +56,10 @@ pub type App {
   pub readonly zoom: Zoom = :blocks,
   // What the last action has to say.
   pub readonly notice: Text = "",
+  pub readonly question: Question? = none,
+  pub typed: Text = "",
+  past: List<Version> = [],
+  future: List<Version> = [],
 }
 
 pub fn App.new(take font: Font) -> App { App { font: Frozen.of(font) } }
@@ -51,6 +73,9 @@ pub fn App.perform(edit self, action: Action) {
     return
   }
 
+  if action is :undo | :redo or draft == @font.value { return }
+  @past.push(Version { font: @font, char: @char })
+  @future.clear()
   @font = Frozen.of(draft)
 }
 
@@ -74,6 +99,23 @@ fn App.apply(edit self, edit draft: Font, action: Action) {
     :shift(direction) => @shift_pixels(edit draft, direction)
     :change_advance(change) => @set_advance(edit draft, draft.shape(@char).advance + change.amount)
     :switch_zoom => @zoom = if @zoom is :blocks { :dots } else { :blocks }
+    :browse(change) => @open(neighbor(@letters(), @char, change))
+    :delete => draft.remove_letter(@char)
+    :undo => {
+      version = @past.pop() else fail Refusal { message: "There's nothing to undo" }
+      @future.push(@restore(version))
+    }
+    :redo => {
+      version = @future.pop() else fail Refusal { message: "There's nothing to redo" }
+      @past.push(@restore(version))
+    }
+    :ask(question) => (@question, @typed) = (question, @first_answer(question))
+    :answer => {
+      // A refused answer leaves the question open, so that it can be mended.
+      if @question is some(question) { @answer(edit draft, question, unicode.nfc(@typed)) }
+      @question = none
+    }
+    :cancel => (@question, @pen) = (none, :lifted)
     :fit_advance => {
       box = ink.bounds(ink.points(draft.letter_or_blank(@char).pixels))
         else fail Refusal { message: "Draw something first" }
@@ -81,6 +123,41 @@ fn App.apply(edit self, edit draft: Font, action: Action) {
     }
   }
 }
+
+// Goes back or forward to a version, and returns the one that it leaves.
+fn App.restore(edit self, version: Version) -> Version {
+  @open(version.char)
+  Version { font: replace(edit @font, version.font), char: version.char }
+}
+
+fn App.first_answer(self, question: Question) -> Text {
+  match question {
+    :go_to => ""
+    :sample => @font.sample
+  }
+}
+
+fn App.answer(edit self, edit draft: Font, question: Question, answer: Str) {
+  match question {
+    :go_to => @open(names.to_letter(answer)
+      else fail Refusal { message: "Type one letter, or a code such as U+00E9" })
+    :sample => draft.sample = Sample.of(answer)
+      else fail Refusal { message: "The sample can't have control characters" }
+  }
+}
+
+// The letters to browse: those in the font or its sample, and the one that's open.
+pub fn App.letters(self) -> List<Char> {
+  Set.of(@font.letters.keys() + @font.sample.char_list() + [@char]).keys().sorted()
+}
+
+// Returns the item before or after `current`, going round at the ends.
+fn neighbor<T: Equal + Copy>(items: [T], current: T, change: Change) -> T {
+  at = items.find(current) else panic("the current item is always listed")
+  items[(at + change.amount).floor_mod(items.size)]
+}
+
+fn App.open(edit self, char: Char) { (@char, @pen) = (char, :lifted) }
 
 fn out_of_reach() -> Refusal { Refusal { message: "That's as far as it goes" } }
 

@@ -42,6 +42,9 @@ pub fn Font.set_letter(edit self, char: Char, take letter: Letter) {
   @letters[char] = Frozen.of(letter)
 }
 
+// Its pairs stay, since the maker may be about to draw it again.
+pub fn Font.remove_letter(edit self, char: Char) { @letters.swap_remove(char) }
+
 // A letter that isn't drawn yet is printed as an empty box, unless it's a space.
 fn Font.stand_in(self, char: Char) -> Shape {
   advance = @guides.x_height

@@ -53,8 +53,23 @@ pub const drawing: List<Shortcut> = [
     ],
   },
   Shortcut { label: "f", help: "fit the advance to the ink", keys: [(:char('f'), :fit_advance)] },
+  Shortcut {
+    label: ", .",
+    hint: "browse",
+    help: "previous or next letter",
+    keys: [(:char(','), :browse(:less)), (:char('.'), :browse(:more))],
+  },
+  Shortcut {
+    label: "g",
+    hint: "go to",
+    help: "go to any letter",
+    keys: [(:char('g'), :ask(:go_to))],
+  },
+  Shortcut { label: "D", help: "delete it from the font", keys: [(:char('D'), :delete)] },
 ]
 
 pub const everywhere: List<Shortcut> = [
-  Shortcut { label: "z", hint: "zoom", help: "zoom the proof", keys: [(:char('z'), :switch_zoom)] },
+  Shortcut { label: "u U", help: "undo, redo", keys: [(:char('u'), :undo), (:char('U'), :redo)] },
+  Shortcut { label: "e", help: "edit the sample", keys: [(:char('e'), :ask(:sample))] },
+  Shortcut { label: "z", help: "zoom the proof", keys: [(:char('z'), :switch_zoom)] },
 ]

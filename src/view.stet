@@ -1,17 +1,21 @@
 // What the screen shows.
 import extra/term_ui as ui
 import extra/tui { Run, Style }
-import ./app { App }
+import ./app { App, Question }
 import ./grid { Scene, Source }
 import ./ink
 import ./keys { Shortcut }
+import ./names
 import ./paragraph { Look }
+
+const notice_style = Style { color: :yellow }
 
 // This runs again after every key or timer, so it changes the state only inside a handler.
 pub fn show(edit state: App) {
   drawing_board(state)
   live_proof(state, [state.char])
   shortcuts = keys.drawing + keys.everywhere
+  if state.question is some(question) { return prompt(edit state, question) }
   foot(state, shortcuts)
   listen(edit state, shortcuts)
   if ui.is_pressed(:char('q')) { ui.quit() }
@@ -37,7 +41,7 @@ fn drawing_board(state: App) {
     cursor: state.cursor,
   }
 
-  ui.label("Letter {state.char}, advance {shape.advance}, pen {state.pen.name}")
+  ui.label("Letter {names.of_letter(state.char)}, advance {shape.advance}, pen {state.pen.name}")
   (bottom, top) = scene.row_span()
   ui.canvas(height: :fixed(top - bottom + 1), (edit frame) => grid.draw(edit frame, scene))
 }
@@ -53,11 +57,19 @@ fn live_proof(state: App, chosen: [Char]) {
   })
 }
 
+fn prompt(edit state: App, question: Question) {
+  if not state.notice.is_empty() { ui.label(state.notice, style: notice_style) }
+  ui.row(gap: 1, () => {
+    ui.label(question.prompt, style: Style { bold: true }, width: :fit)
+    if ui.text_input("answer", edit state.typed) { state.perform(:answer) }
+  })
+
+  if ui.is_pressed(:escape) { state.perform(:cancel) }
+}
+
 // Shows what the last action had to say, or else the main keys.
 fn foot(state: App, shortcuts: [Shortcut]) {
-  if not state.notice.is_empty() {
-    return ui.label(state.notice, style: Style { color: :yellow })
-  }
+  if not state.notice.is_empty() { return ui.label(state.notice, style: notice_style) }
 
   var runs = List<Run>()
   for shortcut in shortcuts.filter(each => not each.hint.is_empty()) {

@@ -63,3 +63,38 @@ test "the proof goes to a line that has the letter being drawn" {
   var state = with_sample("{"bbbb ".repeat(30)}AAA")
   expect press(edit state, " ").contains("▄    ▄    ▄")
 }
+
+test "g goes to any letter, and browsing goes through those of the sample" {
+  var state = with_sample("Az")
+  expect press(edit state, "gq\r").contains("Letter q,")
+  expect press(edit state, ".").contains("Letter z,")
+  expect press(edit state, ".").contains("Letter A,")
+  expect press(edit state, "g \r").contains("Letter U+0020,")
+  expect press(edit state, "ge\u{301}\r").contains("Letter é,")
+}
+
+test "an answer that's refused can be mended or given up" {
+  expect screen_after("gU+\r").contains("Type one letter")
+  expect screen_after("gU+\r42\r").contains("Letter B,")
+  expect screen_after("gB\x1b").contains("Letter A,")
+}
+
+test "going to another letter lifts the pen" {
+  var state = with_sample("AB")
+  _ = press(edit state, "p.ll")
+  expect state.font.letters.keys() == ['A']
+}
+
+test "the sample can be edited" {
+  var state = with_sample("AB")
+  expect press(edit state, "e q\r").contains("20 px") and state.font.sample == "AB q"
+}
+
+test "undo goes back to the letter that changed, and a new change ends redo" {
+  var state = with_sample("AB")
+  _ = press(edit state, " D.")
+  expect state.font.letters.is_empty()
+  expect press(edit state, "u").contains("Letter A,") and state.font.letters.has('A')
+  expect press(edit state, "uu").contains("nothing to undo") and state.font.letters.is_empty()
+  expect press(edit state, "U+U").contains("nothing to redo") and state.font.letters.has('A')
+}

@@ -1,0 +1,25 @@
+// How a letter is written as one word, in a font file, at a prompt and on the screen.
+import unicode
+
+// Whether a character can be seen when it stands alone.
+fn is_visible(char: Char) -> Bool {
+  if unicode.is_default_ignorable(char) or unicode.char_width(char) == 0 { return false }
+  unicode.is_printable(char) and not char.is_space()
+}
+
+// Returns the letter itself, or a code such as U+0020 if it couldn't be seen.
+pub fn of_letter(char: Char) -> Text {
+  if is_visible(char) { "{char}" } else { "U+{Int(char).hex(4).upper_ascii()}" }
+}
+
+pub fn to_letter(word: Str) -> Char? {
+  if word.char_list() is [char] { return char }
+  code = try (try word.strip_prefix("U+")).parse_digits(16)
+  Char.of(try u32.of(code))
+}
+
+expect of_letter('é') == "é" and of_letter(' ') == "U+0020" and of_letter('\u{301}') == "U+0301"
+expect to_letter("U") == 'U' and to_letter("U+1f600") == '😀'
+expect to_letter(each("", "ab", "U+", "U+D800", "U+110000", "U+100000041")) is none
+
+test "a letter's name reads back" (char: Char) { expect to_letter(of_letter(char)) == char }
