@@ -1,6 +1,6 @@
 // The state of the workbench, and what the maker can do to it. It knows nothing about the screen.
 import unicode
-import ./font { Font, Sample }
+import ./font { Conflict, Font, Sample }
 import ./ink { Distance, Pixel }
 import ./names
 import ./raster { Zoom }
@@ -68,8 +68,12 @@ pub fn App.new(take font: Font) -> App { App { font: Frozen.of(font) } }
 pub fn App.perform(edit self, action: Action) {
   @notice = ""
   var draft = copy @font.value
-  @apply(edit draft, action) catch refusal {
-    @notice = refusal.message
+  @apply(edit draft, action) catch e {
+    @notice = match e {
+      Refusal(refusal) => refusal.message
+      Conflict(conflict) => conflict.message()
+    }
+
     return
   }
 

@@ -1,5 +1,10 @@
-// How a letter is written as one word, in a font file, at a prompt and on the screen.
+// How a letter or a part is written as one word, in a font file, at a prompt and on the screen.
 import unicode
+
+// Two characters at least, so that a part is never mistaken for a letter.
+pub type PartName = Text where it.size >= 2 and it.bytes.all(byte => is_name_byte(byte))
+
+fn is_name_byte(byte: u8) -> Bool { byte.is_letter() or byte.is_digit() or byte is '-' | '_' }
 
 // Whether a character can be seen when it stands alone.
 fn is_visible(char: Char) -> Bool {
