@@ -1,8 +1,10 @@
 // The state of the workbench, and what the maker can do to it. It knows nothing about the screen.
+part drawing
+
 import unicode
-import ./font { Conflict, Font, Sample }
+import ./font { Conflict, Font, Reference, Sample }
 import ./ink { Distance, Pixel }
-import ./names
+import ./names { Glyph, PartName }
 import ./raster { Zoom }
 
 pub table Direction | step: Pixel {
@@ -22,7 +24,8 @@ pub type Pen = lifted | drawing | erasing
 
 // What the maker can be asked to type.
 pub table Question | prompt: Str {
-  go_to            | "Go to letter:"
+  go_to            | "Go to letter or part:"
+  use_part         | "Use the part:"
   sample           | "Sample:"
 }
 
@@ -33,6 +36,10 @@ pub type Action =
   | shift(Direction)
   | change_advance(Change)
   | fit_advance
+  | select_reference
+  | switch_anchor
+  | remove_reference
+  | open_source
   | switch_zoom
   | browse(Change)
   | delete
@@ -45,12 +52,14 @@ pub type Action =
 // Why an action did nothing, in words for the maker.
 pub data Refusal { message: Text }
 
-// A font as it was, and the letter whose change replaced it.
-type Version { font: Frozen<Font>, char: Char }
+// A font as it was, and the glyph whose change replaced it.
+type Version { font: Frozen<Font>, glyph: Glyph }
 
 pub type App {
   pub readonly font: Frozen<Font>,
-  pub readonly char: Char = 'A',
+  pub readonly glyph: Glyph = :letter('A'),
+  // A position in the open letter's references.
+  pub readonly selected: Size? = none,
   pub readonly cursor: Pixel = Pixel { x: 0, y: 0 },
   pub readonly pen: Pen = :lifted,
   pub readonly zoom: Zoom = :blocks,
@@ -78,7 +87,7 @@ pub fn App.perform(edit self, action: Action) {
   }
 
   if action is :undo | :redo or draft == @font.value { return }
-  @past.push(Version { font: @font, char: @char })
+  @past.push(Version { font: @font, glyph: @glyph })
   @future.clear()
   @font = Frozen.of(draft)
 }
@@ -89,7 +98,7 @@ fn App.apply(edit self, edit draft: Font, action: Action) {
       @cursor = @cursor.moved(direction.step) else fail out_of_reach()
       @use_pen(edit draft)
     }
-    :toggle_pixel => @paint(edit draft, not draft.letter_or_blank(@char).pixels.has(@cursor))
+    :toggle_pixel => @paint(edit draft, not draft.own_pixels(@glyph).has(@cursor))
     :switch_pen => {
       @pen = match @pen {
         :lifted => :drawing
@@ -100,11 +109,16 @@ fn App.apply(edit self, edit draft: Font, action: Action) {
       // Erasing waits for a move, since it's also on the way to lifting the pen.
       if @pen is :drawing { @use_pen(edit draft) }
     }
-    :shift(direction) => @shift_pixels(edit draft, direction)
-    :change_advance(change) => @set_advance(edit draft, draft.shape(@char).advance + change.amount)
+    :shift(direction) => @shift(edit draft, direction)
+    :change_advance(change) =>
+      @set_advance(edit draft, draft.shape(@open_letter()).advance + change.amount)
     :switch_zoom => @zoom = if @zoom is :blocks { :dots } else { :blocks }
-    :browse(change) => @open(neighbor(@letters(), @char, change))
-    :delete => draft.remove_letter(@char)
+    :browse(change) => @open(neighbor(@glyphs(), @glyph, change))
+    :select_reference => @select_reference()
+    :switch_anchor => @switch_anchor(edit draft)
+    :remove_reference => @remove_reference(edit draft)
+    :open_source => @open_source()
+    :delete => @delete(edit draft)
     :undo => {
       version = @past.pop() else fail Refusal { message: "There's nothing to undo" }
       @future.push(@restore(version))
@@ -119,40 +133,51 @@ fn App.apply(edit self, edit draft: Font, action: Action) {
       if @question is some(question) { @answer(edit draft, question, unicode.nfc(@typed)) }
       @question = none
     }
-    :cancel => (@question, @pen) = (none, :lifted)
-    :fit_advance => {
-      box = ink.bounds(ink.points(draft.letter_or_blank(@char).pixels))
-        else fail Refusal { message: "Draw something first" }
-      @set_advance(edit draft, box.right + 1 + draft.guides.gap)
-    }
+    :cancel => (@question, @selected, @pen) = (none, none, :lifted)
+    :fit_advance => @fit_advance(edit draft)
   }
 }
 
 // Goes back or forward to a version, and returns the one that it leaves.
 fn App.restore(edit self, version: Version) -> Version {
-  @open(version.char)
-  Version { font: replace(edit @font, version.font), char: version.char }
+  @open(version.glyph)
+  Version { font: replace(edit @font, version.font), glyph: version.glyph }
 }
 
 fn App.first_answer(self, question: Question) -> Text {
   match question {
-    :go_to => ""
+    :go_to | :use_part => ""
     :sample => @font.sample
   }
 }
 
 fn App.answer(edit self, edit draft: Font, question: Question, answer: Str) {
   match question {
-    :go_to => @open(names.to_letter(answer)
-      else fail Refusal { message: "Type one letter, or a code such as U+00E9" })
+    :go_to => @open(names.to_glyph(answer) else fail Refusal {
+      message: "Type one letter, a code such as U+00E9, or a part's name such as stem",
+    })
+    :use_part => @use_part(edit draft, part_name(answer))
     :sample => draft.sample = Sample.of(answer)
       else fail Refusal { message: "The sample can't have control characters" }
   }
 }
 
-// The letters to browse: those in the font or its sample, and the one that's open.
-pub fn App.letters(self) -> List<Char> {
-  Set.of(@font.letters.keys() + @font.sample.char_list() + [@char]).keys().sorted()
+fn part_name(word: Str) -> PartName {
+  PartName.of(word)
+    else fail Refusal { message: "A part's name is two or more of a-z, A-Z, 0-9, - and _" }
+}
+
+// The glyphs to browse: the letters of the font and its sample, the parts, and the one that's open.
+pub fn App.glyphs(self) -> List<Glyph> {
+  var chars = Set.of(@font.letters.keys() + @font.sample.char_list())
+  var parts = Set.of(@font.parts.keys())
+  match @glyph {
+    :letter(char) => chars.add(char)
+    :part(name) => parts.add(name)
+  }
+
+  chars.keys().sorted().map(char => Glyph.letter(char))
+    + parts.keys().sorted().map(name => Glyph.part(name))
 }
 
 // Returns the item before or after `current`, going round at the ends.
@@ -161,35 +186,6 @@ fn neighbor<T: Equal + Copy>(items: [T], current: T, change: Change) -> T {
   items[(at + change.amount).floor_mod(items.size)]
 }
 
-fn App.open(edit self, char: Char) { (@char, @pen) = (char, :lifted) }
+fn App.open(edit self, take glyph: Glyph) { (@glyph, @selected, @pen) = (glyph, none, :lifted) }
 
 fn out_of_reach() -> Refusal { Refusal { message: "That's as far as it goes" } }
-
-fn App.use_pen(self, edit draft: Font) {
-  if @pen is not :lifted { @paint(edit draft, @pen is :drawing) }
-}
-
-fn App.paint(self, edit draft: Font, is_inked: Bool) {
-  var letter = draft.letter_or_blank(@char)
-  is_changed = if is_inked {
-    letter.pixels.add(@cursor)
-  } else {
-    letter.pixels.swap_remove(@cursor)
-  }
-
-  if is_changed { draft.set_letter(@char, letter) }
-}
-
-fn App.shift_pixels(self, edit draft: Font, direction: Direction) {
-  var letter = draft.letter_or_blank(@char)
-  if letter.pixels.is_empty() { return }
-  letter.pixels =
-    Set.of(letter.pixels.map(pixel => pixel.moved(direction.step) else fail out_of_reach()))
-  draft.set_letter(@char, letter)
-}
-
-fn App.set_advance(self, edit draft: Font, advance: Int) {
-  var letter = draft.letter_or_blank(@char)
-  letter.advance = Distance.of(advance) else fail out_of_reach()
-  draft.set_letter(@char, letter)
-}

@@ -1,7 +1,7 @@
 // A font: its guides, its letters, the parts that they share and the adjustments between pairs of
 // them.
 import ./ink { Coordinate, Distance, Pixel, Point, Shape }
-import ./names { PartName }
+import ./names { Glyph, PartName }
 
 // Heights are rows above the baseline, and `descent` is rows below it. `gap` is the number of blank
 // columns that the maker likes between letters.
@@ -80,6 +80,27 @@ pub fn Font.set_part(edit self, take name: PartName, take pixels: Set<Pixel>) {
   @parts[name] = Frozen.of(pixels)
 }
 
+pub fn Font.has(self, glyph: Glyph) -> Bool {
+  match glyph {
+    :letter(char) => @letters.has(char)
+    :part(name) => @parts.has(name)
+  }
+}
+
+// Returns the pixels that were drawn on the glyph itself.
+pub fn Font.own_pixels(self, glyph: Glyph) -> Set<Pixel> {
+  match glyph {
+    :letter(char) => @letter_or_blank(char).pixels
+    :part(name) => if @parts.get(name) is some(pixels) { pixels.value } else { Set() }
+  }
+}
+
+// Returns the letters that change when this glyph does, in order, apart from itself.
+pub fn Font.dependents(self, glyph: Glyph) -> List<Char> {
+  :part(name) = glyph else return []
+  @letters.keys().filter(char => @letters[char].uses_part(name)).sorted()
+}
+
 pub fn Font.remove_part(edit self, name: PartName) {
   for char, letter in @letters {
     if letter.uses_part(name) { fail Conflict.part_is_used(char) }
@@ -111,7 +132,7 @@ fn anchor_point(anchor: Anchor, mark: [Point], under: [Point]) -> Point {
 }
 
 // Returns `body`, followed by the ink of each reference in turn.
-pub fn Font.with_references(self, body: [Point], references: [Reference]) -> List<Point> {
+fn Font.with_references(self, body: [Point], references: [Reference]) -> List<Point> {
   var all = copy body
   for reference in references { all.append(@placed(reference, all)) }
   all
@@ -134,6 +155,20 @@ pub fn Font.shape(self, char: Char) -> Shape {
     ink: @with_references(ink.points(letter.pixels), letter.references),
     advance: letter.advance,
   }
+}
+
+// Like a shape's ink, but with no stand-in for a letter that isn't drawn.
+pub fn Font.drawn_ink(self, char: Char) -> List<Point> {
+  if @letters.has(char) { @shape(char).ink } else { [] }
+}
+
+// Returns the ink that one of a letter's references adds to it.
+pub fn Font.reference_ink(self, char: Char, at: Size) -> List<Point> {
+  letter = @letter_or_blank(char)
+  @placed(
+    letter.references[at],
+    @with_references(ink.points(letter.pixels), letter.references[..at]),
+  )
 }
 
 pub fn Font.set_by_hand(edit self, pair: Pair, amount: Coordinate) {

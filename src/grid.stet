@@ -10,6 +10,8 @@ const guide_style = Style { color: :blue }
 // Where a pixel's ink came from. Each has its own texture, for terminals without color.
 pub table Source | texture: Str | style: Style {
   own            | "██"         | Style {}
+  borrowed       | "▒▒"         | Style { color: :cyan }
+  selected       | "▓▓"         | Style { color: :magenta }
 }
 
 pub data Scene { guides: Guides, ink: Map<Point, Source>, advance: Int?, cursor: Pixel? }

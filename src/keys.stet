@@ -34,7 +34,7 @@ pub const drawing: List<Shortcut> = [
   },
   Shortcut {
     label: "H J K L",
-    help: "shift the pixels",
+    help: "shift the pixels, or the part",
     keys: [
       (:char('H'), :shift(:left)),
       (:char('J'), :shift(:down)),
@@ -56,16 +56,39 @@ pub const drawing: List<Shortcut> = [
   Shortcut {
     label: ", .",
     hint: "browse",
-    help: "previous or next letter",
+    help: "previous or next glyph",
     keys: [(:char(','), :browse(:less)), (:char('.'), :browse(:more))],
   },
   Shortcut {
     label: "g",
     hint: "go to",
-    help: "go to any letter",
+    help: "go to any letter or part",
     keys: [(:char('g'), :ask(:go_to))],
   },
-  Shortcut { label: "D", help: "delete it from the font", keys: [(:char('D'), :delete)] },
+  Shortcut {
+    label: "r",
+    hint: "use part",
+    help: "use a part, at the cursor",
+    keys: [(:char('r'), :ask(:use_part))],
+  },
+  Shortcut {
+    label: "n",
+    help: "select the next part in use",
+    keys: [(:char('n'), :select_reference)],
+  },
+  Shortcut {
+    label: "m",
+    help: "move it above, below, to origin",
+    keys: [(:char('m'), :switch_anchor)],
+  },
+  Shortcut {
+    label: "x",
+    help: "take it out of the letter",
+    keys: [(:char('x'), :remove_reference)],
+  },
+  Shortcut { label: "o", help: "open it", keys: [(:char('o'), :open_source)] },
+  Shortcut { label: "esc", help: "deselect, and lift the pen", keys: [(:escape, :cancel)] },
+  Shortcut { label: "D", help: "delete the glyph", keys: [(:char('D'), :delete)] },
 ]
 
 pub const everywhere: List<Shortcut> = [

@@ -23,6 +23,25 @@ pub fn to_letter(word: Str) -> Char? {
   Char.of(try u32.of(code))
 }
 
+pub fn signed(number: Int) -> Text {
+  if number < 0 { "{number}" } else { "+{number}" }
+}
+
+// Anything that can be drawn.
+pub type Glyph = letter(Char) | part(PartName)
+
+pub fn Glyph.word(self) -> Text {
+  match self {
+    :letter(char) => of_letter(char)
+    :part(name) => name
+  }
+}
+
+pub fn to_glyph(word: Str) -> Glyph? {
+  if to_letter(word) is some(char) { :letter(char) } else { :part(try PartName.of(word)) }
+}
+
+expect to_glyph("a") == :letter('a') and to_glyph("a2") == :part("a2") and to_glyph("a b") is none
 expect of_letter('é') == "é" and of_letter(' ') == "U+0020" and of_letter('\u{301}') == "U+0301"
 expect to_letter("U") == 'U' and to_letter("U+1f600") == '😀'
 expect to_letter(each("", "ab", "U+", "U+D800", "U+110000", "U+100000041")) is none

@@ -8,38 +8,36 @@ import ./typeset { Line }
 const width_columns = 8  // Room at the right for a line's width.
 const indent_pixels = 2  // Room at the left for ink that hangs back from the first origin.
 
-// `chosen` is the letter or the pair to pick out, wherever it occurs.
-pub data Look { zoom: Zoom, chosen: List<Char> }
+// `chosen` has the letters or pairs to pick out, wherever they occur.
+pub data Look { zoom: Zoom, chosen: Set<List<Char>> }
 
 // Breaks the font's sample into lines that fit in this many columns.
 pub fn sample_lines(face: Font, columns: Int, zoom: Zoom) -> List<Line> {
   typeset.wrap(face, face.sample, (columns - width_columns) * zoom.across - indent_pixels)
 }
 
-// Returns where each occurrence of `chosen` starts.
-fn occurrences(chars: [Char], chosen: [Char]) -> List<Int> {
-  var starts = List<Int>()
-  if chosen.is_empty() { return starts }
-  for at in 0..=chars.size - chosen.size {
-    if chars[at..at + chosen.size] == chosen { starts.push(at) }
+// Returns whether each of these letters is picked out.
+fn Look.picks(self, chars: [Char]) -> List<Bool> {
+  var picks = chars.map(char => @chosen.has([char]))
+  for at in 1..chars.size {
+    if @chosen.has(chars[at - 1..at + 1]) { (picks[at - 1], picks[at]) = (true, true) }
   }
 
-  starts
+  picks
 }
 
 // Returns the line to start from, so that the first use of what's chosen is within `rows`.
 pub fn first_line(face: Font, lines: [Line], rows: Int, look: Look) -> Int {
-  wanted =
-    lines.find_where(line => not occurrences(line.chars, look.chosen).is_empty()) else return 0
+  wanted = lines.find_where(line => look.picks(line.chars).has(true)) else return 0
   rows_each = (face.guides.ascent + face.guides.descent).ceil_div(look.zoom.down)
   if (wanted + 1) * rows_each <= rows { 0 } else { wanted }
 }
 
-fn toned_pixels(face: Font, line: Line, chosen: [Char]) -> List<(Point, Tone)> {
+fn toned_pixels(face: Font, line: Line, look: Look) -> List<(Point, Tone)> {
   var tones =
     line.chars.map(char => if face.letters.has(char) { Tone.plain } else { Tone.stand_in })
-  for start in occurrences(line.chars, chosen) {
-    for at in start..start + chosen.size { tones[at] = :chosen }
+  for at, is_picked in look.picks(line.chars) {
+    if is_picked { tones[at] = :chosen }
   }
 
   placed = line.ink(face)
@@ -52,7 +50,7 @@ pub fn draw(edit frame: Frame, face: Font, lines: [Line], look: Look) {
   var row = 0
   for line in lines {
     if row >= frame.rows { return }
-    pixels = toned_pixels(face, line, look.chosen)
+    pixels = toned_pixels(face, line, look)
     box = ink.bounds(pixels.map(pixel => pixel.0))
     top = max(face.guides.ascent - 1, box?.top else 0)
     bottom = min(-face.guides.descent, box?.bottom else 0)

@@ -2,18 +2,19 @@
 import extra/term_ui as ui
 import extra/tui { Run, Style }
 import ./app { App, Question }
-import ./grid { Scene, Source }
-import ./ink
+import ./board
 import ./keys { Shortcut }
-import ./names
 import ./paragraph { Look }
 
 const notice_style = Style { color: :yellow }
 
 // This runs again after every key or timer, so it changes the state only inside a handler.
 pub fn show(edit state: App) {
-  drawing_board(state)
-  live_proof(state, [state.char])
+  ui.with_size(height: :fill, (_, rows) => {
+    board.show(state, max_rows: rows * 2 / 3)
+    live_proof(state, board.affected(state))
+  })
+
   shortcuts = keys.drawing + keys.everywhere
   if state.question is some(question) { return prompt(edit state, question) }
   foot(state, shortcuts)
@@ -29,25 +30,8 @@ fn listen(edit state: App, shortcuts: [Shortcut]) {
   }
 }
 
-fn drawing_board(state: App) {
-  shape = state.font.shape(state.char)
-  scene = Scene {
-    guides: state.font.guides,
-    ink: Map.of(
-      ink.points(state.font.letter_or_blank(state.char).pixels),
-      point => (point, Source.own),
-    ),
-    advance: shape.advance,
-    cursor: state.cursor,
-  }
-
-  ui.label("Letter {names.of_letter(state.char)}, advance {shape.advance}, pen {state.pen.name}")
-  (bottom, top) = scene.row_span()
-  ui.canvas(height: :fixed(top - bottom + 1), (edit frame) => grid.draw(edit frame, scene))
-}
-
 // The sample, from a line that shows what the maker is working on.
-fn live_proof(state: App, chosen: [Char]) {
+fn live_proof(state: App, chosen: Set<List<Char>>) {
   ui.separator()
   look = Look { zoom: state.zoom, chosen }
   ui.canvas((edit frame) => {

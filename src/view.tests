@@ -66,17 +66,17 @@ test "the proof goes to a line that has the letter being drawn" {
 
 test "g goes to any letter, and browsing goes through those of the sample" {
   var state = with_sample("Az")
-  expect press(edit state, "gq\r").contains("Letter q,")
-  expect press(edit state, ".").contains("Letter z,")
-  expect press(edit state, ".").contains("Letter A,")
-  expect press(edit state, "g \r").contains("Letter U+0020,")
-  expect press(edit state, "ge\u{301}\r").contains("Letter é,")
+  expect press(edit state, "gq\r").contains("Letter q ")
+  expect press(edit state, ".").contains("Letter z ")
+  expect press(edit state, ".").contains("Letter A ")
+  expect press(edit state, "g \r").contains("Letter U+0020 ")
+  expect press(edit state, "ge\u{301}\r").contains("Letter é ")
 }
 
 test "an answer that's refused can be mended or given up" {
   expect screen_after("gU+\r").contains("Type one letter")
-  expect screen_after("gU+\r42\r").contains("Letter B,")
-  expect screen_after("gB\x1b").contains("Letter A,")
+  expect screen_after("gU+\r42\r").contains("Letter B ")
+  expect screen_after("gB\x1b").contains("Letter A ")
 }
 
 test "going to another letter lifts the pen" {
@@ -94,7 +94,30 @@ test "undo goes back to the letter that changed, and a new change ends redo" {
   var state = with_sample("AB")
   _ = press(edit state, " D.")
   expect state.font.letters.is_empty()
-  expect press(edit state, "u").contains("Letter A,") and state.font.letters.has('A')
+  expect press(edit state, "u").contains("Letter A ") and state.font.letters.has('A')
   expect press(edit state, "uu").contains("nothing to undo") and state.font.letters.is_empty()
   expect press(edit state, "U+U").contains("nothing to redo") and state.font.letters.has('A')
+}
+
+// Draws a part called stem, two pixels tall, and uses it in A's second column.
+const stem_in_a = "gstem\r k jgA\rlrstem\r"
+
+test "a part is drawn like a letter, and used at the cursor" {
+  screen = screen_after("{stem_in_a}h")
+  expect screen.contains("baseline ▁▁ ▕[]▓▓▁▁") and screen.contains("stem at origin +1 +0")
+  expect screen_after("{stem_in_a}h\x1b").contains("baseline ▁▁ ▕[]▒▒▁▁")
+  expect screen_after("rstem\r").contains("no part called stem")
+}
+
+test "the selected part can be nudged, anchored, opened and taken out" {
+  expect screen_after("{stem_in_a}LJ").contains("stem at origin +2 -1")
+  expect screen_after("{stem_in_a}m").contains("stem above +0 +0")
+  expect screen_after("{stem_in_a}o").contains("Part stem")
+  expect screen_after("{stem_in_a}o").contains("used by A")
+  expect not screen_after("{stem_in_a}x").contains("stem at")
+  expect screen_after("{stem_in_a}nx").contains("Select a part with n")
+}
+
+test "a part that's in use isn't deleted" {
+  expect screen_after("{stem_in_a}oD").contains("The letter A is built from this part")
 }

@@ -1,0 +1,112 @@
+// The actions that change the open glyph.
+part of app
+
+fn App.open_letter(self) -> Char {
+  :letter(char) = @glyph else fail Refusal { message: "That's for a letter, and this is a part" }
+  char
+}
+
+fn App.set_pixels(self, edit draft: Font, take pixels: Set<Pixel>) {
+  // This keeps an eraser from adding a blank glyph to the font.
+  if pixels == draft.own_pixels(@glyph) { return }
+  match @glyph {
+    :letter(char) => draft.set_letter(char, font.Letter { ..draft.letter_or_blank(char), pixels })
+    :part(name) => draft.set_part(name, pixels)
+  }
+}
+
+fn App.use_pen(self, edit draft: Font) {
+  if @pen is not :lifted { @paint(edit draft, @pen is :drawing) }
+}
+
+fn App.paint(self, edit draft: Font, is_inked: Bool) {
+  var pixels = draft.own_pixels(@glyph)
+  if is_inked { pixels.add(@cursor) } else { pixels.swap_remove(@cursor) }
+  @set_pixels(edit draft, pixels)
+}
+
+fn moved(pixel: Pixel, direction: Direction) -> Pixel {
+  pixel.moved(direction.step) else fail out_of_reach()
+}
+
+// Moves the selected reference, or else the glyph's own pixels.
+fn App.shift(self, edit draft: Font, direction: Direction) {
+  if @selected is none {
+    shifted = draft.own_pixels(@glyph).map(pixel => moved(pixel, direction))
+    return @set_pixels(edit draft, Set.of(shifted))
+  }
+
+  @edit_references(edit draft, (edit references) => {
+    edit reference = references[@selection()]
+    reference.offset = moved(reference.offset, direction)
+  })
+}
+
+fn App.set_advance(self, edit draft: Font, advance: Int) {
+  char = @open_letter()
+  var letter = draft.letter_or_blank(char)
+  letter.advance = Distance.of(advance) else fail out_of_reach()
+  draft.set_letter(char, letter)
+}
+
+fn App.fit_advance(self, edit draft: Font) {
+  box = ink.bounds(draft.drawn_ink(@open_letter()))
+    else fail Refusal { message: "Draw something first" }
+  @set_advance(edit draft, box.right + 1 + draft.guides.gap)
+}
+
+fn App.delete(edit self, edit draft: Font) {
+  match @glyph {
+    :letter(char) => draft.remove_letter(char)
+    :part(name) => draft.remove_part(name)
+  }
+
+  (@selected, @pen) = (none, :lifted)
+}
+
+// Returns the references of the open glyph. A part has none.
+pub fn App.references(self) -> List<Reference> {
+  if @glyph is :letter(char) { @font.letter_or_blank(char).references } else { [] }
+}
+
+fn App.edit_references(self, edit draft: Font, change: fn(edit List<Reference>) fails Refusal) {
+  char = @open_letter()
+  var letter = draft.letter_or_blank(char)
+  change(edit letter.references)
+  draft.set_letter(char, letter)
+}
+
+fn App.selection(self) -> Size {
+  @selected else fail Refusal { message: "Select a part with n first" }
+}
+
+fn App.use_part(edit self, edit draft: Font, name: PartName) {
+  reference = Reference { part: name, anchor: :origin, offset: @cursor }
+  @edit_references(edit draft, (edit references) => references.push(reference))
+  @selected = @references().size
+}
+
+// Steps through the references, and then to none of them.
+fn App.select_reference(edit self) {
+  if @references().is_empty() {
+    fail Refusal { message: "No part is used here. Add one with r" }
+  }
+
+  next = if @selected is some(at) { at + 1 } else { 0 }
+  @selected = if next < @references().size { next } else { none }
+}
+
+fn App.switch_anchor(self, edit draft: Font) {
+  @edit_references(edit draft, (edit references) => {
+    edit reference = references[@selection()]
+    reference.anchor = neighbor(font.Anchor.all, reference.anchor, :more)
+    reference.offset = Pixel { x: 0, y: 0 }
+  })
+}
+
+fn App.remove_reference(edit self, edit draft: Font) {
+  @edit_references(edit draft, (edit references) => { _ = references.remove(@selection()) })
+  @selected = none
+}
+
+fn App.open_source(edit self) { @open(:part(@references()[@selection()].part)) }
