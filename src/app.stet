@@ -2,6 +2,7 @@
 part drawing
 
 import unicode
+import ./accents
 import ./font { Conflict, Font, Reference, Sample }
 import ./ink { Distance, Pixel }
 import ./names { Glyph, PartName }
@@ -26,6 +27,7 @@ pub type Pen = lifted | drawing | erasing
 pub table Question | prompt: Str {
   go_to            | "Go to letter or part:"
   use_part         | "Use the part:"
+  accent           | "Base and marks:"
   sample           | "Sample:"
 }
 
@@ -147,6 +149,7 @@ fn App.restore(edit self, version: Version) -> Version {
 fn App.first_answer(self, question: Question) -> Text {
   match question {
     :go_to | :use_part => ""
+    :accent => accents.usual_recipe(@font.value, @open_letter())
     :sample => @font.sample
   }
 }
@@ -156,6 +159,7 @@ fn App.answer(edit self, edit draft: Font, question: Question, answer: Str) {
     :go_to => @open(names.to_glyph(answer) else fail Refusal {
       message: "Type one letter, a code such as U+00E9, or a part's name such as stem",
     })
+    :accent => @build_accented(edit draft, answer)
     :use_part => @use_part(edit draft, part_name(answer))
     :sample => draft.sample = Sample.of(answer)
       else fail Refusal { message: "The sample can't have control characters" }

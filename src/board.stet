@@ -55,6 +55,10 @@ fn details(state: App) {
   ui.label(title, style: Style { bold: true })
   pen_style = if state.pen is :lifted { muted } else { Style { color: :yellow } }
   ui.label("x {state.cursor.x}, y {state.cursor.y}, pen {state.pen.name}", style: pen_style)
+  if state.glyph is :letter(char) and state.font.letter_or_blank(char).base() is some(base) {
+    ui.label("{Source.borrowed.texture} base {names.of_letter(base)}", style: Source.borrowed.style)
+  }
+
   for at, reference in state.references() {
     source = if at == state.selected { Source.selected } else { Source.borrowed }
     ui.label("{source.texture} {describe(reference)}", style: source.style)

@@ -6,11 +6,20 @@ fn App.open_letter(self) -> Char {
   char
 }
 
+fn redraw(edit draft: Font, char: Char, take pixels: Set<Pixel>, advance: Distance) {
+  letter = draft.letter_or_blank(char)
+  if letter.base() is some(base) {
+    fail Refusal { message: "This follows {names.of_letter(base)}. Press esc and o to open that" }
+  }
+
+  draft.set_letter(char, font.Letter { ..letter, body: :drawn(pixels, advance) })
+}
+
 fn App.set_pixels(self, edit draft: Font, take pixels: Set<Pixel>) {
   // This keeps an eraser from adding a blank glyph to the font.
   if pixels == draft.own_pixels(@glyph) { return }
   match @glyph {
-    :letter(char) => draft.set_letter(char, font.Letter { ..draft.letter_or_blank(char), pixels })
+    :letter(char) => redraw(edit draft, char, pixels, draft.shape(char).advance)
     :part(name) => draft.set_part(name, pixels)
   }
 }
@@ -43,10 +52,8 @@ fn App.shift(self, edit draft: Font, direction: Direction) {
 }
 
 fn App.set_advance(self, edit draft: Font, advance: Int) {
-  char = @open_letter()
-  var letter = draft.letter_or_blank(char)
-  letter.advance = Distance.of(advance) else fail out_of_reach()
-  draft.set_letter(char, letter)
+  checked = Distance.of(advance) else fail out_of_reach()
+  redraw(edit draft, @open_letter(), draft.own_pixels(@glyph), checked)
 }
 
 fn App.fit_advance(self, edit draft: Font) {
@@ -109,4 +116,21 @@ fn App.remove_reference(edit self, edit draft: Font) {
   @selected = none
 }
 
-fn App.open_source(edit self) { @open(:part(@references()[@selection()].part)) }
+// Opens the selected part, or else the base.
+fn App.open_source(edit self) {
+  if @selected is none and @font.letter_or_blank(@open_letter()).base() is some(base) {
+    return @open(:letter(base))
+  }
+
+  @open(:part(@references()[@selection()].part))
+}
+
+fn App.build_accented(edit self, edit draft: Font, recipe: Str) {
+  words = recipe.words().list()
+  base = names.to_letter(words.first() else "")
+    else fail Refusal { message: "Type a base letter and then its marks, such as: e acute" }
+
+  accents.build(edit draft, @open_letter(), base, words[1..].map(word => part_name(word)))
+  @selected = if words.size > 1 { words.size - 2 } else { none }
+  @pen = :lifted
+}

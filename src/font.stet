@@ -19,19 +19,32 @@ pub type Anchor = origin | above | below
 
 pub data Reference { part: PartName, anchor: Anchor, offset: Pixel = Pixel { x: 0, y: 0 } }
 
-pub data Letter { pixels: Set<Pixel> = Set(), advance: Distance, references: List<Reference> = [] }
+// An accented form keeps no pixels or advance of its own, so it can't fall behind its base.
+pub type Body = drawn(pixels: Set<Pixel>, advance: Distance) | based_on(Char)
+
+pub data Letter { body: Body, references: List<Reference> = [] }
+
+pub fn Letter.drawn(take pixels: Set<Pixel>, advance: Distance) -> Letter {
+  Letter { body: :drawn(pixels, advance) }
+}
+
+pub fn Letter.base(self) -> Char? {
+  if @body is :based_on(base) { base } else { none }
+}
 
 pub fn Letter.uses_part(self, name: Str) -> Bool {
   @references.any(reference => reference.part == name)
 }
 
 // Why a change would leave a letter without something that it's built from.
-pub type Conflict = no_such_part(PartName) | part_is_used(by: Char)
+pub type Conflict = no_such_part(PartName) | no_such_base(Char) | is_used(by: Char)
 
 pub fn Conflict.message(self) -> Text {
   match self {
     :no_such_part(name) => "There's no part called {name}"
-    :part_is_used(char) => "The letter {names.of_letter(char)} is built from this part"
+    :no_such_base(char) =>
+      "A base has to be another letter that's drawn, and {names.of_letter(char)} isn't"
+    :is_used(char) => "The letter {names.of_letter(char)} is built from this"
   }
 }
 
@@ -56,16 +69,39 @@ pub type Font {
   claim every _, letter in @letters {
     every reference in letter.references { @parts.has(reference.part) }
   }
+  // Nor does it lose its base. A base is never an accented form itself, so there are no cycles.
+  claim every _, letter in @letters {
+    if letter.body is :based_on(base) { is_drawn(@letters, base) }
+  }
+
+fn is_drawn(letters: Map<Char, Frozen<Letter>>, char: Char) -> Bool {
+  letters.get(char) is some(letter) and letter.body is :drawn(_, _)
+}
 
 pub fn Font.new() -> Font { Font {} }
 
 // Returns the letter, or the blank one that the maker starts from if the font doesn't have it.
 pub fn Font.letter_or_blank(self, char: Char) -> Letter {
   if @letters.get(char) is some(letter) { return letter.value }
-  Letter { advance: @guides.x_height }
+  Letter.drawn(Set(), @guides.x_height)
 }
 
 pub fn Font.set_letter(edit self, char: Char, take letter: Letter) {
+  claim if succeeds {
+    @letters.get(char) is some(stored) and identical(stored.value, old letter)
+  }
+
+  claim every other: Char {
+    other == char or identical(@letters.get(other), (old @letters).get(other))
+  }
+
+  claim if fails { identical(self, old self) }
+
+  if letter.body is :based_on(base) {
+    if base == char or not is_drawn(@letters, base) { fail Conflict.no_such_base(base) }
+    @refuse_if_base(char)
+  }
+
   if letter.references.first_where(reference => not @parts.has(reference.part)) is some(broken) {
     fail Conflict.no_such_part(broken.part)
   }
@@ -74,7 +110,16 @@ pub fn Font.set_letter(edit self, char: Char, take letter: Letter) {
 }
 
 // Its pairs stay, since the maker may be about to draw it again.
-pub fn Font.remove_letter(edit self, char: Char) { @letters.swap_remove(char) }
+pub fn Font.remove_letter(edit self, char: Char) {
+  @refuse_if_base(char)
+  @letters.swap_remove(char)
+}
+
+fn Font.refuse_if_base(self, char: Char) {
+  for user, letter in @letters {
+    if letter.base() == char { fail Conflict.is_used(user) }
+  }
+}
 
 pub fn Font.set_part(edit self, take name: PartName, take pixels: Set<Pixel>) {
   @parts[name] = Frozen.of(pixels)
@@ -90,20 +135,27 @@ pub fn Font.has(self, glyph: Glyph) -> Bool {
 // Returns the pixels that were drawn on the glyph itself.
 pub fn Font.own_pixels(self, glyph: Glyph) -> Set<Pixel> {
   match glyph {
-    :letter(char) => @letter_or_blank(char).pixels
+    :letter(char) => if @letter_or_blank(char).body is :drawn(pixels, _) { pixels } else { Set() }
     :part(name) => if @parts.get(name) is some(pixels) { pixels.value } else { Set() }
   }
 }
 
 // Returns the letters that change when this glyph does, in order, apart from itself.
 pub fn Font.dependents(self, glyph: Glyph) -> List<Char> {
-  :part(name) = glyph else return []
-  @letters.keys().filter(char => @letters[char].uses_part(name)).sorted()
+  @letters.keys().filter(char => @depends_on(@letters[char].value, glyph)).sorted()
+}
+
+fn Font.depends_on(self, letter: Letter, glyph: Glyph) -> Bool {
+  match glyph {
+    :letter(char) => letter.base() == char
+    :part(name) =>
+      letter.uses_part(name) or (letter.base() is some(base) and @letters[base].uses_part(name))
+  }
 }
 
 pub fn Font.remove_part(edit self, name: PartName) {
   for char, letter in @letters {
-    if letter.uses_part(name) { fail Conflict.part_is_used(char) }
+    if letter.uses_part(name) { fail Conflict.is_used(char) }
   }
 
   @parts.swap_remove(name)
@@ -149,12 +201,34 @@ fn Font.stand_in(self, char: Char) -> Shape {
   Shape { ink: outline, advance }
 }
 
+// Returns a letter's shape before its own references are added.
+fn Font.body_shape(self, body: Body) -> Shape {
+  match body {
+    :drawn(pixels, advance) => Shape { ink: ink.points(pixels), advance }
+    :based_on(char) => {
+      base = @letters[char]
+      :drawn(pixels, advance) = base.body else panic("a base is always drawn")
+      Shape { ink: @with_references(ink.points(pixels), base.references), advance }
+    }
+  }
+}
+
+// A shape is worked out whenever it's asked for, and never stored.
 pub fn Font.shape(self, char: Char) -> Shape {
   letter = @letters.get(char) else return @stand_in(char)
-  Shape {
-    ink: @with_references(ink.points(letter.pixels), letter.references),
-    advance: letter.advance,
-  }
+  body = @body_shape(letter.body)
+  Shape { ink: @with_references(body.ink, letter.references), advance: body.advance }
+}
+
+// In any font, whatever was changed to make it, an accented form is its base as that is now, and
+// then its marks.
+pub proof fn accented_form_follows_base(face: Font, char: Char, base: Char) {
+  require face.letters.get(char) is some(letter) and letter.body == :based_on(base)
+
+  claim face.shape(char).advance == face.shape(base).advance
+  claim face.shape(char).ink
+    == face.with_references(face.shape(base).ink, face.letters[char].references)
+  claim every point in face.shape(base).ink { face.shape(char).ink.has(point) }
 }
 
 // Like a shape's ink, but with no stand-in for a letter that isn't drawn.
@@ -167,7 +241,7 @@ pub fn Font.reference_ink(self, char: Char, at: Size) -> List<Point> {
   letter = @letter_or_blank(char)
   @placed(
     letter.references[at],
-    @with_references(ink.points(letter.pixels), letter.references[..at]),
+    @with_references(@body_shape(letter.body).ink, letter.references[..at]),
   )
 }
 

@@ -10,7 +10,7 @@ fn ink_of(face: Font, char: Char) -> List<(Int, Int)> {
 fn font_with(references: [Reference]) -> Font {
   var face = Font.new()
   face.set_part("dot", pixels([(5, 5)]))
-  face.set_letter('o', Letter { pixels: pixels([(0, 0), (1, 0), (2, 0)]), advance: 4, references })
+  face.set_letter('o', Letter { body: :drawn(pixels([(0, 0), (1, 0), (2, 0)]), 4), references })
   face
 }
 
@@ -30,8 +30,47 @@ test "marks are centered, and stack" {
 test "a part has to exist to be used, and can't be removed while it is" {
   expect font_with([Reference { part: "bar", anchor: :origin }]) fails Conflict.no_such_part("bar")
   var face = font_with([Reference { part: "dot", anchor: :origin }])
-  expect face.remove_part("dot") fails Conflict.part_is_used('o')
+  expect face.remove_part("dot") fails Conflict.is_used('o')
   face.remove_letter('o')
   face.remove_part("dot")
   expect face.parts.is_empty()
+}
+
+fn font_with_accent() -> Font {
+  var face = font_with([])
+  face.set_letter('ȯ', Letter {
+    body: :based_on('o'),
+    references: [Reference { part: "dot", anchor: :above }],
+  })
+
+  face
+}
+
+test "an accented form follows its base, and its mark keeps its place" {
+  var face = font_with_accent()
+  expect ink_of(face, 'ȯ') == [(0, 0), (1, 0), (1, 2), (2, 0)] and face.shape('ȯ').advance == 4
+  face.set_letter('o', Letter.drawn(pixels([(0, 0), (4, 3)]), 6))
+  expect ink_of(face, 'ȯ') == [(0, 0), (2, 5), (4, 3)] and face.shape('ȯ').advance == 6
+}
+
+test "a part of a base reaches the accented form" {
+  var face = font_with_accent()
+  face.set_part("stem", pixels([(0, 0)]))
+  face.set_letter('o', Letter {
+    body: :drawn(Set(), 2),
+    references: [Reference { part: "stem", anchor: :origin }],
+  })
+
+  face.set_part("stem", pixels([(0, 0), (0, 1)]))
+  expect ink_of(face, 'ȯ') == [(0, 0), (0, 1), (0, 3)]
+  expect face.dependents(:part("stem")) == ['o', 'ȯ']
+}
+
+test "a base is another drawn letter, and stays one while it's used" {
+  var face = font_with_accent()
+  face.set_letter('a', Letter.drawn(Set(), 1))
+  base = each('a', 'z', 'ȯ')
+  expect face.set_letter('a', Letter { body: :based_on(base) }) fails Conflict.no_such_base(_)
+  expect face.set_letter('o', Letter { body: :based_on('a') }) fails Conflict.is_used('ȯ')
+  expect face.remove_letter('o') fails Conflict.is_used('ȯ')
 }

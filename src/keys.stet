@@ -72,6 +72,12 @@ pub const drawing: List<Shortcut> = [
     keys: [(:char('r'), :ask(:use_part))],
   },
   Shortcut {
+    label: "a",
+    hint: "accent",
+    help: "build from a base and marks",
+    keys: [(:char('a'), :ask(:accent))],
+  },
+  Shortcut {
     label: "n",
     help: "select the next part in use",
     keys: [(:char('n'), :select_reference)],
@@ -86,7 +92,7 @@ pub const drawing: List<Shortcut> = [
     help: "take it out of the letter",
     keys: [(:char('x'), :remove_reference)],
   },
-  Shortcut { label: "o", help: "open it", keys: [(:char('o'), :open_source)] },
+  Shortcut { label: "o", help: "open it, or else the base", keys: [(:char('o'), :open_source)] },
   Shortcut { label: "esc", help: "deselect, and lift the pen", keys: [(:escape, :cancel)] },
   Shortcut { label: "D", help: "delete the glyph", keys: [(:char('D'), :delete)] },
 ]

@@ -3,9 +3,9 @@ import ./font { Letter }
 // An a is 4 wide, a b is 3 and a space is 2.
 fn small_font() -> Font {
   var face = Font.new()
-  face.set_letter('a', Letter { advance: 4 })
-  face.set_letter('b', Letter { advance: 3 })
-  face.set_letter(' ', Letter { advance: 2 })
+  face.set_letter('a', Letter.drawn(Set(), 4))
+  face.set_letter('b', Letter.drawn(Set(), 3))
+  face.set_letter(' ', Letter.drawn(Set(), 2))
   face.set_by_hand(Pair { left: 'a', right: 'b' }, -1)
   face.set_by_hand(Pair { left: 'b', right: ' ' }, 3)
   face

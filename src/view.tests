@@ -119,5 +119,21 @@ test "the selected part can be nudged, anchored, opened and taken out" {
 }
 
 test "a part that's in use isn't deleted" {
-  expect screen_after("{stem_in_a}oD").contains("The letter A is built from this part")
+  expect screen_after("{stem_in_a}oD").contains("The letter A is built from this")
+}
+
+test "an accented form is offered its usual parts, and changes with its base" {
+  var state = with_sample("é")
+  expect press(edit state, "ge\r gé\ra").contains("Base and marks: e acute")
+  screen = press(edit state, "\r")
+  expect screen.contains("base e") and screen.contains("acute above +0 +0")
+  expect press(edit state, " ").contains("This follows e")
+  expect press(edit state, "\x1bol ++").contains("used by é")
+  expect press(edit state, "gé\rk").contains("baseline ▁▁ ▕▒▒▒▒▁▁")
+  expect press(edit state, "").contains("7 px")
+}
+
+test "an accented form that's refused adds no mark to the font" {
+  var state = App.new(Font.new())
+  expect press(edit state, "gé\ra\r").contains("and e isn't") and state.font.parts.is_empty()
 }

@@ -1,0 +1,79 @@
+// What an accented letter is usually made of, and a first drawing of each common mark.
+import unicode
+import ./font { Font, Letter, Reference }
+import ./ink { Pixel }
+import ./names { PartName }
+
+// `picture` has the mark's rows from the top, with a slash between them.
+table Mark   | combining: Char | anchor: font.Anchor | picture: Str {
+  grave      | '\u{300}'       | :above              | "#./.#"
+  acute      | '\u{301}'       | :above              | ".#/#."
+  circumflex | '\u{302}'       | :above              | ".#./#.#"
+  tilde      | '\u{303}'       | :above              | ".##.#/#..#."
+  macron     | '\u{304}'       | :above              | "###"
+  breve      | '\u{306}'       | :above              | "#..#/.##."
+  dot        | '\u{307}'       | :above              | "#"
+  diaeresis  | '\u{308}'       | :above              | "#.#"
+  ring       | '\u{30a}'       | :above              | ".#./#.#/.#."
+  caron      | '\u{30c}'       | :above              | "#.#/.#."
+  cedilla    | '\u{327}'       | :below              | ".#/##"
+  ogonek     | '\u{328}'       | :below              | "#./##"
+}
+
+fn Mark.pixels(self) -> Set<Pixel> {
+  var pixels = Set<Pixel>()
+  for y, row in @picture.split('/').list().reversed() {
+    for x, cell in row.bytes {
+      if cell == '#' { pixels.add(Pixel { x, y }) }
+    }
+  }
+
+  pixels
+}
+
+// Returns a base and its marks, such as "e acute" for é, or nothing if Unicode gives it no marks.
+pub fn usual_recipe(face: Font, char: Char) -> Text {
+  chars = unicode.nfd("{char}").char_list()
+  if chars.size < 2 { return "" }
+  var words = List.filled(1, names.of_letter(usual_base(face, chars[0])))
+  for combining in chars[1..] {
+    known = Mark.all.first_where(mark => mark.combining == combining)
+    words.push(if known is some(mark) { mark.name } else { "mark-{Int(combining).hex(4)}" })
+  }
+
+  words.join(" ")
+}
+
+// An accent takes the place of the dot on an i or a j, if the font has one without it.
+fn usual_base(face: Font, char: Char) -> Char {
+  dotless = match char {
+    'i' => 'ı'
+    'j' => 'ȷ'
+    else => char
+  }
+
+  if face.letters.has(dotless) { dotless } else { char }
+}
+
+// Makes `char` an accented form. A common mark that the font lacks is added to it first.
+pub fn build(edit face: Font, char: Char, base: Char, marks: [PartName]) {
+  var references = List<Reference>()
+  for name in marks {
+    known = Mark.from_name(name)
+    if known is some(mark) and not face.parts.has(name) { face.set_part(name, mark.pixels()) }
+    references.push(Reference { part: name, anchor: known?.anchor else :above })
+  }
+
+  face.set_letter(char, Letter { body: :based_on(base), references })
+}
+
+expect usual_recipe(Font.new(), 'ế') == "e circumflex acute"
+expect usual_recipe(Font.new(), 'ạ') == "a mark-0323"
+expect usual_recipe(Font.new(), 'e') == ""
+
+test "an accented i is built on a dotless one, if there is one" {
+  var face = Font.new()
+  expect usual_recipe(face, 'í') == "i acute"
+  face.set_letter('ı', Letter.drawn(Set(), 2))
+  expect usual_recipe(face, 'í') == "ı acute"
+}
