@@ -1,7 +1,10 @@
 // A font: its guides, its letters, the parts that they share and the adjustments between pairs of
 // them.
+part kerning
+
 import ./ink { Coordinate, Distance, Pixel, Point, Shape }
 import ./names { Glyph, PartName }
+import ./spacing
 
 // Heights are rows above the baseline, and `descent` is rows below it. `gap` is the number of blank
 // columns that the maker likes between letters.
@@ -52,10 +55,6 @@ pub fn Conflict.message(self) -> Text {
 pub type Sample = Text where it.char_list().all(char => not char.is_unsafe_to_print())
 
 const first_sample = "AVA To a lazy fox, Ty: pack my café box with five dozen quirky jugs."
-
-pub data Pair { left: Char, right: Char }
-
-pub type Kerning = by_hand(Coordinate)
 
 pub type Font {
   pub guides: Guides = Guides {},
@@ -243,16 +242,4 @@ pub fn Font.reference_ink(self, char: Char, at: Size) -> List<Point> {
     letter.references[at],
     @with_references(@body_shape(letter.body).ink, letter.references[..at]),
   )
-}
-
-pub fn Font.set_by_hand(edit self, pair: Pair, amount: Coordinate) {
-  @kerning[pair] = :by_hand(amount)
-}
-
-// Returns what's added to the left letter's advance when the right one follows it.
-pub fn Font.adjustment(self, pair: Pair) -> Int {
-  match @kerning.get(pair) {
-    none => 0
-    some(:by_hand(amount)) => amount
-  }
 }

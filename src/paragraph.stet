@@ -40,7 +40,7 @@ fn toned_pixels(face: Font, line: Line, look: Look) -> List<(Point, Tone)> {
     if is_picked { tones[at] = :chosen }
   }
 
-  placed = line.ink(face)
+  placed = line.ink()
   touching = typeset.touching(placed)
   placed.map(((point, at)) => (point, if touching.has(point) { Tone.touching } else { tones[at] }))
 }

@@ -18,7 +18,7 @@ pub spec fn are_apart(left: Shape, right: Shape, step: Int) -> Bool {
   }
 }
 
-spec fn leaves_gap(left: Shape, right: Shape, step: Int, gap: Int) -> Bool {
+pub spec fn leaves_gap(left: Shape, right: Shape, step: Int, gap: Int) -> Bool {
   every a in left.ink {
     every b in right.ink {
       if -1 <= b.y - a.y <= 1 { b.x + step - a.x > gap }
@@ -26,7 +26,7 @@ spec fn leaves_gap(left: Shape, right: Shape, step: Int, gap: Int) -> Bool {
   }
 }
 
-fn middle(shape: Shape) -> Int { max(shape.advance - 1, 0) / 2 }
+pub fn middle(shape: Shape) -> Int { max(shape.advance - 1, 0) / 2 }
 
 pub spec fn keeps_sides(left: Shape, right: Shape, step: Int) -> Bool {
   middle(left) <= step + middle(right)
@@ -76,10 +76,16 @@ fn step_for_sides(left: Shape, right: Shape) -> Int {
 // Letters with no facing edges, such as a space and anything, are never pulled closer.
 pub fn suggest(left: Shape, right: Shape, gap: Int) -> Int {
   require gap >= 1
-  claim leaves_gap(left, right, left.advance + result, gap)
-  claim keeps_sides(left, right, left.advance + result)
-  claim are_apart(left, right, left.advance + result)
 
-  step = max(step_for_gap(left, right, gap) else left.advance, step_for_sides(left, right))
-  step - left.advance
+  // This adjustment, and any looser one, meets both conditions and leaves no pixels touching.
+  claim every step: Int {
+    if step >= left.advance + result {
+      leaves_gap(left, right, step, gap)
+        and keeps_sides(left, right, step)
+        and are_apart(left, right, step)
+    }
+  }
+
+  least = max(step_for_gap(left, right, gap) else left.advance, step_for_sides(left, right))
+  least - left.advance
 }

@@ -1,10 +1,12 @@
 // Sets text in a font: where each letter goes, and where the lines break.
 import ./font { Font, Pair }
-import ./ink { Point }
+import ./ink { Point, Shape }
+import ./spacing
 
 // `origins` has the column of each letter's origin. Only `set_line` makes one.
 pub type Line {
   pub readonly chars: List<Char>,
+  pub readonly shapes: List<Shape>,
   pub readonly origins: List<Int>,
   pub readonly width: Int,
 }
@@ -19,8 +21,33 @@ spec fn adjustments(face: Font, chars: [Char], count: Int) -> Int {
   range_list(1, count).sum(at => face.adjustment(Pair { left: chars[at - 1], right: chars[at] }))
 }
 
+spec fn pair_before(chars: [Char], at: Int) -> Pair {
+  Pair { left: chars[at - 1], right: chars[at] }
+}
+
+spec fn are_apart(shapes: [Shape], origins: [Int], first: Int, last: Int) -> Bool {
+  spacing.are_apart(shapes[first], shapes[last], origins[last] - origins[first])
+}
+
+spec fn keeps_sides_at(shapes: [Shape], origins: [Int], at: Int) -> Bool {
+  spacing.keeps_sides(shapes[at - 1], shapes[at], origins[at] - origins[at - 1])
+}
+
+spec fn is_within_advance(shape: Shape) -> Bool {
+  shape.advance >= 1 and every point in shape.ink { 0 <= point.x < shape.advance }
+}
+
+// The pair that ends at `at` takes its suggestion, or else has no adjustment and no overhang.
+spec fn is_automatic_at(face: Font, chars: [Char], shapes: [Shape], at: Int) -> Bool {
+  if face.kerning.get(pair_before(chars, at)) is some(kerning) { return kerning is :suggested }
+  is_within_advance(shapes[at - 1]) and is_within_advance(shapes[at])
+}
+
 pub fn set_line(face: Font, chars: [Char]) -> Line {
-  claim result.chars == chars and result.origins.size == chars.size
+  claim result.chars == chars
+    and result.origins.size == chars.size
+    and result.shapes.size == chars.size
+  claim every at in 0..chars.size { result.shapes[at] == face.shape(chars[at]) }
   claim result.width == advances(face, chars, chars.size) + adjustments(face, chars, chars.size)
 
   // The letters are drawn where that same sum puts them.
@@ -28,17 +55,72 @@ pub fn set_line(face: Font, chars: [Char]) -> Line {
     result.origins[at] == advances(face, chars, at) + adjustments(face, chars, at + 1)
   }
 
-  var origins = List<Int>(), pen = 0
+  // The two letters of a pair that takes its suggestion don't touch.
+  claim every at in 1..chars.size {
+    if face.kerning.get(pair_before(chars, at)) == :suggested {
+      are_apart(result.shapes, result.origins, at - 1, at)
+    }
+  }
+
+  // Nor do two letters touch across others, if every pair between them is automatic.
+  claim every first in 0..chars.size {
+    every last in first + 2..chars.size {
+      if every at in first + 1..last + 1 { is_automatic_at(face, chars, result.shapes, at) } {
+        are_apart(result.shapes, result.origins, first, last)
+      }
+    }
+  }
+
+  var shapes = List<Shape>(), origins = List<Int>(), pen = 0
   for at, char in chars {
+    invariant shapes.size == at and origins.size == at
+    invariant if at > 0 { pen == origins[at - 1] + shapes[at - 1].advance }
+    invariant every done in 0..at { shapes[done] == face.shape(chars[done]) }
+    invariant every done in 1..at {
+      if face.kerning.get(pair_before(chars, done)) == :suggested {
+        are_apart(shapes, origins, done - 1, done)
+      }
+    }
+
+    invariant every done in 1..at {
+      if is_automatic_at(face, chars, shapes, done) { keeps_sides_at(shapes, origins, done) }
+    }
+
     if at > 0 {
       pen += face.adjustment(Pair { left: chars[at - 1], right: char })
     }
 
+    shape = face.shape(char)
     origins.push(pen)
-    pen += face.shape(char).advance
+    pen += shape.advance
+    shapes.push(shape)
   }
 
-  Line { chars, origins, width: pen }
+  prove every first in 0..chars.size {
+    every last in first + 2..chars.size {
+      if every at in first + 1..last + 1 { keeps_sides_at(shapes, origins, at) } {
+        are_apart(shapes, origins, first, last)
+      }
+    }
+  } by {
+    apart_if_sides_are_kept(shapes, origins, first, last)
+  }
+
+  Line { chars, shapes, origins, width: pen }
+}
+
+// The middle column of the last letter but one lies between the first letter and the last.
+proof fn apart_if_sides_are_kept(shapes: [Shape], origins: [Int], first: Int, last: Int) {
+  require 0 <= first and first + 2 <= last < shapes.size and origins.size == shapes.size
+  require every at in first + 1..last + 1 { keeps_sides_at(shapes, origins, at) }
+
+  claim every point in shapes[first].ink {
+    origins[first] + point.x < origins[last - 1] + spacing.middle(shapes[last - 1])
+  }
+
+  claim are_apart(shapes, origins, first, last)
+
+  if first + 2 < last { apart_if_sides_are_kept(shapes, origins, first, last - 1) }
 }
 
 // Returns where the line that begins at `start` ends. That's at a space if it can be, and it's
@@ -72,10 +154,10 @@ pub fn wrap(face: Font, text: Str, max_width: Int) -> List<Line> {
 }
 
 // Returns each of the line's pixels, with the position in `chars` of the letter that it belongs to.
-pub fn Line.ink(self, face: Font) -> List<(Point, Int)> {
+pub fn Line.ink(self) -> List<(Point, Int)> {
   var placed = List<(Point, Int)>()
-  for at, char in @chars {
-    for point in face.shape(char).ink {
+  for at, shape in @shapes {
+    for point in shape.ink {
       placed.push((Point { x: @origins[at] + point.x, y: point.y }, at))
     }
   }
