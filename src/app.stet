@@ -1,10 +1,10 @@
 // The state of the workbench, and what the maker can do to it. It knows nothing about the screen.
-part drawing
+part drawing, pairs
 
 import unicode
 import ./accents
-import ./font { Conflict, Font, Reference, Sample }
-import ./ink { Distance, Pixel }
+import ./font { Conflict, Font, Pair, Reference, Sample }
+import ./ink { Coordinate, Distance, Pixel }
 import ./names { Glyph, PartName }
 import ./raster { Zoom }
 
@@ -20,6 +20,11 @@ pub table Change | amount: Int {
   more           | 1
 }
 
+pub table Screen | title: Str {
+  drawing        | "Draw"
+  kerning        | "Kern"
+}
+
 // What moving the cursor leaves behind.
 pub type Pen = lifted | drawing | erasing
 
@@ -28,6 +33,7 @@ pub table Question | prompt: Str {
   go_to            | "Go to letter or part:"
   use_part         | "Use the part:"
   accent           | "Base and marks:"
+  pair             | "Go to pair:"
   sample           | "Sample:"
 }
 
@@ -42,6 +48,13 @@ pub type Action =
   | switch_anchor
   | remove_reference
   | open_source
+  | browse_pairs(Change)
+  | kern(Change)
+  | accept_one
+  | accept_all
+  | clear_kerning
+  | show(Screen)
+  | next_screen
   | switch_zoom
   | browse(Change)
   | delete
@@ -54,11 +67,12 @@ pub type Action =
 // Why an action did nothing, in words for the maker.
 pub data Refusal { message: Text }
 
-// A font as it was, and the glyph whose change replaced it.
-type Version { font: Frozen<Font>, glyph: Glyph }
+// A font as it was, and where the maker made the change that replaced it.
+type Version { font: Frozen<Font>, screen: Screen, glyph: Glyph, pair: Pair? }
 
 pub type App {
   pub readonly font: Frozen<Font>,
+  pub readonly screen: Screen = :drawing,
   pub readonly glyph: Glyph = :letter('A'),
   // A position in the open letter's references.
   pub readonly selected: Size? = none,
@@ -69,6 +83,7 @@ pub type App {
   pub readonly notice: Text = "",
   pub readonly question: Question? = none,
   pub typed: Text = "",
+  pair: Pair? = none,
   past: List<Version> = [],
   future: List<Version> = [],
 }
@@ -89,7 +104,7 @@ pub fn App.perform(edit self, action: Action) {
   }
 
   if action is :undo | :redo or draft == @font.value { return }
-  @past.push(Version { font: @font, glyph: @glyph })
+  @past.push(Version { font: @font, screen: @screen, glyph: @glyph, pair: @pair })
   @future.clear()
   @font = Frozen.of(draft)
 }
@@ -114,6 +129,16 @@ fn App.apply(edit self, edit draft: Font, action: Action) {
     :shift(direction) => @shift(edit draft, direction)
     :change_advance(change) =>
       @set_advance(edit draft, draft.shape(@open_letter()).advance + change.amount)
+    :browse_pairs(change) => {
+      open = @hold_pair()
+      @pair = neighbor(@pairs(), open, change)
+    }
+    :kern(change) => @kern_by_hand(edit draft, change)
+    :accept_one => @accept_one(edit draft)
+    :accept_all => @accept_all(edit draft)
+    :clear_kerning => draft.clear_kerning(@hold_pair())
+    :show(screen) => @screen = screen
+    :next_screen => @screen = neighbor(Screen.all, @screen, :more)
     :switch_zoom => @zoom = if @zoom is :blocks { :dots } else { :blocks }
     :browse(change) => @open(neighbor(@glyphs(), @glyph, change))
     :select_reference => @select_reference()
@@ -143,12 +168,13 @@ fn App.apply(edit self, edit draft: Font, action: Action) {
 // Goes back or forward to a version, and returns the one that it leaves.
 fn App.restore(edit self, version: Version) -> Version {
   @open(version.glyph)
-  Version { font: replace(edit @font, version.font), glyph: version.glyph }
+  (@screen, @pair) = (version.screen, version.pair)
+  Version { ..version, font: replace(edit @font, version.font) }
 }
 
 fn App.first_answer(self, question: Question) -> Text {
   match question {
-    :go_to | :use_part => ""
+    :go_to | :use_part | :pair => ""
     :accent => accents.usual_recipe(@font.value, @open_letter())
     :sample => @font.sample
   }
@@ -160,6 +186,7 @@ fn App.answer(edit self, edit draft: Font, question: Question, answer: Str) {
       message: "Type one letter, a code such as U+00E9, or a part's name such as stem",
     })
     :accent => @build_accented(edit draft, answer)
+    :pair => @pair = to_pair(answer) else fail Refusal { message: "Type two letters, such as AV" }
     :use_part => @use_part(edit draft, part_name(answer))
     :sample => draft.sample = Sample.of(answer)
       else fail Refusal { message: "The sample can't have control characters" }

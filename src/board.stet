@@ -13,15 +13,19 @@ const listed_neighbors = 14  // How many glyphs are listed on each side of the o
 const muted = Style { dim: true }
 
 pub fn show(state: App, max_rows: Size) {
-  scene = scene_of(state)
+  beside_grid(scene_of(state), max_rows, () => {
+    details(state)
+    ui.spacer()
+    glyph_list(state)
+  })
+}
+
+// Shows a scene on the grid, with a column at its right.
+pub fn beside_grid(scene: Scene, max_rows: Size, side: fn()) {
   (bottom, top) = scene.row_span()
   ui.row(height: :fixed(min(max(top - bottom + 1, side_rows), max_rows)), gap: 2, () => {
     ui.canvas((edit frame) => grid.draw(edit frame, scene))
-    ui.column(width: :fixed(side_columns), () => {
-      details(state)
-      ui.spacer()
-      glyph_list(state)
-    })
+    ui.column(width: :fixed(side_columns), children: side)
   })
 }
 

@@ -12,6 +12,7 @@ pub table Source | texture: Str | style: Style {
   own            | "██"         | Style {}
   borrowed       | "▒▒"         | Style { color: :cyan }
   selected       | "▓▓"         | Style { color: :magenta }
+  touching       | "╳╳"         | Style { color: :red, reverse: true }
 }
 
 pub data Scene { guides: Guides, ink: Map<Point, Source>, advance: Int?, cursor: Pixel? }

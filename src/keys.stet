@@ -1,11 +1,18 @@
 // What each key does. The hints on the screen come from the same lists.
 import extra/tui { Key }
-import ./app { Action }
+import ./app { Action, Screen }
 
 // A few related keys. If `hint` isn't empty, it's shown with `label` at the foot of the screen.
 pub data Shortcut { label: Text, hint: Text = "", help: Text, keys: List<(Key, Action)> }
 
-pub const drawing: List<Shortcut> = [
+pub fn of_screen(screen: Screen) -> List<Shortcut> {
+  match screen {
+    :drawing => drawing
+    :kerning => kerning
+  }
+}
+
+const drawing: List<Shortcut> = [
   Shortcut {
     label: "arrows",
     help: "move the cursor (or h j k l)",
@@ -97,7 +104,56 @@ pub const drawing: List<Shortcut> = [
   Shortcut { label: "D", help: "delete the glyph", keys: [(:char('D'), :delete)] },
 ]
 
+const kerning: List<Shortcut> = [
+  Shortcut {
+    label: "↑ ↓",
+    hint: "pair",
+    help: "choose a pair (or k j)",
+    keys: [
+      (:up, :browse_pairs(:less)),
+      (:down, :browse_pairs(:more)),
+      (:char('k'), :browse_pairs(:less)),
+      (:char('j'), :browse_pairs(:more)),
+    ],
+  },
+  Shortcut {
+    label: "← →",
+    hint: "by hand",
+    help: "adjust it by hand (or h l)",
+    keys: [
+      (:left, :kern(:less)),
+      (:right, :kern(:more)),
+      (:char('h'), :kern(:less)),
+      (:char('l'), :kern(:more)),
+    ],
+  },
+  Shortcut {
+    label: "enter",
+    hint: "accept",
+    help: "accept its suggestion",
+    keys: [(:enter, :accept_one)],
+  },
+  Shortcut {
+    label: "A",
+    hint: "all",
+    help: "accept all that are listed",
+    keys: [(:char('A'), :accept_all)],
+  },
+  Shortcut {
+    label: "x",
+    hint: "clear",
+    help: "clear its adjustment",
+    keys: [(:char('x'), :clear_kerning)],
+  },
+  Shortcut { label: "g", help: "go to any pair", keys: [(:char('g'), :ask(:pair))] },
+]
+
 pub const everywhere: List<Shortcut> = [
+  Shortcut {
+    label: "tab",
+    help: "next screen (or its number)",
+    keys: [(:tab, :next_screen), (:char('1'), :show(:drawing)), (:char('2'), :show(:kerning))],
+  },
   Shortcut { label: "u U", help: "undo, redo", keys: [(:char('u'), :undo), (:char('U'), :redo)] },
   Shortcut { label: "e", help: "edit the sample", keys: [(:char('e'), :ask(:sample))] },
   Shortcut { label: "z", help: "zoom the proof", keys: [(:char('z'), :switch_zoom)] },

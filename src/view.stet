@@ -1,25 +1,47 @@
 // What the screen shows.
 import extra/term_ui as ui
 import extra/tui { Run, Style }
-import ./app { App, Question }
+import ./app { App, Question, Screen }
 import ./board
 import ./keys { Shortcut }
+import ./pair_board
 import ./paragraph { Look }
 
 const notice_style = Style { color: :yellow }
 
 // This runs again after every key or timer, so it changes the state only inside a handler.
 pub fn show(edit state: App) {
-  ui.with_size(height: :fill, (_, rows) => {
-    board.show(state, max_rows: rows * 2 / 3)
-    live_proof(state, board.affected(state))
-  })
-
-  shortcuts = keys.drawing + keys.everywhere
+  heading(state)
+  ui.with_size((_, rows) => workspace(state, max_rows: rows * 2 / 3))
+  shortcuts = keys.of_screen(state.screen) + keys.everywhere
   if state.question is some(question) { return prompt(edit state, question) }
   foot(state, shortcuts)
   listen(edit state, shortcuts)
   if ui.is_pressed(:char('q')) { ui.quit() }
+}
+
+fn heading(state: App) {
+  ui.styled_text(
+    runs: Screen.all.map(screen => Run {
+      text: " {Int(screen) + 1} {screen.title} ",
+      style: Style { reverse: screen == state.screen },
+    }),
+    wraps: false,
+  )
+}
+
+// `max_rows` is the most that the grid may take from the proof.
+fn workspace(state: App, max_rows: Size) {
+  match state.screen {
+    :drawing => {
+      board.show(state, max_rows)
+      live_proof(state, board.affected(state))
+    }
+    :kerning => {
+      pair_board.show(state, max_rows)
+      live_proof(state, pair_board.affected(state))
+    }
+  }
 }
 
 fn listen(edit state: App, shortcuts: [Shortcut]) {

@@ -137,3 +137,45 @@ test "an accented form that's refused adds no mark to the font" {
   var state = App.new(Font.new())
   expect press(edit state, "gé\ra\r").contains("and e isn't") and state.font.parts.is_empty()
 }
+
+// Draws a small T and a full stop, and goes to the kerning screen.
+fn kerning_t(sample: Str) -> App {
+  var state = with_sample(sample)
+  _ = press(edit state, "gT\rl k k h ll fg.\rhhjj f\t")
+  state
+}
+
+test "a suggestion is listed, and moves the letters once it's accepted" {
+  var state = kerning_t("T.")
+  expect press(edit state, "").contains("T .          -1")
+    and press(edit state, "").contains("6 px")
+  screen = press(edit state, "\r")
+  expect screen.contains("-1 accepted") and screen.contains("5 px")
+  expect screen.contains("baseline ▁▁ ▕▁▁██▁▁▒▒")
+  expect press(edit state, "x").contains("6 px")
+}
+
+test "an adjustment by hand outlasts both ways of accepting" {
+  var state = kerning_t("T.T..")
+  expect press(edit state, "l\r").contains("set by hand, so it stays")
+  screen = press(edit state, "A")
+  expect screen.contains("+1 by hand") and screen.contains("Accepted 1 suggestion")
+}
+
+test "pixels that touch are marked" {
+  var state = kerning_t("T.")
+  expect not press(edit state, "h").contains("╳") and press(edit state, "h").contains("╳╳╳╳")
+}
+
+test "any pair can be kerned, and undo goes back to it" {
+  var state = kerning_t("T.")
+  expect press(edit state, "gTT\rl").contains("T T          +0  +1 by hand")
+  expect press(edit state, "gT U+0020\r").contains("T U+0020")
+  _ = press(edit state, "1u")
+  expect state.screen is :kerning and state.open_pair() == font.Pair { left: 'T', right: 'T' }
+}
+
+test "with nothing drawn there are no pairs" {
+  expect screen_after("2").contains("no pairs yet")
+    and screen_after("2l").contains("Draw two letters of")
+}
