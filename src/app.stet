@@ -4,6 +4,7 @@ part drawing, pairs
 import unicode
 import ./accents
 import ./font { Conflict, Font, Pair, Reference, Sample }
+import ./guides { Guide }
 import ./ink { Coordinate, Distance, Pixel }
 import ./names { Glyph, PartName }
 import ./raster { Zoom }
@@ -23,6 +24,8 @@ pub table Change | amount: Int {
 pub table Screen | title: Str {
   drawing        | "Draw"
   kerning        | "Kern"
+  guides         | "Guides"
+  proof          | "Proof"
 }
 
 // What moving the cursor leaves behind.
@@ -53,9 +56,12 @@ pub type Action =
   | accept_one
   | accept_all
   | clear_kerning
+  | browse_guides(Change)
+  | change_guide(Change)
   | show(Screen)
   | next_screen
   | switch_zoom
+  | switch_help
   | browse(Change)
   | delete
   | undo
@@ -78,7 +84,9 @@ pub type App {
   pub readonly selected: Size? = none,
   pub readonly cursor: Pixel = Pixel { x: 0, y: 0 },
   pub readonly pen: Pen = :lifted,
+  pub readonly guide: Guide = :ascent,
   pub readonly zoom: Zoom = :blocks,
+  pub readonly shows_help: Bool = false,
   // What the last action has to say.
   pub readonly notice: Text = "",
   pub readonly question: Question? = none,
@@ -137,8 +145,12 @@ fn App.apply(edit self, edit draft: Font, action: Action) {
     :accept_one => @accept_one(edit draft)
     :accept_all => @accept_all(edit draft)
     :clear_kerning => draft.clear_kerning(@hold_pair())
+    :browse_guides(change) => @guide = neighbor(Guide.all, @guide, change)
+    :change_guide(change) => draft.guides = draft.guides.changed(@guide, change.amount)
+      else fail Refusal { message: "The {guides.rule}" }
     :show(screen) => @screen = screen
     :next_screen => @screen = neighbor(Screen.all, @screen, :more)
+    :switch_help => @shows_help = not @shows_help
     :switch_zoom => @zoom = if @zoom is :blocks { :dots } else { :blocks }
     :browse(change) => @open(neighbor(@glyphs(), @glyph, change))
     :select_reference => @select_reference()

@@ -4,6 +4,7 @@ import extra/tui { Run, Style }
 import ./app { App }
 import ./font { Reference }
 import ./grid { Scene, Source }
+import ./guides { Guide }
 import ./ink { Point }
 import ./names
 
@@ -17,6 +18,19 @@ pub fn show(state: App, max_rows: Size) {
     details(state)
     ui.spacer()
     glyph_list(state)
+  })
+}
+
+// The guides screen shows the open glyph too, to set the guides against.
+pub fn show_guides(state: App, max_rows: Size) {
+  beside_grid(Scene { ..scene_of(state), cursor: none }, max_rows, () => {
+    for guide in Guide.all {
+      ui.label("{guide.word.pad_end(12)}{state.font.guides.get(guide)}", style: Style {
+        reverse: guide == state.guide,
+      })
+    }
+
+    ui.text("\nThe gap is the number of blank columns that a suggestion leaves.", style: muted)
   })
 }
 

@@ -2,19 +2,10 @@
 // them.
 part kerning
 
+import ./guides { Guides }
 import ./ink { Coordinate, Distance, Pixel, Point, Shape }
 import ./names { Glyph, PartName }
 import ./spacing
-
-// Heights are rows above the baseline, and `descent` is rows below it. `gap` is the number of blank
-// columns that the maker likes between letters.
-pub data Guides {
-  ascent: Distance = 10,
-  cap_height: Distance = 7,
-  x_height: Distance = 5,
-  descent: Distance = 2,
-  gap: Distance = 1,
-} where 1 <= x_height <= cap_height <= ascent and gap >= 1
 
 // Where a part goes. `above` and `below` center it on the ink that's already there, so that a mark
 // keeps its place when the letter under it is redrawn.

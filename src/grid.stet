@@ -1,6 +1,6 @@
 // The drawing grid: big pixels, two columns each, against the guides.
 import extra/tui { Frame, Style }
-import ./font { Guides }
+import ./guides { Guides }
 import ./ink { Pixel, Point }
 
 const label_columns = 11
@@ -26,7 +26,7 @@ pub fn Scene.row_span(self) -> (Int, Int) {
 // A guide runs along the top or the bottom edge of a row of pixels. Returns its name and its line.
 fn guide_at(guides: Guides, y: Int) -> (Str, Str)? {
   if y == 0 { return ("baseline", "▁▁") }
-  if y == guides.cap_height - 1 { return ("cap height", "▔▔") }
+  if y == guides.cap_height - 1 { return ("cap-height", "▔▔") }
   if y == guides.x_height - 1 { return ("x-height", "▔▔") }
   if y == guides.ascent - 1 { return ("ascent", "▔▔") }
   if y == -guides.descent { return ("descent", "▁▁") }

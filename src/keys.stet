@@ -1,4 +1,4 @@
-// What each key does. The hints on the screen come from the same lists.
+// What each key does. The hints and the help come from the same lists.
 import extra/tui { Key }
 import ./app { Action, Screen }
 
@@ -9,6 +9,8 @@ pub fn of_screen(screen: Screen) -> List<Shortcut> {
   match screen {
     :drawing => drawing
     :kerning => kerning
+    :guides => guides
+    :proof => proof
   }
 }
 
@@ -62,7 +64,6 @@ const drawing: List<Shortcut> = [
   Shortcut { label: "f", help: "fit the advance to the ink", keys: [(:char('f'), :fit_advance)] },
   Shortcut {
     label: ", .",
-    hint: "browse",
     help: "previous or next glyph",
     keys: [(:char(','), :browse(:less)), (:char('.'), :browse(:more))],
   },
@@ -74,7 +75,7 @@ const drawing: List<Shortcut> = [
   },
   Shortcut {
     label: "r",
-    hint: "use part",
+    hint: "part",
     help: "use a part, at the cursor",
     keys: [(:char('r'), :ask(:use_part))],
   },
@@ -148,13 +149,55 @@ const kerning: List<Shortcut> = [
   Shortcut { label: "g", help: "go to any pair", keys: [(:char('g'), :ask(:pair))] },
 ]
 
+const guides: List<Shortcut> = [
+  Shortcut {
+    label: "↑ ↓",
+    hint: "guide",
+    help: "choose a guide (or k j)",
+    keys: [
+      (:up, :browse_guides(:less)),
+      (:down, :browse_guides(:more)),
+      (:char('k'), :browse_guides(:less)),
+      (:char('j'), :browse_guides(:more)),
+    ],
+  },
+  Shortcut {
+    label: "← →",
+    hint: "change",
+    help: "change it (or h l)",
+    keys: [
+      (:left, :change_guide(:less)),
+      (:right, :change_guide(:more)),
+      (:char('h'), :change_guide(:less)),
+      (:char('l'), :change_guide(:more)),
+    ],
+  },
+]
+
+// The list on this screen handles its own keys.
+const proof: List<Shortcut> = [Shortcut { label: "↑ ↓", hint: "scroll", help: "scroll", keys: [] }]
+
 pub const everywhere: List<Shortcut> = [
   Shortcut {
     label: "tab",
     help: "next screen (or its number)",
-    keys: [(:tab, :next_screen), (:char('1'), :show(:drawing)), (:char('2'), :show(:kerning))],
+    keys: [
+      (:tab, :next_screen),
+      (:char('1'), :show(:drawing)),
+      (:char('2'), :show(:kerning)),
+      (:char('3'), :show(:guides)),
+      (:char('4'), :show(:proof)),
+    ],
   },
   Shortcut { label: "u U", help: "undo, redo", keys: [(:char('u'), :undo), (:char('U'), :redo)] },
   Shortcut { label: "e", help: "edit the sample", keys: [(:char('e'), :ask(:sample))] },
   Shortcut { label: "z", help: "zoom the proof", keys: [(:char('z'), :switch_zoom)] },
+  Shortcut {
+    label: "?",
+    hint: "keys",
+    help: "show or hide this list",
+    keys: [(:char('?'), :switch_help)],
+  },
+  // The view handles this one, since it ends the screen and changes nothing.
+  Shortcut { label: "q", hint: "quit", help: "quit", keys: [] },
 ]

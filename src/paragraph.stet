@@ -29,8 +29,7 @@ fn Look.picks(self, chars: [Char]) -> List<Bool> {
 // Returns the line to start from, so that the first use of what's chosen is within `rows`.
 pub fn first_line(face: Font, lines: [Line], rows: Int, look: Look) -> Int {
   wanted = lines.find_where(line => look.picks(line.chars).has(true)) else return 0
-  rows_each = (face.guides.ascent + face.guides.descent).ceil_div(look.zoom.down)
-  if (wanted + 1) * rows_each <= rows { 0 } else { wanted }
+  if lines[..wanted + 1].sum(line => height(face, line, look.zoom)) <= rows { 0 } else { wanted }
 }
 
 fn toned_pixels(face: Font, line: Line, look: Look) -> List<(Point, Tone)> {
@@ -45,19 +44,35 @@ fn toned_pixels(face: Font, line: Line, look: Look) -> List<(Point, Tone)> {
   placed.map(((point, at)) => (point, if touching.has(point) { Tone.touching } else { tones[at] }))
 }
 
-// Draws as many of the lines as fit. A line is as tall as the guides, or as its ink if that's more.
+// Returns a line's lowest and highest rows. It's as tall as the guides, or as its ink if that's
+// more.
+fn row_span(face: Font, line: Line) -> (Int, Int) {
+  box = ink.bounds(line.ink().map(placed => placed.0))
+  (min(-face.guides.descent, box?.bottom else 0), max(face.guides.ascent - 1, box?.top else 0))
+}
+
+// Returns how many rows of the screen a line takes.
+pub fn height(face: Font, line: Line, zoom: Zoom) -> Size {
+  (bottom, top) = row_span(face, line)
+  (top - bottom + 1).ceil_div(zoom.down)
+}
+
+// Draws as many of the lines as fit.
 pub fn draw(edit frame: Frame, face: Font, lines: [Line], look: Look) {
   var row = 0
   for line in lines {
     if row >= frame.rows { return }
-    pixels = toned_pixels(face, line, look)
-    box = ink.bounds(pixels.map(pixel => pixel.0))
-    top = max(face.guides.ascent - 1, box?.top else 0)
-    bottom = min(-face.guides.descent, box?.bottom else 0)
-    raster.draw(edit frame, row, Point { x: -indent_pixels, y: top }, pixels, look.zoom)
+    top = row_span(face, line).1
+    raster.draw(
+      edit frame,
+      row,
+      Point { x: -indent_pixels, y: top },
+      toned_pixels(face, line, look),
+      look.zoom,
+    )
 
     width = "{line.width} px"
     frame.put(frame.columns - width.size, row + top / look.zoom.down, width, Style { dim: true })
-    row += (top - bottom + 1).ceil_div(look.zoom.down)
+    row += height(face, line, look.zoom)
   }
 }

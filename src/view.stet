@@ -7,6 +7,7 @@ import ./keys { Shortcut }
 import ./pair_board
 import ./paragraph { Look }
 
+const scrollbar_columns = 1
 const notice_style = Style { color: :yellow }
 
 // This runs again after every key or timer, so it changes the state only inside a handler.
@@ -18,6 +19,7 @@ pub fn show(edit state: App) {
   foot(state, shortcuts)
   listen(edit state, shortcuts)
   if ui.is_pressed(:char('q')) { ui.quit() }
+  if state.shows_help { help(edit state) }
 }
 
 fn heading(state: App) {
@@ -41,6 +43,11 @@ fn workspace(state: App, max_rows: Size) {
       pair_board.show(state, max_rows)
       live_proof(state, pair_board.affected(state))
     }
+    :guides => {
+      board.show_guides(state, max_rows)
+      live_proof(state, Set())
+    }
+    :proof => full_proof(state)
   }
 }
 
@@ -63,6 +70,36 @@ fn live_proof(state: App, chosen: Set<List<Char>>) {
   })
 }
 
+fn full_proof(state: App) {
+  ui.with_size((columns, _) => {
+    face = state.font.value
+    look = Look { zoom: state.zoom, chosen: Set() }
+    lines = paragraph.sample_lines(face, columns - scrollbar_columns, look.zoom)
+    ui.scroll_list("proof", lines.size, at => {
+      rows = paragraph.height(face, lines[at], look.zoom)
+      ui.canvas(
+        height: :fixed(rows),
+        (edit frame) => paragraph.draw(edit frame, face, lines[at..at + 1], look),
+      )
+    })
+  })
+}
+
+fn help(edit state: App) {
+  ui.dialog("help", "Keys", width: :fixed(48), () => {
+    for shortcut in keys.of_screen(state.screen) + keys.everywhere {
+      ui.styled_text([
+        Run { text: shortcut.label.pad_end(9), style: Style { bold: true } },
+        Run { text: shortcut.help },
+      ])
+    }
+
+    if [tui.Key.escape, :enter, :char('?'), :char('q')].any(key => ui.is_pressed(key)) {
+      state.perform(:switch_help)
+    }
+  })
+}
+
 fn prompt(edit state: App, question: Question) {
   if not state.notice.is_empty() { ui.label(state.notice, style: notice_style) }
   ui.row(gap: 1, () => {
@@ -70,6 +107,7 @@ fn prompt(edit state: App, question: Question) {
     if ui.text_input("answer", edit state.typed) { state.perform(:answer) }
   })
 
+  ui.autofocus("answer")
   if ui.is_pressed(:escape) { state.perform(:cancel) }
 }
 

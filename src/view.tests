@@ -15,7 +15,7 @@ fn screen_after(typed: Str) -> Text {
 
 test "the grid shows each guide" {
   screen = screen_after("")
-  expect ["ascent", "cap height", "x-height", "baseline", "descent"].all(
+  expect ["ascent", "cap-height", "x-height", "baseline", "descent"].all(
     name => screen.contains(name)
   )
 }
@@ -178,4 +178,34 @@ test "any pair can be kerned, and undo goes back to it" {
 test "with nothing drawn there are no pairs" {
   expect screen_after("2").contains("no pairs yet")
     and screen_after("2l").contains("Draw two letters of")
+}
+
+test "guides move, but don't cross" {
+  expect screen_after("3jjl").contains("x-height    6")
+  expect screen_after("3jjlll").contains("x-height    7")
+  expect screen_after("3jjlll").contains("The guides need")
+}
+
+test "a wider gap loosens an accepted suggestion" {
+  var state = kerning_t("T.")
+  expect press(edit state, "\r3kl2").contains("+0 accepted")
+}
+
+test "the proof screen scrolls to the end of the sample, and can edit it" {
+  var state = with_sample("{"bbbbbbbbbb ".repeat(9)}b")
+  expect not press(edit state, "4").contains("60 px")
+  expect press(edit state, "\x1b[F").contains("60 px")
+  expect press(edit state, "eb\re\x15q\r").contains(" 5 px") and state.font.sample == "q"
+  expect press(edit state, "\t").contains("Letter A")
+}
+
+test "the help lists the screen's keys, and takes no others" {
+  expect screen_after("?").contains("flip a pixel")
+    and screen_after("2?").contains("clear its adjustment")
+  expect screen_after("?+\x1b").contains("advance 5")
+    and not screen_after("??").contains("flip a pixel")
+}
+
+test "the hints fit on the screen" {
+  expect screen_after(each("1", "2", "3", "4")).contains("q quit")
 }
