@@ -206,8 +206,7 @@ fn App.answer(edit self, edit draft: Font, question: Question, answer: Str) {
 }
 
 fn part_name(word: Str) -> PartName {
-  PartName.of(word)
-    else fail Refusal { message: "A part's name is two or more of a-z, A-Z, 0-9, - and _" }
+  PartName.of(word) else fail Refusal { message: "That won't do: {names.part_name_rule}" }
 }
 
 // The glyphs to browse: the letters of the font and its sample, the parts, and the one that's open.

@@ -4,6 +4,8 @@ import unicode
 // Two characters at least, so that a part is never mistaken for a letter.
 pub type PartName = Text where it.size >= 2 and it.bytes.all(byte => is_name_byte(byte))
 
+pub const part_name_rule = "a part's name is two or more of a-z, A-Z, 0-9, - and _"
+
 fn is_name_byte(byte: u8) -> Bool { byte.is_letter() or byte.is_digit() or byte is '-' | '_' }
 
 // Whether a character can be seen when it stands alone.

@@ -1,0 +1,64 @@
+// A font as text that a person can read and edit. README.md describes the format.
+part font_reader
+
+import ./font { Conflict, Font, Letter, Pair, Reference, Sample }
+import ./guides { Guide }
+import ./ink { Coordinate, Distance, Pixel, Point }
+import ./names { Glyph, PartName }
+
+const signature = "fontbench 1"
+
+// Everything is in sorted order, so that two versions of a font make a short diff.
+pub fn write(face: Font) -> Text {
+  var out = "{signature}\n\n"
+  for guide in Guide.all { out.add("{guide.word} {face.guides.get(guide)}\n") }
+  out.add("sample {face.sample}\n")
+
+  for name in face.parts.keys().sorted() {
+    out.add("\npart {name}\n{picture(face.parts[name].value)}")
+  }
+
+  for char in face.letters.keys().sorted() { out.add(letter_text(char, face.letters[char].value)) }
+  if not face.kerning.is_empty() { out.add("\n") }
+  for pair in face.kerning.keys().sorted_by(pair => (pair.left, pair.right)) {
+    amount = match face.kerning[pair] {
+      :by_hand(columns) => "{columns}"
+      :suggested => "suggested // now {face.adjustment(pair)}"
+    }
+
+    out.add("kern {names.of_letter(pair.left)} {names.of_letter(pair.right)} {amount}\n")
+  }
+
+  out
+}
+
+fn letter_text(char: Char, letter: Letter) -> Text {
+  var out = "\nletter {names.of_letter(char)} "
+  match letter.body {
+    :drawn(pixels, advance) => out.add("advance {advance}\n{picture(pixels)}")
+    :based_on(base) => out.add("base {names.of_letter(base)}\n")
+  }
+
+  for used in letter.references {
+    out.add("  use {used.part} {used.anchor.name} {used.offset.x} {used.offset.y}\n")
+  }
+
+  out
+}
+
+// A picture starts at the origin's column, unless there's ink to the left of that.
+fn picture(pixels: Set<Pixel>) -> Text {
+  box = ink.bounds(ink.points(pixels)) else return ""
+  left = min(box.left, 0)
+  var out = "  pixels {left} {box.top}\n"
+  for y in reverse box.bottom..=box.top {
+    out.add("  ")
+    for x in left..=box.right {
+      out.push(if pixels.has(Pixel { x, y }) { '#' } else { '.' })
+    }
+
+    out.add("\n")
+  }
+
+  out
+}

@@ -1,0 +1,100 @@
+const small = """
+  fontbench 1
+
+  ascent 6
+  cap-height 4
+  x-height 3
+  descent 1
+  gap 1
+  sample Tȷ // j
+
+  part dot
+    pixels 0 0
+    #
+
+  letter U+0020 advance 2
+
+  letter T advance 4
+    pixels 0 3
+    ###
+    .#.
+    .#.
+    .#.
+
+  letter j base ȷ
+    use dot above 1 0
+
+  letter ȷ advance 2
+    pixels -1 1
+    .#
+    .#
+    #.
+
+  kern T j 0
+  kern T ȷ suggested // now 0
+
+  """
+
+test "a font is read as it's pictured, and written back the same" {
+  face = read(small)
+  expect face.shape('j').ink.map(point => (point.x, point.y)).sorted()
+    == [(-1, -1), (0, 0), (0, 1), (1, 3)]
+  expect face.guides.cap_height == 4 and face.sample == "Tȷ // j"
+  expect write(face) == small
+}
+
+test "comments, CR LF and a byte-order mark are allowed" {
+  expect read("\u{feff}{small}// The end\n".replace("\n", "\r\n")) == read(small)
+}
+
+test "a suggestion follows a picture that was edited in the file" {
+  face = read(small.replace("  .#.\n\n", "  ###\n\n"))
+  expect face.adjustment(Pair { left: 'T', right: 'ȷ' }) == 1
+}
+
+test "a mistake is refused, with its line" {
+  (lines, line_number, reason) = each(
+    ("color red", 2, "isn't a line"),
+    ("gap 0", 2, "the guides need"),
+    ("x-height 8", 2, "the guides need"),
+    ("gap 1\ngap 1", 3, "gap is given twice"),
+    ("sample a\tb", 2, "control character"),
+    ("letter a advance 1000", 2, "from -999 to 999"),
+    ("letter a advance -1", 2, "negative"),
+    ("letter ab advance 1", 2, "one letter"),
+    ("letter a advance 1\nletter U+61 advance 1", 3, "a is given twice"),
+    ("letter a base a", 2, "A base has to be"),
+    ("letter a base b\nletter b base a", 2, "A base has to be"),
+    ("letter a advance 1\nuse dot above 0 0", 2, "no part called dot"),
+    ("letter a advance 1\nuse dot beside 0 0", 3, "origin, above or below"),
+    ("letter a base b\npixels 0 0\n#", 4, "no pixels of its own"),
+    ("part x", 2, "two or more"),
+    ("part dot\nuse dot above 0 0", 3, "can't use another"),
+    ("part dot\n#", 3, "a picture begins"),
+    ("part dot\npixels 999 0\n##", 4, "more than 999"),
+    ("part dot\npixels 0 -999\n#\n#", 5, "more than 999"),
+    ("pixels 0 0", 2, "belongs under"),
+    ("kern a b 1\nkern a b suggested", 3, "the pair a b is given twice"),
+  )
+
+  expect read("{signature}\n{lines}") fails Invalid(e)
+    and e.line_number == line_number
+    and e.reason.contains(reason)
+}
+
+expect read(each("", "shopping list", "fontbench 2")) fails Invalid { line_number: 1, .. }
+
+test "any letter and any sample are read back" (char: Char, sample: Sample, pixel: Pixel) {
+  var face = Font.new()
+  face.sample = sample
+  face.set_letter(char, Letter.drawn(Set.of([pixel]), 1))
+  face.set_by_hand(Pair { left: char, right: char }, pixel.x)
+  expect read(write(face)) == face
+}
+
+test "a damaged font is refused, or else survives another save" (moves: List<(u8, u8)>) {
+  var lines = small.lines()
+  for (from, to) in moves.first_items(3) { lines[to % lines.size] = lines[from % lines.size] }
+  face = read(lines.join("\n")) catch _ { return }
+  expect read(write(face)) == face
+}
