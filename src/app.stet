@@ -78,6 +78,8 @@ type Version { font: Frozen<Font>, screen: Screen, glyph: Glyph, pair: Pair? }
 
 pub type App {
   pub readonly font: Frozen<Font>,
+  // Goes up whenever the font changes.
+  pub readonly revision: Int = 0,
   pub readonly screen: Screen = :drawing,
   pub readonly glyph: Glyph = :letter('A'),
   // A position in the open letter's references.
@@ -111,10 +113,22 @@ pub fn App.perform(edit self, action: Action) {
     return
   }
 
-  if action is :undo | :redo or draft == @font.value { return }
+  if action is not :undo | :redo and draft != @font.value { @record(draft) }
+}
+
+// Puts another font in place of this one, as a change that can be undone.
+pub fn App.replace_font(edit self, take face: Font) {
+  @record(face)
+  (@selected, @pen, @notice) = (none, :lifted, "")
+}
+
+pub fn App.tell(edit self, take notice: Text) { @notice = notice }
+
+fn App.record(edit self, take changed: Font) {
   @past.push(Version { font: @font, screen: @screen, glyph: @glyph, pair: @pair })
   @future.clear()
-  @font = Frozen.of(draft)
+  @font = Frozen.of(changed)
+  @revision += 1
 }
 
 fn App.apply(edit self, edit draft: Font, action: Action) {
@@ -179,6 +193,7 @@ fn App.apply(edit self, edit draft: Font, action: Action) {
 
 // Goes back or forward to a version, and returns the one that it leaves.
 fn App.restore(edit self, version: Version) -> Version {
+  @revision += 1
   @open(version.glyph)
   (@screen, @pair) = (version.screen, version.pair)
   Version { ..version, font: replace(edit @font, version.font) }

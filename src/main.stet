@@ -1,42 +1,115 @@
-// fontbench
+// fontbench FILE
 //
-// A workbench for drawing a pixel font.
+// A workbench for drawing a pixel font. The font is saved in FILE as it changes.
 import cli
 import io
 import screen_io { ScreenIo }
+import system
 import terminal
 import extra/term_ui as ui
+import extra/tui { Style }
 import ./app { App }
 import ./font { Font }
+import ./font_file
+import ./storage { Storage }
 import ./view
 
-// Draws a pixel font.
-data Options is cli.Cli {}
+// Draws a pixel font, and saves it in FILE as it changes. Press ? in the program for its keys.
+data Options { file: cli.File }
+
+Options is cli.Cli { file as "FILE" }
 
 // How long the program has to finish after a signal such as SIGTERM.
 const time_to_stop = 5s
+const save_interval = 1s
 
-// Takes over the terminal, runs the view until it ends, and then puts the terminal back.
-fn run_on_screen(edit app: App) -> ui.Ending {
+type Failure { message: LogLine }
+
+// Why the last save didn't work.
+type Trouble = changed_elsewhere | other(Text)
+
+// `saved_revision` is the app's revision that the file holds.
+type State { app: App, storage: Storage, saved_revision: Int = 0, trouble: Trouble? = none }
+
+fn State.is_saved(self) -> Bool { @app.revision == @saved_revision }
+
+fn open(path: Path) -> (Font, Storage) {
+  storage.open(path) catch e {
+    fail Failure {
+      message: match e {
+        io.Error(problem) => "can't read the font: {problem}"
+        font_file.Invalid(invalid) =>
+          "line {invalid.line_number}: {system.unquoted_line(invalid.reason)}"
+      },
+    }
+  }
+}
+
+// Drawing goes on after a failure, and the save is tried again.
+fn State.save(edit self, path: Path, overwrites: Bool = false) {
+  @storage.save(path, @app.font.value, overwrites) catch e {
+    @trouble = if e.reason is :changed { :changed_elsewhere } else { :other("{e}") }
+    return
+  }
+
+  (@saved_revision, @trouble) = (@app.revision, none)
+}
+
+fn State.reload(edit self, path: Path) {
+  (face, reopened) = open(path) catch failure { return @app.tell("{failure.message}") }
+  @app.replace_font(face)
+  (@storage, @saved_revision, @trouble) = (reopened, @app.revision, none)
+}
+
+fn keep_saved(path: Path, edit state: State) {
+  if not state.is_saved() and ui.every("save", save_interval) { state.save(path) }
+  trouble = state.trouble else return
+  warning = match trouble {
+    :changed_elsewhere => "the file was changed. Ctrl-S overwrites it, Ctrl-R loads it"
+    :other(reason) => reason
+  }
+
+  ui.label("Not saved: {warning}", style: Style { color: :red, bold: true })
+  if trouble is :changed_elsewhere {
+    if ui.is_pressed(:char('s'), mods: :ctrl) { state.save(path, overwrites: true) }
+    if ui.is_pressed(:char('r'), mods: :ctrl) { state.reload(path) }
+  }
+}
+
+fn run(file: cli.File) -> ui.Ending {
+  path = file.path()
+  name = Text(file.text())
+  (face, opened) = open(path)
+  var state = State { app: App.new(face), storage: opened }
+  options = ui.Options { uses_mouse: false, uses_alt: false }
   (ending, received) = terminal.full_screen(time_to_stop, screen => with ScreenIo = screen.io() {
-    ui.run(edit app, (edit draft, edit provider) => with ui.View = edit provider {
-      view.show(edit draft)
+    ui.run(edit state, options, (edit draft, edit provider) => with ui.View = edit provider {
+      view.show(edit draft.app, title: if draft.is_saved() { name } else { "* {name}" })
+      keep_saved(path, edit draft)
     })
-  })
+  }) catch e {
+    // The terminal may have failed after the maker had drawn something.
+    save_at_exit(path, edit state)
+    fail Failure { message: "can't use the terminal: {e}" }
+  }
 
   // If a signal stopped the program, it exits by that signal once main has returned.
   if received is some(signal) { Signals.exit_with_signal(signal) }
+  save_at_exit(path, edit state)
   ending
 }
 
-fn main() -> u8 {
-  _ = cli.read<Options>("fontbench") catch e { return cli.report(e) }
-  var app = App.new(Font.new())
-  ending = run_on_screen(edit app) catch e {
-    return io.report(1, "fontbench: can't use the terminal: {e}")
+fn save_at_exit(path: Path, edit state: State) {
+  if state.is_saved() { return }
+  state.storage.save(path, state.app.font.value) catch e {
+    Console.print(font_file.write(state.app.font.value))
+    fail Failure { message: "can't save the font, so it's printed above: {e}" }
   }
+}
 
-  // Save the user's work however it ended, but act on what they chose only after a quit.
+fn main() -> u8 {
+  options = cli.read<Options>("fontbench") catch e { return cli.report(e) }
+  ending = run(options.file) catch failure { return io.report(1, "fontbench: {failure.message}") }
   match ending {
     :quit => 0
     :interrupted => 130  // as a shell reports Ctrl-C

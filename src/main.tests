@@ -1,38 +1,150 @@
-// These tests run the real main on a fake terminal. Time is simulated, so waiting takes no time.
-import sockets { FakeSignals }
-import system { FakeEnv, FakeLog, FakeStdin, FakeStdout }
-import unix { FakeTerminal }
-
-with Env = FakeEnv.new(),
-  Log = FakeLog.new(),
-  Signals = FakeSignals.new(),
-  Stdin = FakeStdin { input: [], stays_open: true },
-  Stdout, Console = FakeStdout.new(),
-  Terminal = FakeTerminal.new()
-
-test "q quits, and the terminal is put back" {
-  // If the q were lost, the program would rightly keep running.
-  run_as_written()
-  Stdin.after(1s, "+")
-  Stdin.after(2s, "q")
-  expect main() == 0 and Terminal.mode is :normal
-  expect Stdout.out.contains("baseline")
+// These tests run the real main on a simulated machine and terminal.
+import extra/tui
+import server/scenarios {
+  HostProcess, becomes_true, read_file, run_command, set_disk_fault, start_command, wait,
+  write_file,
 }
 
-test "Ctrl-C isn't a success" {
-  run_as_written()
-  Stdin.after(1s, "\x03")
-  expect main() == 130
+const one_pixel = "letter A advance 5\n  pixels 0 0\n  #\n"
+const two_pixels = "letter A advance 5\n  pixels 0 0\n  ##\n"
+
+fn screen(program: HostProcess) -> Text {
+  var pane = tui.Pane.new(80, 24, 0)
+  _ = pane.push(program.terminal_output().bytes)
+  pane.frame(0).text()
 }
 
-test "the terminal is put back after SIGTERM" {
-  run_as_written()  // If the signal were lost, the program would rightly keep running.
-  Signals.after(1s, :term)
-  _ = main()
-  expect Terminal.mode is :normal and Signals.exit_signal == :term
+// Types the keys, and waits for the screen to show the text.
+fn press(program: HostProcess, keys: Str, expected: Str) {
+  program.type_text(keys)
+  expect becomes_true(3s, () => screen(program).contains(expected))
 }
 
-test "it says so if there's no terminal" {
-  Terminal.attached = false
-  expect main() == 1 and Log.lines.any(line => line.contains("can't use the terminal"))
+fn start() -> HostProcess {
+  program = start_command("tiny.font", has_terminal: true)
+  expect becomes_true(3s, () => screen(program).contains("baseline"))
+  program
+}
+
+fn saved() -> Text { read_file("tiny.font") else "" }
+
+fn quit(program: HostProcess) -> Int? {
+  program.type_text("q")
+  program.wait_for_exit(3s)
+}
+
+test "a font is saved as it's drawn, and opens again" with scenarios {
+  scenarios.run(main, autostart: false, () => {
+    first = start()
+    press(first, " ", "* tiny.font")
+    wait(2s)
+    expect saved().ends_with(one_pixel) and not screen(first).contains("* tiny.font")
+    first.signal(:kill)
+
+    second = start()
+    press(second, "l ", "██[]")
+    expect quit(second) == 0 and saved().ends_with(two_pixels)
+  })
+}
+
+test "the last change is saved after Ctrl-C or a signal" with scenarios {
+  scenarios.run(main, autostart: false, () => {
+    first = start()
+    first.type_text(" \x03")
+    expect first.wait_for_exit(3s) == 130 and saved().ends_with(one_pixel)
+
+    second = start()
+    press(second, "l ", "██[]")
+    second.signal(each(:term, :hup))
+    expect second.wait_for_exit(3s) is not none and saved().ends_with(two_pixels)
+  })
+}
+
+test "just looking doesn't rewrite the file" with scenarios {
+  scenarios.run(main, autostart: false, () => {
+    write_file("tiny.font", "fontbench 1\n// mine\n")
+    program = start()
+    press(program, "l.z3", "The gap is")
+    expect quit(program) == 0 and saved() == "fontbench 1\n// mine\n"
+  })
+}
+
+test "a file that isn't a font is left alone" with scenarios {
+  scenarios.run(main, autostart: false, () => {
+    write_file("tiny.font", "fontbench 1\nmilk\n")
+    result = run_command("tiny.font")
+    expect result.exit_code == 1 and saved() == "fontbench 1\nmilk\n"
+    expect result.stderr == "fontbench: line 2: this isn't a line that a font can have\n"
+  })
+}
+
+test "it says so if there's no terminal" with scenarios {
+  scenarios.run(main, autostart: false, () => {
+    result = run_command("tiny.font")
+    expect result.exit_code == 1 and result.stderr.contains("can't use the terminal")
+  })
+}
+
+test "of two copies that draw at once, one saves and the other asks" with scenarios {
+  scenarios.run(main, autostart: false, () => {
+    (first, second) = (start(), start())
+    first.type_text(" ")
+    second.type_text(" l ")
+    wait(3s)
+    (loser, kept, lost) = if screen(first).contains("Not saved") {
+      (first, two_pixels, one_pixel)
+    } else {
+      (second, one_pixel, two_pixels)
+    }
+
+    expect screen(loser).contains("the file was changed") and saved().ends_with(kept)
+    loser.type_text("\x13")
+    expect quit(loser) == 0 and saved().ends_with(lost)
+  })
+}
+
+test "a file that was edited elsewhere can be loaded, and that can be undone" with scenarios {
+  scenarios.run(main, autostart: false, () => {
+    program = start()
+    write_file("tiny.font", "fontbench 1\nletter A advance\n")
+    press(program, " ", "the file was changed")
+    press(program, "\x12", "line 2: this isn't")
+    write_file("tiny.font", "fontbench 1\nletter A advance 9\n")
+    press(program, "\x12", "advance 9")
+    press(program, "u", "advance 5")
+    expect quit(program) == 0 and saved().ends_with(one_pixel)
+  })
+}
+
+test "a full disk is reported, and the save is tried again" with scenarios {
+  scenarios.run(main, autostart: false, () => {
+    program = start()
+    set_disk_fault(:full)
+    press(program, " ", "Not saved")
+    set_disk_fault(:ok)
+    wait(2s)
+    expect saved().ends_with(one_pixel) and not screen(program).contains("Not saved")
+
+    set_disk_fault(:full)
+    press(program, "l ", "Not saved")
+    expect quit(program) == 1 and saved().ends_with(one_pixel)
+    expect program.terminal_output().contains("letter A advance 5")
+  })
+}
+
+test "whatever fails during a save, the file is the old font or the new one" with scenarios {
+  scenarios.run(main, autostart: false, () => {
+    before = font_file.write(font_file.read("fontbench 1\n{one_pixel}"))
+    write_file("tiny.font", before)
+    program = start()
+    simulate(() => {
+      program.type_text("l ")
+      wait(2s)
+    })
+
+    wait(5s)
+    is_running = program.wait_for_exit(1s) is none
+    expect saved() == before.replace(one_pixel, two_pixels)
+      or (saved() == before and not is_running)
+  })
 }

@@ -11,8 +11,12 @@ const scrollbar_columns = 1
 const notice_style = Style { color: :yellow }
 
 // This runs again after every key or timer, so it changes the state only inside a handler.
-pub fn show(edit state: App) {
-  heading(state)
+pub fn show(edit state: App, title: Str) {
+  ui.row(gap: 1, () => {
+    tabs(state)
+    ui.label(title, style: Style { dim: true }, align: :right, width: :fill)
+  })
+
   ui.with_size((_, rows) => workspace(state, max_rows: rows * 2 / 3))
   shortcuts = keys.of_screen(state.screen) + keys.everywhere
   if state.question is some(question) { return prompt(edit state, question) }
@@ -22,7 +26,7 @@ pub fn show(edit state: App) {
   if state.shows_help { help(edit state) }
 }
 
-fn heading(state: App) {
+fn tabs(state: App) {
   ui.styled_text(
     runs: Screen.all.map(screen => Run {
       text: " {Int(screen) + 1} {screen.title} ",

@@ -5,7 +5,9 @@ import ./font { Font }
 fn press(edit state: App, typed: Str) -> Text {
   var session = ui.Session.new((80, 24))
   session.send_keys(typed, uses_alt: false)
-  session.render((edit provider) => with ui.View = edit provider { show(edit state) }).text()
+  session
+    .render((edit provider) => with ui.View = edit provider { show(edit state, "tiny.font") })
+    .text()
 }
 
 fn screen_after(typed: Str) -> Text {

@@ -1,0 +1,33 @@
+// The font's file. It's readable text, so the maker may change it in an editor while it's open
+// here.
+import file_changes
+import io
+import ./font { Font }
+import ./font_file
+
+pub type Storage {
+  // What the file held when it was last read or written, or none if it was missing.
+  known: List<u8>?,
+  // A save that reports a failure may have reached the file all the same.
+  attempted: List<u8>? = none,
+}
+
+// A file that's missing or blank holds a new font.
+pub fn open(path: Path) -> (Font, Storage) {
+  known = file_changes.snapshot(path).bytes
+  text = (known else []).utf8() else fail io.error(path, :not_utf8)
+  (if text.is_blank() { Font.new() } else { font_file.read(text) }, Storage { known })
+}
+
+// Replaces the whole file or none of it. If something else has changed the file, this fails with
+// `changed` unless it's told to overwrite that.
+pub fn Storage.save(edit self, path: Path, face: Font, overwrites: Bool = false) {
+  found = file_changes.snapshot(path)
+  is_ours = found.bytes == @known or (@attempted is not none and found.bytes == @attempted)
+  if not (is_ours or overwrites) { fail io.error(path, :changed) }
+
+  contents = font_file.write(face).into_bytes()
+  (@known, @attempted) = (found.bytes, contents)
+  found.replace_if_unchanged(path, contents)
+  (@known, @attempted) = (contents, none)
+}
