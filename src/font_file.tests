@@ -1,3 +1,5 @@
+import ./typeset
+
 const small = """
   fontbench 1
 
@@ -97,4 +99,13 @@ test "a damaged font is refused, or else survives another save" (moves: List<(u8
   for (from, to) in moves.first_items(3) { lines[to % lines.size] = lines[from % lines.size] }
   face = read(lines.join("\n")) catch _ { return }
   expect read(write(face)) == face
+}
+
+const pocket: [u8] = embed "../examples/pocket.font"
+
+test "the example is as the program would save it, and no letters touch in its sample" {
+  face = read(pocket.utf8_lossy())
+  expect write(face).bytes == pocket
+  expect face.sample.char_list().all(char => face.letters.has(char))
+  expect typeset.touching(typeset.set_line(face, face.sample.char_list()).ink()).is_empty()
 }
