@@ -1,5 +1,7 @@
 // A Session runs the view with no terminal.
 import ./font { Font }
+import ./font_file
+import ./typeset
 
 // Returns the text on an 80 by 24 screen after these keys are typed.
 fn press(edit state: App, typed: Str) -> Text {
@@ -210,4 +212,48 @@ test "the help lists the screen's keys, and takes no others" {
 
 test "the hints fit on the screen" {
   expect screen_after(each("1", "2", "3", "4")).contains("q quit")
+}
+
+const moves: List<Text> = [
+  "1 ", "1p", "1h", "1j", "1k", "1l", "1H", "1J", "1K", "1L", "1-", "1+", "1f", "1.", "1,", "1D",
+  "1n", "1m", "1x", "1o", "1gT\r", "1g.\r", "1gé\r", "1gdot\r", "1rdot\r", "1a\x15T dot\r",
+  "1a\x15. acute\r", "2j", "2k", "2h", "2l", "2\r", "2A", "2x", "3j", "3h", "3l", "4", "u", "U",
+  "z", "?",
+]
+
+fn hand_adjustments(face: Font) -> Map<font.Pair, font.Kerning> {
+  face.kerning.filter((_, kerning) => kerning is :by_hand(_))
+}
+
+test "the rules hold through any session, on a screen of any size" (
+  picks: List<u8>,
+  size: (u8, u8),
+) {
+  set_time_limit(120s)
+  var state = App.new(kerning_t("T.Té.T").font.value)
+  var session = ui.Session.new((size.0 % 100, size.1 % 30))
+  first = copy state.font.value
+  for pick in picks.first_items(25) {
+    typed = moves[pick % moves.size]
+    by_hand = hand_adjustments(state.font.value)
+
+    // A refused answer leaves its question open, and the help stays open too.
+    session.send_keys(typed)
+    _ = session.render((edit provider) => with ui.View = edit provider { show(edit state, "") })
+    if state.question is not none or state.shows_help { session.send_keys("\x1b") }
+
+    face = state.font.value
+    expect font_file.read(font_file.write(face)) == face
+    if typed is not "2h" | "2l" | "2x" | "u" | "U" { expect hand_adjustments(face) == by_hand }
+    for pair, kerning in face.kerning {
+      line = typeset.set_line(face, [pair.left, pair.right])
+      expect kerning is :by_hand(_) or typeset.touching(line.ink()).is_empty()
+    }
+  }
+
+  last = copy state.font.value
+  for _ in 0..state.revision { state.perform(:undo) }
+  expect state.font.value == first
+  while state.font.value != last and not state.notice.contains("redo") { state.perform(:redo) }
+  expect state.font.value == last
 }
