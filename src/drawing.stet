@@ -68,6 +68,7 @@ fn App.delete(edit self, edit draft: Font) {
     :part(name) => draft.remove_part(name)
   }
 
+  if @font.has(@glyph) { @notice = "Deleted {@glyph.word()}. Press u to undo" }
   (@selected, @pen) = (none, :lifted)
 }
 

@@ -15,7 +15,14 @@ pub table Source | texture: Str | style: Style {
   touching       | "╳╳"         | Style { color: :red, reverse: true }
 }
 
-pub data Scene { guides: Guides, ink: Map<Point, Source>, advance: Int?, cursor: Pixel? }
+// If the scene is too wide for the screen, it scrolls toward the column `center`.
+pub data Scene {
+  guides: Guides,
+  ink: Map<Point, Source>,
+  advance: Int?,
+  cursor: Pixel?,
+  center: Int = 0,
+}
 
 // Returns the lowest and highest rows that have a guide or ink.
 pub fn Scene.row_span(self) -> (Int, Int) {
@@ -51,6 +58,10 @@ fn Scene.cell(self, point: Point) -> (Str, Style) {
 pub fn draw(edit frame: Frame, scene: Scene) {
   columns = (frame.columns - label_columns) / 2
   var left = -margin_pixels, top = scene.row_span().1
+  if scene.advance is some(end) {
+    left = max(left, min(scene.center - columns / 2, end + 1 - columns))
+  }
+
   if scene.cursor is some(cursor) {
     left = min(max(left, cursor.x - columns + 1), cursor.x)
     top = max(min(top, cursor.y + frame.rows - 1), cursor.y)

@@ -31,7 +31,13 @@ fn scene_of(face: Font, pair: Pair) -> Scene {
   var sources =
     Map.of(placed, ((point, at)) => (point, if at == 0 { Source.own } else { Source.borrowed }))
   for point in typeset.touching(placed) { sources[point] = :touching }
-  Scene { guides: face.guides, ink: sources, advance: line.width, cursor: none }
+  Scene {
+    guides: face.guides,
+    ink: sources,
+    advance: line.width,
+    cursor: none,
+    center: line.origins[1],
+  }
 }
 
 fn columns(pair: Str, suggested: Str, in_use: Str) -> Text {

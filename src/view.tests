@@ -257,3 +257,12 @@ test "the rules hold through any session, on a screen of any size" (
   while state.font.value != last and not state.notice.contains("redo") { state.perform(:redo) }
   expect state.font.value == last
 }
+
+test "a pair that's wider than the grid shows its facing edges" {
+  var state = with_sample("AA")
+  expect press(edit state, " {"l".repeat(30)} f2").contains("██▁▁▒▒")
+}
+
+test "a deletion says how to take it back" {
+  expect screen_after(" D").contains("Deleted A. Press u")
+}
