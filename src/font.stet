@@ -77,6 +77,11 @@ pub fn Font.letter_or_blank(self, char: Char) -> Letter {
 }
 
 pub fn Font.set_letter(edit self, char: Char, take letter: Letter) {
+  // A drawn letter is always accepted, as long as its parts exist.
+  claim if (old letter).body is :drawn(_, _) {
+    succeeds == every reference in (old letter).references { (old @parts).has(reference.part) }
+  }
+
   claim if succeeds {
     @letters.get(char) is some(stored) and identical(stored.value, old letter)
   }
