@@ -3,6 +3,10 @@
 ## Open questions
 - Do pixels that meet only at a corner "touch"? I took it that they do.
 - Should a suggestion apply by itself? I took it that the maker accepts it first.
+- How far does rule 1 reach past the pair? An adjustment belongs to a pair, whatever is around it. A
+  suggestion allows for a third letter that's suggested, unadjusted or kerned by hand. But a third
+  letter whose own ink overhangs its neighbor, or one pulled in by several hand adjustments in a row,
+  can still meet a letter two or more places away. The proof shows those pixels in red.
 - The spec gives no sizes. Positions, advances, guides and hand adjustments stop at 999 pixels either
   way, since a letter is saved as a picture with a character for every cell.
 
@@ -13,3 +17,23 @@
 4. A proof line is exactly as wide as its letters' advances plus its pair adjustments.
 5. A letter never loses the base or a part that it's built from.
 6. The font that I open is the font that I saved, and a file that can't be read is left alone.
+
+## Other rules
+- A suggestion is the tightest adjustment that leaves the font's gap between the facing edges and keeps
+  each letter short of the other's middle column. It may be positive.
+- Letters with no facing edges are never pulled closer.
+- Accepting all suggestions covers the listed pairs, apart from those whose suggestion is 0.
+- The listed pairs are the sample's drawn neighbors, without spaces, and then any other kerned pair.
+- An adjustment of 0 by hand counts as set. Adjusting an accepted suggestion makes it one by hand.
+- Deleting a letter keeps its pairs' adjustments.
+- A base is a drawn letter, which may use parts. It can't be an accented form, and a part can't use a part.
+- An accented form has no pixels or advance of its own. Building one replaces what the letter had.
+- A mark above leaves one blank row, a mark below leaves none, and several marks stack.
+- Twelve common marks get a first drawing when an accented form names one that the font lacks.
+- An accented i or j is offered ı or ȷ as its base, if the font has it.
+- A letter that isn't drawn shows as an empty box, and a space as a blank, each as wide as the x-height.
+- Proof lines break to fit the screen. The space at a break, and its adjustments, count in neither line.
+- What's typed at a prompt is composed (NFC), so e and a combining acute mean é.
+- A missing or blank file is a new font. Nothing is written until the font changes.
+- If something else has changed the file, it isn't saved over until Ctrl-S. Ctrl-R loads it instead.
+- If the last save fails at exit, the font is printed and the exit code is 1. Ctrl-C saves too.
