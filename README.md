@@ -59,8 +59,8 @@ type `g`, `ê`, Enter, `a` and Enter to build an ê.
 ## What's proved
 For every font and every line:
 - The two letters of a pair that takes its suggestion don't touch, even at a corner. Nor do letters
-  touch across others, where each pair between them takes its suggestion, or has no adjustment and no
-  ink outside its advances.
+  touch across others, where each pair between them takes its suggestion, or has no adjustment and
+  keeps its ink within advances of 1 or more.
 - Accepting suggestions changes no adjustment that was set by hand, and a line uses that number.
 - An accented form has its base's current advance and all of its base's current pixels. Where its
   marks go is only tested.

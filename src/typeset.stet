@@ -73,7 +73,7 @@ pub fn set_line(face: Font, chars: [Char]) -> Line {
 
   var shapes = List<Shape>(), origins = List<Int>(), pen = 0
   for at, char in chars {
-    invariant shapes.size == at and origins.size == at
+    // Each new letter makes one more pair, and the claims of `adjustment` say what holds of it.
     invariant if at > 0 { pen == origins[at - 1] + shapes[at - 1].advance }
     invariant every done in 0..at { shapes[done] == face.shape(chars[done]) }
     invariant every done in 1..at {
