@@ -70,6 +70,8 @@ test "a mistake is refused, with its line" {
     ("letter a advance 1\nuse dot above 0 0", 2, "no part called dot"),
     ("letter a advance 1\nuse dot beside 0 0", 3, "origin, above or below"),
     ("letter a base b\npixels 0 0\n#", 4, "no pixels of its own"),
+    ("part gap\ngap 1\npart gap", 4, "gap is given twice"),
+    ("sample a\nsample b", 3, "the sample is given twice"),
     ("part x", 2, "two or more"),
     ("part dot\nuse dot above 0 0", 3, "can't use another"),
     ("part dot\n#", 3, "a picture begins"),
@@ -92,6 +94,25 @@ test "any letter and any sample are read back" (char: Char, sample: Sample, pixe
   face.set_letter(char, Letter.drawn(Set.of([pixel]), 1))
   face.set_by_hand(Pair { left: char, right: char }, pixel.x)
   expect read(write(face)) == face
+}
+
+fn font_with_part(name: PartName) -> Font {
+  var face = Font.new()
+  face.set_part(name, Set.of([Pixel { x: 0, y: 0 }]))
+  face.set_letter('a', Letter {
+    body: :drawn(Set(), 1),
+    references: [Reference { part: name, anchor: :origin }],
+  })
+
+  face
+}
+
+test "a part may be named by any word that the format uses" {
+  words = Set.of(small.words().filter_map(word => PartName.of(word)))
+  expect Guide.all.all(guide => words.has(guide.word))
+  for name in words {
+    expect read(write(font_with_part(name))) == font_with_part(name)
+  }
 }
 
 test "a damaged font is refused, or else survives another save" (moves: List<(u8, u8)>) {

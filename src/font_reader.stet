@@ -11,13 +11,26 @@ data Problem { reason: Text }
 // starts.
 data Entry { line_number: Int, glyph: Glyph, letter: Letter, next_row: Point? = none }
 
+// What a file may give only once. Each kind is a case of its own, since a part may have any name,
+// even that of a guide.
+type Subject = sample | guide(Guide) | glyph(Glyph) | pair(Pair)
+
+fn Subject.words(self) -> Text {
+  match self {
+    :sample => "the sample"
+    :guide(guide) => guide.word
+    :glyph(glyph) => glyph.word()
+    :pair(pair) => "the pair {names.of_letter(pair.left)} {names.of_letter(pair.right)}"
+  }
+}
+
 // Entries join the font only at the end, since one may use another that comes later.
 type Reader {
   face: Font = Font.new(),
   entries: List<Entry> = [],
   guide_values: Map<Guide, Int> = Map(),
   last_guide_line: Int = 1,
-  defined: Set<Text> = Set(),
+  defined: Set<Subject> = Set(),
 }
 
 pub fn read(text: Str) -> Font {
@@ -49,14 +62,14 @@ fn letter_named(word: Str) -> Char {
 
 fn part_named(word: Str) -> PartName { PartName.of(word) else fail problem(names.part_name_rule) }
 
-fn Reader.define(edit self, what: Str) {
-  if not @defined.add(what) { fail problem("{what} is given twice") }
+fn Reader.define(edit self, subject: Subject) {
+  if not @defined.add(subject) { fail problem("{subject.words()} is given twice") }
 }
 
 fn Reader.read_line(edit self, line: Str, line_number: Int) {
   // The sample is the rest of its line, even if that looks like a comment.
   if line.trim_start().cut(' ') is ("sample", rest) {
-    @define("the sample")
+    @define(:sample)
     @face.sample = Sample.of(rest else "") else fail problem("the sample has a control character")
     return
   }
@@ -85,7 +98,7 @@ fn Reader.read_line(edit self, line: Str, line_number: Int) {
     })
     ["kern", left, right, amount] => @read_kerning(letter_named(left), letter_named(right), amount)
     [word, amount] if Guide.all.first_where(each => each.word == word) is some(guide) => {
-      @define(word)
+      @define(:guide(guide))
       @guide_values[guide] = coordinate(amount)
       @last_guide_line = line_number
     }
@@ -94,7 +107,7 @@ fn Reader.read_line(edit self, line: Str, line_number: Int) {
 }
 
 fn Reader.begin(edit self, line_number: Int, take glyph: Glyph, take letter: Letter) {
-  @define(glyph.word())
+  @define(:glyph(glyph))
   @entries.push(Entry { line_number, glyph, letter })
 }
 
@@ -123,8 +136,8 @@ fn Entry.add_reference(edit self, take reference: Reference) {
 }
 
 fn Reader.read_kerning(edit self, left: Char, right: Char, amount: Str) {
-  @define("the pair {names.of_letter(left)} {names.of_letter(right)}")
   pair = Pair { left, right }
+  @define(:pair(pair))
   if amount == "suggested" {
     @face.accept_suggestions([pair])
   } else {

@@ -47,6 +47,18 @@ test "a font is saved as it's drawn, and opens again" with scenarios {
   })
 }
 
+test "a font with a part called descent opens again" with scenarios {
+  scenarios.run(main, autostart: false, () => {
+    first = start()
+    press(first, "gdescent\r ", "Part descent")
+    expect quit(first) == 0
+
+    second = start()
+    press(second, "gdescent\rl", "██[]")
+    expect quit(second) == 0
+  })
+}
+
 test "the last change is saved after Ctrl-C or a signal" with scenarios {
   scenarios.run(main, autostart: false, () => {
     first = start()
