@@ -1,3 +1,5 @@
+import random
+import ./random_fonts { Palette }
 import ./typeset
 
 const small = """
@@ -113,6 +115,46 @@ test "a part may be named by any word that the format uses" {
   for name in words {
     expect read(write(font_with_part(name))) == font_with_part(name)
   }
+}
+
+// Characters that mean something in the format, or that an editor or a reader might change.
+const awkward_chars = "#./-+0U \t\n\r\u{0}\u{85}\u{a0}\u{301}\u{2028}\u{212b}\u{feff}é😀"
+const name_chars = "abzAZU019-_"
+
+test "a whole font is read back, whatever its letters and parts are called" (
+  seed: u64,
+  any_char: Char,
+) {
+  var dice = random.new(seed)
+  words = small.words().filter_map(word => PartName.of(word))
+  for _ in 0..10 {
+    spelled = dice.sample(name_chars.char_list(), dice.between(2, 4)).map(char => "{char}").join("")
+    face = random_fonts.any_font(edit dice, Palette {
+      chars: dice.sample(awkward_chars.char_list(), 6) + [any_char],
+      part_names: dice.sample(words, 4) + [PartName.of(spelled) else panic("it's a name")],
+      overhang: random_fonts.pick(edit dice, [0, 3, 40]),
+      tightest: random_fonts.pick(edit dice, [2, ink.reach]),
+    })
+
+    // The second text shows that each suggestion is as it was too, though the order has changed.
+    reopened = read(write(face))
+    expect reopened == face and write(reopened) == write(face)
+  }
+}
+
+test "a font with every number at its limit is read back" {
+  limit: Coordinate = each(-ink.reach, ink.reach)
+  corner = Pixel { x: limit, y: each(-ink.reach, ink.reach) }
+  var face = Font.new()
+  face.guides = guides.from_values(_ => ink.reach) else panic("equal heights are allowed")
+  face.set_part("dot", Set.of([corner]))
+  face.set_letter('a', Letter {
+    body: :drawn(Set.of([corner]), ink.reach),
+    references: [Reference { part: "dot", anchor: :below, offset: corner }],
+  })
+
+  face.set_by_hand(Pair { left: 'a', right: 'a' }, limit)
+  expect read(write(face)) == face
 }
 
 test "a damaged font is refused, or else survives another save" (moves: List<(u8, u8)>) {

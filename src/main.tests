@@ -90,6 +90,16 @@ test "a file that isn't a font is left alone" with scenarios {
   })
 }
 
+test "a file that isn't UTF-8 is left alone" with scenarios {
+  scenarios.run(main, autostart: false, () => {
+    latin_1 = concat(["fontbench 1\nsample caf", [0xe9]])
+    write_file("tiny.font", latin_1)
+    result = run_command("tiny.font")
+    expect result.exit_code == 1 and result.stderr.contains("can't read the font")
+    expect scenarios.read_file_bytes("tiny.font") == latin_1
+  })
+}
+
 test "it says so if there's no terminal" with scenarios {
   scenarios.run(main, autostart: false, () => {
     result = run_command("tiny.font")
