@@ -8,6 +8,7 @@ import ./guides { Guide }
 import ./ink { Coordinate, Distance, Pixel }
 import ./names { Glyph, PartName }
 import ./raster { Zoom }
+import ./spacer { Spacer }
 
 pub table Direction | step: Pixel {
   left              | Pixel { x: -1, y: 0 }

@@ -5,7 +5,6 @@ part kerning
 import ./guides { Guides }
 import ./ink { Coordinate, Distance, Pixel, Point, Shape }
 import ./names { Glyph, PartName }
-import ./spacing
 
 // Where a part goes. `above` and `below` center it on the ink that's already there, so that a mark
 // keeps its place when the letter under it is redrawn.

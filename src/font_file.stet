@@ -5,6 +5,7 @@ import ./font { Conflict, Font, Letter, Pair, Reference, Sample }
 import ./guides { Guide }
 import ./ink { Coordinate, Distance, Pixel, Point }
 import ./names { Glyph, PartName }
+import ./spacer { Spacer }
 
 const signature = "fontbench 1"
 
@@ -20,10 +21,11 @@ pub fn write(face: Font) -> Text {
 
   for char in face.letters.keys().sorted() { out.add(letter_text(char, face.letters[char].value)) }
   if not face.kerning.is_empty() { out.add("\n") }
+  spacer = Spacer(face)
   for pair in face.kerning.keys().sorted_by(pair => (pair.left, pair.right)) {
     amount = match face.kerning[pair] {
       :by_hand(columns) => "{columns}"
-      :suggested => "suggested // now {face.adjustment(pair)}"
+      :suggested => "suggested // now {spacer.adjustment(pair)}"
     }
 
     out.add("kern {names.of_letter(pair.left)} {names.of_letter(pair.right)} {amount}\n")

@@ -53,7 +53,7 @@ test "comments, CR LF and a byte-order mark are allowed" {
 
 test "a suggestion follows a picture that was edited in the file" {
   face = read(small.replace("  .#.\n\n", "  ###\n\n"))
-  expect face.adjustment(Pair { left: 'T', right: 'ȷ' }) == 1
+  expect Spacer(face).adjustment(Pair { left: 'T', right: 'ȷ' }) == 1
 }
 
 test "a mistake is refused, with its line" {
@@ -170,5 +170,5 @@ test "the example is as the program would save it, and no letters touch in its s
   face = read(pocket.utf8_lossy())
   expect write(face).bytes == pocket
   expect face.sample.char_list().all(char => face.letters.has(char))
-  expect typeset.touching(typeset.set_line(face, face.sample.char_list()).ink()).is_empty()
+  expect typeset.touching(typeset.set_line(Spacer(face), face.sample.char_list()).ink()).is_empty()
 }

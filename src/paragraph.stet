@@ -3,6 +3,7 @@ import extra/tui { Frame, Style }
 import ./font { Font }
 import ./ink { Point }
 import ./raster { Tone, Zoom }
+import ./spacer { Spacer }
 import ./typeset { Line }
 
 const width_columns = 8  // Room at the right for a line's width.
@@ -12,8 +13,8 @@ const indent_pixels = 2  // Room at the left for ink that hangs back from the fi
 pub data Look { zoom: Zoom, chosen: Set<List<Char>> }
 
 // Breaks the font's sample into lines that fit in this many columns.
-pub fn sample_lines(face: Font, columns: Int, zoom: Zoom) -> List<Line> {
-  typeset.wrap(face, face.sample, (columns - width_columns) * zoom.across - indent_pixels)
+pub fn sample_lines(spacer: Spacer, columns: Int, zoom: Zoom) -> List<Line> {
+  typeset.wrap(spacer, spacer.face.sample, (columns - width_columns) * zoom.across - indent_pixels)
 }
 
 // Returns whether each of these letters is picked out.

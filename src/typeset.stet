@@ -1,6 +1,7 @@
 // Sets text in a font: where each letter goes, and where the lines break.
 import ./font { Font, Pair }
 import ./ink { Point, Shape }
+import ./spacer { Spacer }
 import ./spacing
 
 // `origins` has the column of each letter's origin. Only `set_line` makes one.
@@ -17,8 +18,8 @@ spec fn advances(face: Font, chars: [Char], count: Int) -> Int {
 }
 
 // The adjustments between the first `count` letters.
-spec fn adjustments(face: Font, chars: [Char], count: Int) -> Int {
-  range_list(1, count).sum(at => face.adjustment(Pair { left: chars[at - 1], right: chars[at] }))
+spec fn adjustments(spacer: Spacer, chars: [Char], count: Int) -> Int {
+  range_list(1, count).sum(at => spacer.adjustment(Pair { left: chars[at - 1], right: chars[at] }))
 }
 
 spec fn pair_before(chars: [Char], at: Int) -> Pair {
@@ -43,16 +44,17 @@ spec fn is_automatic_at(face: Font, chars: [Char], shapes: [Shape], at: Int) -> 
   is_within_advance(shapes[at - 1]) and is_within_advance(shapes[at])
 }
 
-pub fn set_line(face: Font, chars: [Char]) -> Line {
+pub fn set_line(spacer: Spacer, chars: [Char]) -> Line {
+  spec face = spacer.face
   claim result.chars == chars
     and result.origins.size == chars.size
     and result.shapes.size == chars.size
   claim every at in 0..chars.size { result.shapes[at] == face.shape(chars[at]) }
-  claim result.width == advances(face, chars, chars.size) + adjustments(face, chars, chars.size)
+  claim result.width == advances(face, chars, chars.size) + adjustments(spacer, chars, chars.size)
 
   // The letters are drawn where that same sum puts them.
   claim every at in 0..chars.size {
-    result.origins[at] == advances(face, chars, at) + adjustments(face, chars, at + 1)
+    result.origins[at] == advances(face, chars, at) + adjustments(spacer, chars, at + 1)
   }
 
   // The two letters of a pair that takes its suggestion don't touch.
@@ -87,10 +89,10 @@ pub fn set_line(face: Font, chars: [Char]) -> Line {
     }
 
     if at > 0 {
-      pen += face.adjustment(Pair { left: chars[at - 1], right: char })
+      pen += spacer.adjustment(Pair { left: chars[at - 1], right: char })
     }
 
-    shape = face.shape(char)
+    shape = spacer.face.shape(char)
     origins.push(pen)
     pen += shape.advance
     shapes.push(shape)
@@ -125,14 +127,14 @@ proof fn apart_if_sides_are_kept(shapes: [Shape], origins: [Int], first: Int, la
 
 // Returns where the line that begins at `start` ends. That's at a space if it can be, and it's
 // after one letter at least, however wide that is.
-fn line_end(face: Font, chars: [Char], start: Size, max_width: Int) -> Size {
+fn line_end(spacer: Spacer, chars: [Char], start: Size, max_width: Int) -> Size {
   var width = 0, last_space: Size? = none
   for at in start..chars.size {
     if at > start {
-      width += face.adjustment(Pair { left: chars[at - 1], right: chars[at] })
+      width += spacer.adjustment(Pair { left: chars[at - 1], right: chars[at] })
     }
 
-    width += face.shape(chars[at]).advance
+    width += spacer.face.shape(chars[at]).advance
     if at > start and chars[at] == ' ' { last_space = at }
     if at > start and width > max_width { return last_space else at }
   }
@@ -141,12 +143,12 @@ fn line_end(face: Font, chars: [Char], start: Size, max_width: Int) -> Size {
 }
 
 // Breaks text into lines of at most `max_width`. The space at a break belongs to neither line.
-pub fn wrap(face: Font, text: Str, max_width: Int) -> List<Line> {
+pub fn wrap(spacer: Spacer, text: Str, max_width: Int) -> List<Line> {
   chars = text.char_list()
   var lines = List<Line>(), start: Size = 0
   while start < chars.size {
-    end = line_end(face, chars, start, max_width)
-    lines.push(set_line(face, chars[start..end]))
+    end = line_end(spacer, chars, start, max_width)
+    lines.push(set_line(spacer, chars[start..end]))
     start = if chars.get(end) == ' ' { end + 1 } else { end }
   }
 

@@ -14,16 +14,16 @@ fn small_font() -> Font {
 fn Line.text(self) -> Text { @chars.map(char => "{char}").join("") }
 
 fn wrapped(text: Str, max_width: Int) -> List<(Text, Int)> {
-  wrap(small_font(), text, max_width).map(line => (line.text(), line.width))
+  wrap(Spacer(small_font()), text, max_width).map(line => (line.text(), line.width))
 }
 
 test "a pair's adjustment moves its right letter, and all that follow" {
-  line = set_line(small_font(), "abba".char_list())
+  line = set_line(Spacer(small_font()), "abba".char_list())
   expect line.origins == [0, 3, 6, 9] and line.width == 13
 }
 
 test "a letter that isn't drawn still takes room" {
-  expect set_line(small_font(), "a?a".char_list()).origins == [0, 4, 9]
+  expect set_line(Spacer(small_font()), "a?a".char_list()).origins == [0, 4, 9]
 }
 
 test "the space at a break, and its adjustment, are in neither line" {
@@ -40,7 +40,7 @@ test "a word that's too long is split, and no pair reaches across the split" {
 
 test "wrapping loses no letter, and each line fits" (picks: List<u8>, max_width: u8) {
   text = picks.map(pick => ["a", "b", " "][pick % 3]).join("")
-  lines = wrap(small_font(), text, max_width)
+  lines = wrap(Spacer(small_font()), text, max_width)
   expect lines.map(line => line.text()).join("").replace(" ", "") == text.replace(" ", "")
   for line in lines {
     shown = line.text()
