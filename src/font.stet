@@ -214,6 +214,16 @@ pub fn Font.shape(self, char: Char) -> Shape {
   Shape { ink: @with_references(body.ink, letter.references), advance: body.advance }
 }
 
+// Returns a shape's advance, without the work of finding its ink.
+pub fn Font.advance(self, char: Char) -> Distance {
+  claim result == @shape(char).advance
+
+  letter = @letters.get(char) else return @guides.x_height
+  drawn = if letter.base() is some(base) { @letters[base] } else { letter }
+  :drawn(_, advance) = drawn.body else panic("a base is always drawn")
+  advance
+}
+
 // In any font, whatever was changed to make it, an accented form is its base as that is now, and
 // then its marks.
 pub proof fn accented_form_follows_base(face: Font, char: Char, base: Char) {

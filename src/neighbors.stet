@@ -1,0 +1,83 @@
+// Finds where other letters' ink can be around a letter, in any text at all.
+//
+// Ink gets there by hanging over its own letter's advance, or by an adjustment that was set by
+// hand, and it may pass over several narrow letters on the way.
+import ./font { Font }
+import ./outline { Outline, Side }
+
+// If ink is still advancing after it has been carried over this many letters, it's taken to have no
+// limit. That's so if adjustments by hand can make a line run backward.
+const max_rounds = 32
+
+// The letters beyond one side of a pair. Their ink is within `anywhere` at any letter, apart from
+// what `by_hand` adds for that letter.
+pub type Neighbors {
+  side: Side,
+  anywhere: Outline = Outline {},
+  by_hand: Map<Char, Outline> = Map(),
+}
+
+// A pair that's set by hand. Ink passes from the `far` letter to the `near` one, `step` columns on.
+data Link { far: Char, near: Char, step: Int }
+
+fn links_of(face: Font, side: Side) -> List<Link> {
+  var links = List<Link>()
+  for pair, kerning in face.kerning {
+    :by_hand(amount) = kerning else continue
+    (far, near) = if side is :left { (pair.left, pair.right) } else { (pair.right, pair.left) }
+    links.push(Link { far, near, step: face.advance(far) + amount })
+  }
+
+  links
+}
+
+// Returns the ink of just the next letter.
+fn adjacent(face: Font, side: Side, links: [Link]) -> Neighbors {
+  var found = Neighbors { side }
+  for char, _ in face.letters {
+    shape = face.shape(char)
+    found.anywhere.add_letter(side, shape, shape.advance, face.guides.gap)
+  }
+
+  for link in links {
+    edit near = found.by_hand.get_or_insert(link.near, Outline {})
+    near.add_letter(side, face.shape(link.far), link.step, face.guides.gap)
+  }
+
+  found
+}
+
+// Carries all the ink over one more letter. It reads only the last round, so the order of the links
+// makes no difference, and a font has the same suggestions once it's saved and opened.
+fn Neighbors.carried(self, face: Font, links: [Link]) -> Neighbors {
+  var next = copy self
+  for char, ink in @by_hand { next.anywhere.add(ink, face.advance(char), face.guides.gap) }
+  for link in links {
+    edit near = next.by_hand.get_or_insert(link.near, Outline {})
+    near.add(@anywhere, link.step, face.guides.gap)
+    if @by_hand.get(link.far) is some(ink) { near.add(ink, link.step, face.guides.gap) }
+  }
+
+  next
+}
+
+// Returns none if there's no limit to where the ink can be.
+pub fn find(face: Font, side: Side) -> Neighbors? {
+  links = links_of(face, side)
+  var found = adjacent(face, side, links)
+  for _ in 0..max_rounds {
+    next = found.carried(face, links)
+    if next == found { return found }
+    found = next
+  }
+
+  none
+}
+
+// Returns the outline of a letter together with all that can stand beyond it.
+pub fn Neighbors.outline_at(self, face: Font, char: Char) -> Outline {
+  var all = copy @anywhere
+  if @by_hand.get(char) is some(ink) { all.add(ink, 0, face.guides.gap) }
+  all.add_letter(@side, face.shape(char), 0, face.guides.gap)
+  all
+}

@@ -1,0 +1,38 @@
+import ./font { Letter, Pair }
+import ./ink { Pixel }
+
+// An f is 2 wide, and has one pixel, which hangs over the next letter's fourth column. A full stop
+// is 2 wide as well, and an o is 5.
+fn font_with_overhang() -> Font {
+  var face = Font.new()
+  face.set_letter('f', Letter.drawn(Set.of([Pixel { x: 5, y: 6 }]), 2))
+  face.set_letter('.', Letter.drawn(Set(), 2))
+  face.set_letter('o', Letter.drawn(Set(), 5))
+  face
+}
+
+fn top_row(face: Font, side: Side, char: Char) -> Int? {
+  (try find(face, side)).outline_at(face, char).rows.get(6)
+}
+
+test "an overhang reaches any letter that follows it, and none that comes before" {
+  face = font_with_overhang()
+  expect top_row(face, :left, each('.', 'o', '?')) == 3
+  expect top_row(face, :right, '.') is none
+}
+
+test "adjustments by hand carry ink over several letters" {
+  var face = font_with_overhang()
+  face.set_by_hand(Pair { left: 'f', right: '.' }, -1)
+  face.set_by_hand(Pair { left: '.', right: 'o' }, -3)
+  expect top_row(face, :left, '.') == 4 and top_row(face, :left, 'o') == 5
+  expect top_row(face, :left, '?') == 3
+}
+
+test "there's no limit if a line can run backward" {
+  var face = font_with_overhang()
+  face.set_by_hand(Pair { left: '.', right: 'o' }, -7)
+  expect find(face, each(Side.all)) is not none
+  face.set_by_hand(Pair { left: '.', right: 'o' }, -8)
+  expect find(face, each(Side.all)) is none
+}
