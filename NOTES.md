@@ -3,10 +3,13 @@
 ## Open questions
 - Do pixels that meet only at a corner "touch"? I took it that they do.
 - Should a suggestion apply by itself? I took it that the maker accepts it first.
-- How far does rule 1 reach past the pair? An adjustment belongs to a pair, whatever is around it. A
-  suggestion allows for a third letter that's suggested, unadjusted or kerned by hand. But a third
-  letter whose own ink overhangs its neighbor, or one pulled in by several hand adjustments in a row,
-  can still meet a letter two or more places away. The proof shows those pixels in red.
+- How far does rule 1 reach past the pair? I took it to cover any two letters in any text, since the
+  display will show more than the sample. The price is that one letter with a long overhang, or one very
+  tight adjustment by hand, holds back or widens suggestions all over the font until it's mended.
+- What if adjustments by hand can make a line run backward, as `a a` does at less than minus the advance?
+  Earlier ink can then be anywhere, and no opening suits every text. I pull no pair closer, and open a
+  pair just enough for its own two letters. That's the one case in which a suggestion can make two other
+  letters touch. The same goes for ink that hand adjustments carry over some 16 letters in a row.
 - The spec gives no sizes. Positions, advances, guides and hand adjustments stop at 999 pixels either
   way, since a letter is saved as a picture with a character for every cell.
 
@@ -21,6 +24,8 @@
 ## Other rules
 - A suggestion is the tightest adjustment that leaves the font's gap between the facing edges and keeps
   each letter short of the other's middle column. It may be positive.
+- A suggestion other than 0 does the same for all the ink that could come before and after the pair. That
+  can take a negative one back as far as 0, and can widen a positive one.
 - Letters with no facing edges are never pulled closer.
 - Accepting all suggestions covers the listed pairs, apart from those whose suggestion is 0.
 - The listed pairs are the sample's drawn neighbors, without spaces, and then any other kerned pair.

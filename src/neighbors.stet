@@ -7,7 +7,7 @@ import ./outline { Outline, Side }
 
 // If ink is still advancing after it has been carried over this many letters, it's taken to have no
 // limit. That's so if adjustments by hand can make a line run backward.
-const max_rounds = 32
+const max_rounds = 16
 
 // The letters beyond one side of a pair. Their ink is within `anywhere` at any letter, apart from
 // what `by_hand` adds for that letter.

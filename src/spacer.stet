@@ -1,44 +1,37 @@
 // Works out a font's suggestions, and the adjustment that each pair ends up with.
 import ./font { Font, Pair }
-import ./ink { Point, Shape }
+import ./neighbors { Neighbors }
+import ./outline
 import ./spacing
 
-// It borrows the font, so it can't be kept past a change to it.
-pub type Spacer { pub readonly face: read Font }
+// It borrows the font, so it can't be kept past a change to it. `before` and `after` are the
+// letters that may stand on each side of a pair.
+pub type Spacer { pub readonly face: read Font, before: Neighbors?, after: Neighbors? }
 
-pub fn Spacer.new(face: Font) -> Spacer { Spacer { face } }
-
-fn moved_right(shape: Shape, by: Int) -> List<Point> {
-  shape.ink.map(point => Point { x: point.x + by, y: point.y })
+// This looks at every letter, so make one Spacer for many pairs.
+pub fn Spacer.new(face: Font) -> Spacer {
+  before = neighbors.find(face, :left)
+  Spacer { face, before, after: if before is none { none } else { neighbors.find(face, :right) } }
 }
 
-// Returns the pair's two shapes, each with the ink of every letter that's kerned by hand to its far
-// side.
-fn with_hand_neighbors(face: Font, pair: Pair) -> (Shape, Shape) {
-  var left = face.shape(pair.left), right = face.shape(pair.right)
-  for other, kerning in face.kerning {
-    :by_hand(amount) = kerning else continue
-    if other.right == pair.left {
-      before = face.shape(other.left)
-      left.ink.append(moved_right(before, -(before.advance + amount)))
-    }
-
-    if other.left == pair.right {
-      right.ink.append(moved_right(face.shape(other.right), right.advance + amount))
-    }
-  }
-
-  (left, right)
+// Returns the least adjustment that keeps all that can come before the pair clear of all that can
+// come after it, or none if no adjustment does.
+fn Spacer.least_in_any_text(self, pair: Pair) -> Int? {
+  left = (try @before).outline_at(@face, pair.left)
+  right = (try @after).outline_at(@face, pair.right)
+  width = outline.least_width(left, right, @face.guides.gap)
+  width - @face.advance(pair.left) - @face.advance(pair.right)
 }
 
+// An adjustment moves all the letters that follow the pair, so one that isn't 0 has to suit any
+// text that the pair may be in.
 pub fn Spacer.suggestion(self, pair: Pair) -> Int {
   alone = spacing.suggest(@face.shape(pair.left), @face.shape(pair.right), @face.guides.gap)
-  if alone >= 0 { return alone }
+  if alone == 0 { return 0 }
+  least = max(alone, @least_in_any_text(pair) else 0)
 
-  // A third letter may have been pulled in by hand, over one of these two. That can stop the pair
-  // from closing up, but it's no reason to open it.
-  (left, right) = with_hand_neighbors(@face, pair)
-  max(alone, min(spacing.suggest(left, right, @face.guides.gap), 0))
+  // Other letters can stop a pair from closing up, but they're no reason to open it.
+  if alone < 0 { min(least, 0) } else { least }
 }
 
 // Returns what's added to the left letter's advance when the right one follows it.

@@ -1,5 +1,10 @@
+import random { Rng }
+import ./accents
 import ./font { Letter }
+import ./font_file
 import ./ink { Coordinate, Pixel }
+import ./random_fonts { Palette }
+import ./typeset
 
 fn pixels(places: [(Coordinate, Coordinate)]) -> Set<Pixel> {
   Set.of(places.map(((x, y)) => Pixel { x, y }))
@@ -42,4 +47,173 @@ test "a suggestion gives way to a letter that was pulled in by hand from the oth
   expect Spacer(face).suggestion(other) == -1
   face.set_by_hand(by_hand, each(-2, -50))
   expect Spacer(face).suggestion(other) == 0
+}
+
+fn has_touching(face: Font, text: Str) -> Bool {
+  not typeset.touching(typeset.set_line(Spacer(face), text.char_list()).ink()).is_empty()
+}
+
+const pocket: [u8] = embed "../examples/pocket.font"
+
+test "a T isn't pulled into a tilde that hangs over the full stop between them" {
+  pair = Pair { left: '.', right: 'T' }
+  var face = font_file.read(pocket.utf8_lossy())
+  face.accept_suggestions([pair])
+  expect Spacer(face).adjustment(pair) == -1
+  accents.build(edit face, 'ĩ', 'ı', ["tilde"])
+  expect Spacer(face).adjustment(pair) == 0 and not has_touching(face, "ĩ.T")
+
+  // The tilde is in the way of no pair that the example has kerned.
+  face.clear_kerning(pair)
+  kerning = font_file.write(face).cut_text("\nkern").1
+  expect kerning == pocket.utf8_lossy().cut_text("\nkern").1
+}
+
+test "a suggestion gives way to two adjustments by hand in a row" {
+  var face = font_file.read(pocket.utf8_lossy())
+  face.set_by_hand(Pair { left: 'T', right: ' ' }, -1)
+  face.set_by_hand(Pair { left: ' ', right: '.' }, -4)
+  face.accept_suggestions([Pair { left: '.', right: 'T' }])
+  expect not has_touching(face, "T .T")
+}
+
+test "a pair isn't opened into ink that hangs over both of its letters" {
+  var face = Font.new()
+  face.set_letter('f', Letter.drawn(pixels([(4, 5)]), 1))
+  face.set_letter('.', Letter.drawn(pixels([(0, 0)]), 1))
+  face.set_letter('!', Letter.drawn(pixels([(0, 0), (0, 5)]), 2))
+  face.accept_suggestions([Pair { left: '.', right: '!' }])
+  expect not has_touching(face, "f.!")
+}
+
+fn any_palette(edit dice: Rng) -> Palette {
+  Palette { overhang: dice.below(5), tightest: dice.below(8) }
+}
+
+// Returns the positions of each two letters whose pixels touch. `adjustments[at]` follows
+// `chars[at]`.
+fn letters_that_touch(face: Font, chars: [Char], adjustments: [Int]) -> Set<(Int, Int)> {
+  var placed = List<(Int, Int, Int)>(), found = Set<(Int, Int)>(), pen = 0
+  for at, char in chars {
+    shape = face.shape(char)
+    for point in shape.ink {
+      for (owner, x, y) in placed {
+        if (pen + point.x - x).abs() <= 1 and (point.y - y).abs() <= 1 { found.add((owner, at)) }
+      }
+    }
+
+    placed.append(shape.ink.map(point => (at, pen + point.x, point.y)))
+    pen += shape.advance + (adjustments.get(at) else 0)
+  }
+
+  found
+}
+
+// Returns the least distance that any text can put between the origins of each two letters, without
+// suggestions. For one letter that's negative if a line can run backward.
+fn least_distances(face: Font, chars: [Char]) -> Map<(Char, Char), Int> {
+  var least = Map<(Char, Char), Int>()
+  for left in chars {
+    for right in chars {
+      amount = if face.kerning.get(Pair { left, right }) is some(:by_hand(set)) { set } else { 0 }
+      least[(left, right)] = face.shape(left).advance + min(amount, 0)
+    }
+  }
+
+  for via in chars {
+    for left in chars {
+      for right in chars {
+        least[(left, right)] = min(least[(left, right)], least[(left, via)] + least[(via, right)])
+      }
+    }
+  }
+
+  least
+}
+
+fn can_run_backward(face: Font, chars: [Char]) -> Bool {
+  least = least_distances(face, chars)
+  chars.any(char => least[(char, char)] < 0)
+}
+
+test "letters that touch in a line would touch without its suggestions" (seed: u64) {
+  var dice = random.new(seed)
+  for _ in 0..10 {
+    palette = any_palette(edit dice)
+    face = random_fonts.any_font(edit dice, palette)
+    spacer = Spacer(face)
+    runs_backward = can_run_backward(face, palette.chars)
+    for _ in 0..20 {
+      chars = List.filled_by(6, _ => random_fonts.pick(edit dice, palette.chars))
+      pairs = List.filled_by(5, at => Pair { left: chars[at], right: chars[at + 1] })
+      in_use = pairs.map(pair => spacer.adjustment(pair))
+
+      // Where a line can run backward, no opening is wide enough for every text.
+      without = List.filled_by(5, at => {
+        if face.kerning.get(pairs[at]) != :suggested { return in_use[at] }
+        if runs_backward { max(in_use[at], 0) } else { 0 }
+      })
+
+      expect letters_that_touch(face, chars, without)
+        .has_all(letters_that_touch(face, chars, in_use))
+    }
+  }
+}
+
+// Returns the ink that can be on the pair's left or right, and the column beyond which there may be
+// ink in any row. Both are measured from the origin of that side's own letter.
+fn all_that_side(face: Font, chars: [Char], char: Char, is_left: Bool) -> (List<(Int, Int)>, Int) {
+  least = least_distances(face, chars)
+  origins = [(char, 0)] + chars.map(
+    other => (other, if is_left { -least[(other, char)] } else { least[(char, other)] })
+  )
+  walls = origins.map(((other, origin)) => {
+    shape = face.shape(other)
+    origin
+      + if is_left { spacing.middle(shape) } else { min(spacing.middle(shape), shape.advance - 1) }
+  })
+
+  ink = origins.flat_map(
+    ((other, origin)) => face.shape(other).ink.map(point => (origin + point.x, point.y))
+  )
+  (ink, (if is_left { walls.max() } else { walls.min() }) else panic("the letter itself has one"))
+}
+
+fn slid_suggestion(face: Font, chars: [Char], pair: Pair) -> Int {
+  alone = spacing.suggest(face.shape(pair.left), face.shape(pair.right), face.guides.gap)
+  if alone == 0 or can_run_backward(face, chars) { return max(alone, 0) }
+  (left, left_wall) = all_that_side(face, chars, pair.left, true)
+  (right, right_wall) = all_that_side(face, chars, pair.right, false)
+  var amount = alone
+  while amount != 0 {
+    step = face.shape(pair.left).advance + amount
+    is_close =
+      left.any(a => right.any(b => (a.1 - b.1).abs() <= 1 and step + b.0 - a.0 <= face.guides.gap))
+    is_past = step + right_wall < left_wall
+      or left.any(a => a.0 >= step + right_wall)
+      or right.any(b => step + b.0 <= left_wall)
+    if not (is_close or is_past) { break }
+    amount += 1
+  }
+
+  amount
+}
+
+test "a suggestion gives way no further than sliding the two sides apart does" (seed: u64) {
+  var dice = random.new(seed)
+  palette = any_palette(edit dice)
+  var face = random_fonts.any_font(edit dice, palette)
+
+  // The box that stands in for a missing letter is kept from touching, but isn't given the gap.
+  for char in palette.chars.filter(char => not face.letters.has(char)) {
+    face.set_letter(char, Letter.drawn(Set(), 3))
+  }
+
+  spacer = Spacer(face)
+  for left in palette.chars {
+    for right in palette.chars {
+      pair = Pair { left, right }
+      expect spacer.suggestion(pair) == slid_suggestion(face, palette.chars, pair)
+    }
+  }
 }

@@ -159,6 +159,15 @@ test "a suggestion is listed, and moves the letters once it's accepted" {
   expect press(edit state, "x").contains("6 px")
 }
 
+const pocket: [u8] = embed "../examples/pocket.font"
+
+test "an accented form that overhangs a full stop holds back the suggestion after it" {
+  var state = App.new(font_file.read(pocket.utf8_lossy()))
+  expect press(edit state, "2g.T\r").contains(". T          -1")
+  screen = press(edit state, "1gĩ\ra\re\x15ĩ.T\r2\r")
+  expect screen.contains(". T          +0  +0 accepted") and screen.contains(" 10 px")
+}
+
 test "an adjustment by hand outlasts both ways of accepting" {
   var state = kerning_t("T.T..")
   expect press(edit state, "l\r").contains("set by hand, so it stays")
