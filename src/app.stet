@@ -79,6 +79,7 @@ type Version { font: Frozen<Font>, screen: Screen, glyph: Glyph, pair: Pair? }
 
 pub type App {
   pub readonly font: Frozen<Font>,
+  pub readonly spacer: Frozen<Spacer>,
   // Goes up whenever the font changes.
   pub readonly revision: Int = 0,
   pub readonly screen: Screen = :drawing,
@@ -98,8 +99,13 @@ pub type App {
   past: List<Version> = [],
   future: List<Version> = [],
 }
+  // The suggestions are always those of the font as it is now.
+  claim identical(@spacer.face.value, @font.value)
 
-pub fn App.new(take font: Font) -> App { App { font: Frozen.of(font) } }
+pub fn App.new(take font: Font) -> App {
+  spacer = Frozen.of(Spacer(font))
+  App { font: spacer.face, spacer }
+}
 
 // Does all of an action, or else none of it and says why.
 pub fn App.perform(edit self, action: Action) {
@@ -128,7 +134,12 @@ pub fn App.tell(edit self, take notice: Text) { @notice = notice }
 fn App.record(edit self, take changed: Font) {
   @past.push(Version { font: @font, screen: @screen, glyph: @glyph, pair: @pair })
   @future.clear()
-  @font = Frozen.of(changed)
+  @set_font(changed)
+}
+
+fn App.set_font(edit self, take face: Font) {
+  @spacer = Frozen.of(Spacer(face))
+  @font = @spacer.face
   @revision += 1
 }
 
@@ -194,10 +205,11 @@ fn App.apply(edit self, edit draft: Font, action: Action) {
 
 // Goes back or forward to a version, and returns the one that it leaves.
 fn App.restore(edit self, version: Version) -> Version {
-  @revision += 1
+  left = Version { ..version, font: @font }
+  @set_font(version.font.value)
   @open(version.glyph)
   (@screen, @pair) = (version.screen, version.pair)
-  Version { ..version, font: replace(edit @font, version.font) }
+  left
 }
 
 fn App.first_answer(self, question: Question) -> Text {

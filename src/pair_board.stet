@@ -9,14 +9,14 @@ import ./names
 import ./spacer { Spacer }
 import ./typeset
 
-pub fn show(state: App, spacer: Spacer, max_rows: Size) {
+pub fn show(state: App, max_rows: Size) {
   open = state.open_pair() else return ui.text(
     "There are no pairs yet. Draw two letters that are neighbors in the sample."
   )
 
-  board.beside_grid(scene_of(spacer, open), max_rows, () => {
+  board.beside_grid(scene_of(state.spacer.value, open), max_rows, () => {
     ui.label(columns("pair", "suggested", "in use"), style: Style { dim: true })
-    ui.with_size((_, rows) => pair_list(state, spacer, open, rows))
+    ui.with_size((_, rows) => pair_list(state, open, rows))
   })
 }
 
@@ -46,11 +46,11 @@ fn columns(pair: Str, suggested: Str, in_use: Str) -> Text {
 }
 
 // Lists as many pairs as fit, with the open one near the middle.
-fn pair_list(state: App, spacer: Spacer, open: Pair, rows: Size) {
+fn pair_list(state: App, open: Pair, rows: Size) {
   pairs = state.pairs()
   at = pairs.find(open) else panic("the open pair is always listed")
   for pair in pairs[max(min(at - rows / 2, pairs.size - rows), 0)..].first_items(rows) {
-    amount = names.signed(spacer.adjustment(pair))
+    amount = names.signed(state.spacer.adjustment(pair))
     in_use = match state.font.kerning.get(pair) {
       none => ""
       some(:by_hand(_)) => "{amount} by hand"
@@ -58,7 +58,7 @@ fn pair_list(state: App, spacer: Spacer, open: Pair, rows: Size) {
     }
 
     title = "{names.of_letter(pair.left)} {names.of_letter(pair.right)}"
-    suggested = names.signed(spacer.suggestion(pair))
+    suggested = names.signed(state.spacer.suggestion(pair))
     ui.label(columns(title, suggested, in_use), style: Style { reverse: pair == open })
   }
 }

@@ -29,7 +29,7 @@ fn App.hold_pair(edit self) -> Pair {
 
 fn App.kern_by_hand(edit self, edit draft: Font, change: Change) {
   pair = @hold_pair()
-  amount = Coordinate.of(Spacer(draft).adjustment(pair) + change.amount) else fail out_of_reach()
+  amount = Coordinate.of(@spacer.adjustment(pair) + change.amount) else fail out_of_reach()
   draft.set_by_hand(pair, amount)
 }
 
@@ -44,8 +44,7 @@ fn App.accept_one(edit self, edit draft: Font) {
 // A pair that needs no adjustment is left out, to keep the font's list short.
 fn App.accept_all(edit self, edit draft: Font) {
   before = draft.kerning.size
-  spacer = Spacer(@font.value)
-  draft.accept_suggestions(@pairs().filter(pair => spacer.suggestion(pair) != 0))
+  draft.accept_suggestions(@pairs().filter(pair => @spacer.suggestion(pair) != 0))
   @notice = "Accepted {(draft.kerning.size - before).with_noun("suggestion", "suggestions")}"
 }
 

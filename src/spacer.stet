@@ -4,21 +4,21 @@ import ./neighbors { Neighbors }
 import ./outline
 import ./spacing
 
-// It borrows the font, so it can't be kept past a change to it. `before` and `after` are the
-// letters that may stand on each side of a pair.
-pub type Spacer { pub readonly face: read Font, before: Neighbors?, after: Neighbors? }
+// `before` and `after` are the letters that may stand on each side of a pair.
+pub type Spacer { pub readonly face: Frozen<Font>, before: Neighbors?, after: Neighbors? }
 
 // This looks at every letter, so make one Spacer for many pairs.
-pub fn Spacer.new(face: Font) -> Spacer {
+pub fn Spacer.new(take face: Font) -> Spacer {
   before = neighbors.find(face, :left)
-  Spacer { face, before, after: if before is none { none } else { neighbors.find(face, :right) } }
+  after = if before is none { none } else { neighbors.find(face, :right) }
+  Spacer { face: Frozen.of(face), before, after }
 }
 
 // Returns the least adjustment that keeps all that can come before the pair clear of all that can
 // come after it, or none if no adjustment does.
 fn Spacer.least_in_any_text(self, pair: Pair) -> Int? {
-  left = (try @before).outline_at(@face, pair.left)
-  right = (try @after).outline_at(@face, pair.right)
+  left = (try @before).outline_at(@face.value, pair.left)
+  right = (try @after).outline_at(@face.value, pair.right)
   width = outline.least_width(left, right, @face.guides.gap)
   width - @face.advance(pair.left) - @face.advance(pair.right)
 }

@@ -45,7 +45,7 @@ spec fn is_automatic_at(face: Font, chars: [Char], shapes: [Shape], at: Int) -> 
 }
 
 pub fn set_line(spacer: Spacer, chars: [Char]) -> Line {
-  spec face = spacer.face
+  spec face = spacer.face.value
   claim result.chars == chars
     and result.origins.size == chars.size
     and result.shapes.size == chars.size

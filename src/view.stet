@@ -6,7 +6,6 @@ import ./board
 import ./keys { Shortcut }
 import ./pair_board
 import ./paragraph { Look }
-import ./spacer { Spacer }
 
 const scrollbar_columns = 1
 const notice_style = Style { color: :yellow }
@@ -39,21 +38,20 @@ fn tabs(state: App) {
 
 // `max_rows` is the most that the grid may take from the proof.
 fn workspace(state: App, max_rows: Size) {
-  spacer = Spacer(state.font.value)
   match state.screen {
     :drawing => {
       board.show(state, max_rows)
-      live_proof(state, spacer, board.affected(state))
+      live_proof(state, board.affected(state))
     }
     :kerning => {
-      pair_board.show(state, spacer, max_rows)
-      live_proof(state, spacer, pair_board.affected(state))
+      pair_board.show(state, max_rows)
+      live_proof(state, pair_board.affected(state))
     }
     :guides => {
       board.show_guides(state, max_rows)
-      live_proof(state, spacer, Set())
+      live_proof(state, Set())
     }
-    :proof => full_proof(state, spacer)
+    :proof => full_proof(state)
   }
 }
 
@@ -66,21 +64,21 @@ fn listen(edit state: App, shortcuts: [Shortcut]) {
 }
 
 // The sample, from a line that shows what the maker is working on.
-fn live_proof(state: App, spacer: Spacer, chosen: Set<List<Char>>) {
+fn live_proof(state: App, chosen: Set<List<Char>>) {
   ui.separator()
   look = Look { zoom: state.zoom, chosen }
   ui.canvas((edit frame) => {
-    lines = paragraph.sample_lines(spacer, frame.columns, look.zoom)
+    lines = paragraph.sample_lines(state.spacer.value, frame.columns, look.zoom)
     first = paragraph.first_line(state.font.value, lines, frame.rows, look)
     paragraph.draw(edit frame, state.font.value, lines[first..], look)
   })
 }
 
-fn full_proof(state: App, spacer: Spacer) {
+fn full_proof(state: App) {
   ui.with_size((columns, _) => {
     face = state.font.value
     look = Look { zoom: state.zoom, chosen: Set() }
-    lines = paragraph.sample_lines(spacer, columns - scrollbar_columns, look.zoom)
+    lines = paragraph.sample_lines(state.spacer.value, columns - scrollbar_columns, look.zoom)
     ui.scroll_list("proof", lines.size, at => {
       rows = paragraph.height(face, lines[at], look.zoom)
       ui.canvas(

@@ -2,6 +2,7 @@
 import ./font { Font }
 import ./font_file
 import ./typeset
+import ./spacer
 
 // Returns the text on an 80 by 24 screen after these keys are typed.
 fn press(edit state: App, typed: Str) -> Text {
@@ -255,7 +256,7 @@ test "the rules hold through any session, on a screen of any size" (
     expect font_file.read(font_file.write(face)) == face
     if typed is not "2h" | "2l" | "2x" | "u" | "U" { expect hand_adjustments(face) == by_hand }
     for pair, kerning in face.kerning {
-      line = typeset.set_line(Spacer(face), [pair.left, pair.right])
+      line = typeset.set_line(spacer.Spacer(face), [pair.left, pair.right])
       expect kerning is :by_hand(_) or typeset.touching(line.ink()).is_empty()
     }
   }
