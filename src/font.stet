@@ -186,6 +186,8 @@ fn Font.with_references(self, body: [Point], references: [Reference]) -> List<Po
 
 // A letter that isn't drawn yet is printed as an empty box, unless it's a space.
 fn Font.stand_in(self, char: Char) -> Shape {
+  claim every point in result.ink { 0 <= point.x < result.advance }
+
   advance = @guides.x_height
   var outline = List<Point>()
   if char.is_space() { return Shape { ink: outline, advance } }

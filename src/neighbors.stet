@@ -2,8 +2,11 @@
 //
 // Ink gets there by hanging over its own letter's advance, or by an adjustment that was set by
 // hand, and it may pass over several narrow letters on the way.
-import ./font { Font }
-import ./outline { Outline, Side }
+part proofs/neighbors
+
+import ./font { Font, Pair }
+import ./ink { Shape }
+import ./outline { Outline, Side, covers, covers_letter, depth_of, reach, wall_of }
 
 // If ink is still advancing after it has been carried over this many letters, it's taken to have no
 // limit. That's so if adjustments by hand can make a line run backward.
@@ -12,7 +15,7 @@ const max_rounds = 16
 // The letters beyond one side of a pair. Their ink is within `anywhere` at any letter, apart from
 // what `by_hand` adds for that letter.
 pub type Neighbors {
-  side: Side,
+  pub readonly side: Side,
   anywhere: Outline = Outline {},
   by_hand: Map<Char, Outline> = Map(),
 }
@@ -21,6 +24,16 @@ pub type Neighbors {
 data Link { far: Char, near: Char, step: Int }
 
 fn links_of(face: Font, side: Side) -> List<Link> {
+  claim every pair, kerning in face.kerning {
+    if kerning is :by_hand(amount) {
+      any link in result {
+        link.far == far_letter(side, pair)
+          and link.near == near_letter(side, pair)
+          and link.step == face.advance(link.far) + amount
+      }
+    }
+  }
+
   var links = List<Link>()
   for pair, kerning in face.kerning {
     :by_hand(amount) = kerning else continue
@@ -33,6 +46,8 @@ fn links_of(face: Font, side: Side) -> List<Link> {
 
 // Returns the ink of just the next letter.
 fn adjacent(face: Font, side: Side, links: [Link]) -> Neighbors {
+  claim result.side == side and has_adjacent(result, face, links)
+
   var found = Neighbors { side }
   for char, _ in face.letters {
     shape = face.shape(char)
@@ -50,6 +65,10 @@ fn adjacent(face: Font, side: Side, links: [Link]) -> Neighbors {
 // Carries all the ink over one more letter. It reads only the last round, so the order of the links
 // makes no difference, and a font has the same suggestions once it's saved and opened.
 fn Neighbors.carried(self, face: Font, links: [Link]) -> Neighbors {
+  claim keeps(result, self)
+  claim every char, ink in @by_hand { covers(result.anywhere, ink, face.advance(char)) }
+  claim every link in links { carries_over(result, self, link.far, link.near, link.step) }
+
   var next = copy self
   for char, ink in @by_hand { next.anywhere.add(ink, face.advance(char), face.guides.gap) }
   for link in links {
@@ -63,9 +82,13 @@ fn Neighbors.carried(self, face: Font, links: [Link]) -> Neighbors {
 
 // Returns none if there's no limit to where the ink can be.
 pub fn find(face: Font, side: Side) -> Neighbors? {
+  claim if result is some(found) { found.is_complete(face, side) }
+
   links = links_of(face, side)
   var found = adjacent(face, side, links)
   for _ in 0..max_rounds {
+    invariant found.side == side and has_adjacent(found, face, links)
+
     next = found.carried(face, links)
     if next == found { return found }
     found = next
@@ -76,6 +99,9 @@ pub fn find(face: Font, side: Side) -> Neighbors? {
 
 // Returns the outline of a letter together with all that can stand beyond it.
 pub fn Neighbors.outline_at(self, face: Font, char: Char) -> Outline {
+  claim every y: Int { @reach_at(char, face.shape(char), y) <= reach(result, y) }
+  claim covers_letter(result, @side, face.shape(char), 0)
+
   var all = copy @anywhere
   if @by_hand.get(char) is some(ink) { all.add(ink, 0, face.guides.gap) }
   all.add_letter(@side, face.shape(char), 0, face.guides.gap)

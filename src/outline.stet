@@ -12,22 +12,58 @@ pub fn Side.depth(self, shape: Shape, x: Int) -> Int {
 }
 
 // `rows` has the deepest ink of each row. Any other ink is short of `wall`, in whatever row.
-pub data Outline { wall: Int = 0, rows: Map<Int, Int> = Map() }
+pub data Outline { wall: Int = 0, rows: Map<Int, Int> = Map() } where wall >= 0
+
+pub spec fn depth_of(side: Side, shape: Shape, x: Int) -> Int {
+  if side is :left { x } else { shape.advance - 1 - x }
+}
+
+pub spec fn wall_of(side: Side, shape: Shape) -> Int {
+  depth_of(side, shape, spacing.middle(shape))
+}
+
+// The deepest that ink can be in row `y`.
+pub spec fn reach(outline: Outline, y: Int) -> Int {
+  if outline.rows.get(y) is some(depth) { max(depth, outline.wall - 1) } else { outline.wall - 1 }
+}
+
+// `outer` has room for all of `inner`, when that's `step` columns further from the other side.
+pub spec fn covers(outer: Outline, inner: Outline, step: Int) -> Bool {
+  inner.wall - step <= outer.wall and every y: Int { reach(inner, y) - step <= reach(outer, y) }
+}
+
+pub spec fn covers_letter(outer: Outline, side: Side, shape: Shape, step: Int) -> Bool {
+  wall_of(side, shape) - step <= outer.wall and every point in shape.ink {
+    depth_of(side, shape, point.x) - step <= reach(outer, point.y)
+  }
+}
 
 // Ink that's a gap short of depth 0 can't be in the way, and leaving it out keeps outlines small.
 fn Outline.add_pixel(edit self, y: Int, depth: Int, gap: Int) {
+  require gap >= 1
+
+  claim @wall == old @wall and covers(self, old self, 0) and depth <= reach(self, y)
+
   if depth > -gap { @rows[y] = max(@rows.get(y) else depth, depth) }
 }
 
 // Adds a letter that stands `step` columns further from the other side. Its middle column is a
 // wall, since a suggestion may have pulled another letter in as far as that.
 pub fn Outline.add_letter(edit self, side: Side, shape: Shape, step: Int, gap: Int) {
+  require gap >= 1
+
+  claim covers(self, old self, 0) and covers_letter(self, side, shape, step)
+
   @wall = max(@wall, side.depth(shape, spacing.middle(shape)) - step)
   for point in shape.ink { @add_pixel(point.y, side.depth(shape, point.x) - step, gap) }
 }
 
 // Adds the outline of a place that's `step` columns further from the other side.
 pub fn Outline.add(edit self, other: Outline, step: Int, gap: Int) {
+  require gap >= 1
+
+  claim covers(self, old self, 0) and covers(self, other, step)
+
   @wall = max(@wall, other.wall - step)
   for y, depth in other.rows { @add_pixel(y, depth - step, gap) }
 }
@@ -35,14 +71,31 @@ pub fn Outline.add(edit self, other: Outline, step: Int, gap: Int) {
 // Returns the least width for a pair that leaves the gap between its two outlines, and keeps each
 // short of the other's wall.
 pub fn least_width(left: Outline, right: Outline, gap: Int) -> Int {
-  var least = left.wall + right.wall + 1
-  for _, depth in right.rows { least = max(least, left.wall + depth + 2) }
-  for y, depth in left.rows {
-    least = max(least, depth + right.wall + 2)
-    for near in y - 1..y + 2 {
-      if right.rows.get(near) is some(facing) { least = max(least, depth + facing + 2 + gap) }
-    }
+  require gap >= 1
+
+  claim left.wall + right.wall < result
+  claim every y: Int { reach(left, y) + right.wall + 2 <= result }
+  claim every y: Int { reach(right, y) + left.wall + 2 <= result }
+  claim every y: Int {
+    every near in y - 1..y + 2 { reach(left, y) + reach(right, near) + 3 <= result }
   }
 
+  var least = left.wall + right.wall + 1
+  for _, depth in right.rows { least = max(least, left.wall + depth + 2) }
+  for y, depth in left.rows { least = max(least, depth + facing(right, y, gap) + 2) }
   least
+}
+
+// Returns the depth that the other side's ink has to stay short of in row `y`.
+fn facing(outline: Outline, y: Int, gap: Int) -> Int {
+  require gap >= 1
+
+  claim outline.wall <= result and every near in y - 1..y + 2 { reach(outline, near) < result }
+
+  var deepest = outline.wall
+  for near in y - 1..y + 2 {
+    if outline.rows.get(near) is some(depth) { deepest = max(deepest, depth + gap) }
+  }
+
+  deepest
 }

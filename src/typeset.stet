@@ -1,4 +1,6 @@
 // Sets text in a font: where each letter goes, and where the lines break.
+part proofs/typeset
+
 import ./font { Font, Pair }
 import ./ink { Point, Shape }
 import ./spacer { Spacer }
@@ -25,6 +27,8 @@ spec fn adjustments(spacer: Spacer, chars: [Char], count: Int) -> Int {
 spec fn pair_before(chars: [Char], at: Int) -> Pair {
   Pair { left: chars[at - 1], right: chars[at] }
 }
+
+spec fn step_before(origins: [Int], at: Int) -> Int { origins[at] - origins[at - 1] }
 
 spec fn are_apart(shapes: [Shape], origins: [Int], first: Int, last: Int) -> Bool {
   spacing.are_apart(shapes[first], shapes[last], origins[last] - origins[first])
@@ -55,6 +59,11 @@ pub fn set_line(spacer: Spacer, chars: [Char]) -> Line {
   // The letters are drawn where that same sum puts them.
   claim every at in 0..chars.size {
     result.origins[at] == advances(face, chars, at) + adjustments(spacer, chars, at + 1)
+  }
+
+  claim every at in 1..chars.size {
+    step_before(result.origins, at)
+      == result.shapes[at - 1].advance + spacer.adjustment(pair_before(chars, at))
   }
 
   // The two letters of a pair that takes its suggestion don't touch.
@@ -111,18 +120,51 @@ pub fn set_line(spacer: Spacer, chars: [Char]) -> Line {
   Line { chars, shapes, origins, width: pen }
 }
 
-// The middle column of the last letter but one lies between the first letter and the last.
-proof fn apart_if_sides_are_kept(shapes: [Shape], origins: [Int], first: Int, last: Int) {
-  require 0 <= first and first + 2 <= last < shapes.size and origins.size == shapes.size
-  require every at in first + 1..last + 1 { keeps_sides_at(shapes, origins, at) }
+// A suggestion has pulled the pair closer, or else has opened it in a font where there's a limit to
+// how far ink can be carried.
+spec fn is_moved_by_suggestion(
+  spacer: Spacer,
+  chars: [Char],
+  shapes: [Shape],
+  origins: [Int],
+  at: Int,
+) -> Bool {
+  amount = step_before(origins, at) - shapes[at - 1].advance
+  spacer.face.kerning.get(pair_before(chars, at)) == :suggested
+    and (amount < 0 or (amount > 0 and spacer.is_bounded()))
+}
 
-  claim every point in shapes[first].ink {
-    origins[first] + point.x < origins[last - 1] + spacing.middle(shapes[last - 1])
+spec fn nothing_touches_across(shapes: [Shape], origins: [Int], at: Int) -> Bool {
+  every first in 0..at {
+    every last in at..shapes.size { are_apart(shapes, origins, first, last) }
+  }
+}
+
+// No two letters touch across a pair that a suggestion has moved, whatever else is in the line. So
+// any that do touch are as far apart as they would be with no suggestions at all.
+pub proof fn no_suggestion_makes_letters_touch(spacer: Spacer, chars: [Char]) {
+  spec line = set_line(spacer, chars)
+
+  // These only leave out a line that can't be set at all, as when memory runs out.
+  require every char in chars { spacer.face.shape(char) returns _ }
+  require every at in 1..chars.size { spacer.adjustment(pair_before(chars, at)) returns _ }
+
+  claim every at in 1..chars.size {
+    if is_moved_by_suggestion(spacer, chars, line.shapes, line.origins, at) {
+      nothing_touches_across(line.shapes, line.origins, at)
+    }
   }
 
-  claim are_apart(shapes, origins, first, last)
+  prove every at in 1..chars.size {
+    spacer.is_safe(
+      pair_before(chars, at),
+      line.shapes[at - 1],
+      line.shapes[at],
+      step_before(line.origins, at),
+    )
+  }
 
-  if first + 2 < last { apart_if_sides_are_kept(shapes, origins, first, last - 1) }
+  nothing_touches_across_suggestions(spacer, chars, line.shapes, line.origins)
 }
 
 // Returns where the line that begins at `start` ends. That's at a space if it can be, and it's

@@ -1,0 +1,109 @@
+// Why the search allows for any text: once carrying the ink over one more letter adds nothing, nor
+// does carrying it over any number of them.
+part of neighbors
+
+spec fn far_letter(side: Side, pair: Pair) -> Char {
+  if side is :left { pair.left } else { pair.right }
+}
+
+spec fn near_letter(side: Side, pair: Pair) -> Char {
+  if side is :left { pair.right } else { pair.left }
+}
+
+// Each letter's own ink is allowed for at any letter that can stand next to it.
+spec fn has_adjacent(found: Neighbors, face: Font, links: [Link]) -> Bool {
+  (every char, _ in face.letters {
+    covers_letter(found.anywhere, found.side, face.shape(char), face.shape(char).advance)
+  })
+    and every link in links {
+      found.by_hand.get(link.near) is some(near)
+        and covers_letter(near, found.side, face.shape(link.far), link.step)
+    }
+}
+
+// A round forgets no ink.
+spec fn keeps(next: Neighbors, last: Neighbors) -> Bool {
+  next.side == last.side
+    and covers(next.anywhere, last.anywhere, 0)
+    and every char, ink in last.by_hand {
+      next.by_hand.get(char) is some(now) and covers(now, ink, 0)
+    }
+}
+
+// Whatever could be beyond the far letter of a link is allowed for at its near one.
+spec fn carries_over(next: Neighbors, last: Neighbors, far: Char, near: Char, step: Int) -> Bool {
+  outline = next.by_hand.get(near) else return false
+  covers(outline, last.anywhere, step)
+    and if last.by_hand.get(far) is some(ink) { covers(outline, ink, step) }
+}
+
+// No pair, whether it's unadjusted or set by hand, brings in ink that isn't allowed for already.
+pub spec fn Neighbors.is_complete(self, face: Font, side: Side) -> Bool {
+  @side == side
+    and (every char, _ in face.letters {
+      covers_letter(@anywhere, side, face.shape(char), face.shape(char).advance)
+    })
+    and (every char, ink in @by_hand { covers(@anywhere, ink, face.advance(char)) })
+    and every pair, kerning in face.kerning {
+      if kerning is :by_hand(amount) {
+        @has_link(
+          face,
+          far_letter(side, pair),
+          near_letter(side, pair),
+          face.advance(far_letter(side, pair)) + amount,
+        )
+      }
+    }
+}
+
+spec fn Neighbors.has_link(self, face: Font, far: Char, near: Char, step: Int) -> Bool {
+  carries_over(self, self, far, near, step)
+    and @by_hand.get(near) is some(outline)
+    and covers_letter(outline, @side, face.shape(far), step)
+}
+
+// The deepest that the ink of the letters beyond this one can be in row `y`.
+pub spec fn Neighbors.reach_at(self, char: Char, shape: Shape, y: Int) -> Int {
+  usual = max(reach(@anywhere, y), wall_of(@side, shape) - 1)
+  if @by_hand.get(char) is some(ink) { max(usual, reach(ink, y)) } else { usual }
+}
+
+// The far letter's ink, and all that can be beyond it, is allowed for at the near one.
+pub spec fn Neighbors.passes_on(
+  self,
+  far: Char,
+  far_shape: Shape,
+  near: Char,
+  near_shape: Shape,
+  step: Int,
+) -> Bool {
+  (every y: Int {
+    @reach_at(far, far_shape, y) - step <= @reach_at(near, near_shape, y)
+  })
+    and every point in far_shape.ink {
+      depth_of(@side, far_shape, point.x) - step <= @reach_at(near, near_shape, point.y)
+    }
+}
+
+// This leaves only the pairs that a suggestion pulls closer, and those stop at the wall.
+pub proof fn passes_on_unless_pulled(
+  found: Neighbors,
+  face: Font,
+  side: Side,
+  pair: Pair,
+  amount: Int,
+) {
+  spec far = far_letter(side, pair)
+  spec near = near_letter(side, pair)
+
+  require found.is_complete(face, side)
+  require amount >= 0 or (face.kerning.get(pair) is some(:by_hand(set)) and amount == set)
+
+  claim found.passes_on(
+    far,
+    face.shape(far),
+    near,
+    face.shape(near),
+    face.shape(far).advance + amount,
+  )
+}

@@ -1,0 +1,75 @@
+// What each pair has to do for a whole line to be safe. A line's proof needs only `is_safe`.
+part of spacer
+
+// The last column, from this letter's origin, in which earlier letters can have ink in row `y`.
+pub spec fn Spacer.left_reach(self, char: Char, shape: Shape, y: Int) -> Int {
+  if @before is some(found) { found.reach_at(char, shape, y) } else { 0 }
+}
+
+// The first column in which later letters can.
+pub spec fn Spacer.right_reach(self, char: Char, shape: Shape, y: Int) -> Int {
+  if @after is some(found) { shape.advance - 1 - found.reach_at(char, shape, y) } else { 0 }
+}
+
+// If the earlier ink is within the left letter's reach, then it and that letter are within the
+// right one's. `passes_left` is the mirror image.
+pub spec fn Spacer.passes_right(self, pair: Pair, left: Shape, right: Shape, step: Int) -> Bool {
+  (every y: Int {
+    @left_reach(pair.left, left, y) <= step + @left_reach(pair.right, right, y)
+  }) and every a in left.ink { a.x <= step + @left_reach(pair.right, right, a.y) }
+}
+
+pub spec fn Spacer.passes_left(self, pair: Pair, left: Shape, right: Shape, step: Int) -> Bool {
+  (every y: Int {
+    @right_reach(pair.left, left, y) <= step + @right_reach(pair.right, right, y)
+  }) and every b in right.ink { @right_reach(pair.left, left, b.y) <= step + b.x }
+}
+
+// Earlier ink can't meet later ink, the left letter can't meet later ink, and the right letter
+// can't meet earlier ink.
+pub spec fn Spacer.is_clear(self, pair: Pair, left: Shape, right: Shape, step: Int) -> Bool {
+  (every y: Int {
+    every near: Int {
+      if -1 <= near - y <= 1 {
+        @left_reach(pair.left, left, y) + 1 < step + @right_reach(pair.right, right, near)
+      }
+    }
+  })
+    and (every a in left.ink {
+      every near: Int {
+        if -1 <= near - a.y <= 1 { a.x + 1 < step + @right_reach(pair.right, right, near) }
+      }
+    })
+    and every b in right.ink {
+      every near: Int {
+        if -1 <= near - b.y <= 1 { @left_reach(pair.left, left, near) + 1 < step + b.x }
+      }
+    }
+}
+
+// Every pair keeps the reaches true, and one that a suggestion has moved is clear as well.
+pub spec fn Spacer.is_safe(self, pair: Pair, left: Shape, right: Shape, step: Int) -> Bool {
+  opaque
+
+  is_moved = @face.kerning.get(pair) == :suggested and step != left.advance
+  if not @is_bounded() { return not is_moved or step > left.advance }
+  @passes_right(pair, left, right, step)
+    and @passes_left(pair, left, right, step)
+    and if is_moved {
+      spacing.are_apart(left, right, step) and @is_clear(pair, left, right, step)
+    }
+}
+
+proof fn passes_unless_pulled(spacer: Spacer, pair: Pair, left: Shape, right: Shape, amount: Int) {
+  require spacer.is_bounded()
+  require spacer.face.shape(pair.left) == left and spacer.face.shape(pair.right) == right
+  require amount >= 0 or (spacer.face.kerning.get(pair) is some(:by_hand(set)) and amount == set)
+
+  claim spacer.passes_right(pair, left, right, left.advance + amount)
+  claim spacer.passes_left(pair, left, right, left.advance + amount)
+
+  if spacer.before is some(before) and spacer.after is some(after) {
+    neighbors.passes_on_unless_pulled(before, spacer.face.value, :left, pair, amount)
+    neighbors.passes_on_unless_pulled(after, spacer.face.value, :right, pair, amount)
+  }
+}

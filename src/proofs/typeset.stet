@@ -1,0 +1,138 @@
+// The lemmas that take a fact about each pair to a fact about a whole line.
+part of typeset
+
+spec fn passes_at(spacer: Spacer, chars: [Char], shapes: [Shape], origins: [Int], at: Int) -> Bool {
+  spacer.passes_right(pair_before(chars, at), shapes[at - 1], shapes[at], step_before(origins, at))
+    and spacer.passes_left(
+      pair_before(chars, at),
+      shapes[at - 1],
+      shapes[at],
+      step_before(origins, at),
+    )
+}
+
+spec fn passes_all_along(spacer: Spacer, chars: [Char], shapes: [Shape], origins: [Int]) -> Bool {
+  shapes.size == chars.size
+    and origins.size == chars.size
+    and every at in 1..chars.size { passes_at(spacer, chars, shapes, origins, at) }
+}
+
+// By induction from the first letter rightward, and in the next lemma from the last one leftward.
+proof fn earlier_ink_is_within_reach(
+  spacer: Spacer,
+  chars: [Char],
+  shapes: [Shape],
+  origins: [Int],
+  first: Int,
+  at: Int,
+) {
+  require passes_all_along(spacer, chars, shapes, origins) and 0 <= first < at < chars.size
+
+  claim every a in shapes[first].ink {
+    origins[first] + a.x <= origins[at] + spacer.left_reach(chars[at], shapes[at], a.y)
+  }
+
+  prove passes_at(spacer, chars, shapes, origins, at)
+
+  if first < at - 1 {
+    earlier_ink_is_within_reach(spacer, chars, shapes, origins, first, at - 1)
+  }
+}
+
+proof fn later_ink_is_within_reach(
+  spacer: Spacer,
+  chars: [Char],
+  shapes: [Shape],
+  origins: [Int],
+  at: Int,
+  last: Int,
+) {
+  require passes_all_along(spacer, chars, shapes, origins) and 0 <= at < last < chars.size
+  decreases last - at
+
+  claim every b in shapes[last].ink {
+    origins[at] + spacer.right_reach(chars[at], shapes[at], b.y) <= origins[last] + b.x
+  }
+
+  prove passes_at(spacer, chars, shapes, origins, at + 1)
+
+  if at + 1 < last {
+    later_ink_is_within_reach(spacer, chars, shapes, origins, at + 1, last)
+  }
+}
+
+proof fn apart_across_clear_pair(
+  spacer: Spacer,
+  chars: [Char],
+  shapes: [Shape],
+  origins: [Int],
+  first: Int,
+  at: Int,
+  last: Int,
+) {
+  require passes_all_along(spacer, chars, shapes, origins) and 0 <= first < at <= last < chars.size
+  require spacer.is_clear(
+    pair_before(chars, at),
+    shapes[at - 1],
+    shapes[at],
+    step_before(origins, at),
+  )
+  require are_apart(shapes, origins, at - 1, at)
+
+  claim are_apart(shapes, origins, first, last)
+
+  if first < at - 1 {
+    earlier_ink_is_within_reach(spacer, chars, shapes, origins, first, at - 1)
+  }
+
+  if at < last {
+    later_ink_is_within_reach(spacer, chars, shapes, origins, at, last)
+  }
+}
+
+proof fn nothing_touches_across_suggestions(
+  spacer: Spacer,
+  chars: [Char],
+  shapes: [Shape],
+  origins: [Int],
+) {
+  require shapes.size == chars.size and origins.size == chars.size
+  require every at in 1..chars.size {
+    spacer.is_safe(pair_before(chars, at), shapes[at - 1], shapes[at], step_before(origins, at))
+  }
+
+  claim every at in 1..chars.size {
+    if is_moved_by_suggestion(spacer, chars, shapes, origins, at) {
+      nothing_touches_across(shapes, origins, at)
+    }
+  }
+
+  if spacer.is_bounded() {
+    prove passes_all_along(spacer, chars, shapes, origins)
+    prove every at in 1..chars.size {
+      every first in 0..at {
+        every last in at..chars.size {
+          if is_moved_by_suggestion(spacer, chars, shapes, origins, at) {
+            are_apart(shapes, origins, first, last)
+          }
+        }
+      }
+    } by {
+      apart_across_clear_pair(spacer, chars, shapes, origins, first, at, last)
+    }
+  }
+}
+
+// The middle column of the last letter but one lies between the first letter and the last.
+proof fn apart_if_sides_are_kept(shapes: [Shape], origins: [Int], first: Int, last: Int) {
+  require 0 <= first and first + 2 <= last < shapes.size and origins.size == shapes.size
+  require every at in first + 1..last + 1 { keeps_sides_at(shapes, origins, at) }
+
+  claim every point in shapes[first].ink {
+    origins[first] + point.x < origins[last - 1] + spacing.middle(shapes[last - 1])
+  }
+
+  claim are_apart(shapes, origins, first, last)
+
+  if first + 2 < last { apart_if_sides_are_kept(shapes, origins, first, last - 1) }
+}
