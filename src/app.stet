@@ -107,8 +107,20 @@ pub fn App.new(take font: Font) -> App {
   App { font: spacer.face, spacer }
 }
 
+spec fn pair_set_by(action: Action, open: Pair?) -> Pair? {
+  if action is :kern(_) | :clear_kerning { open } else { none }
+}
+
 // Does all of an action, or else none of it and says why.
 pub fn App.perform(edit self, action: Action) {
+  // Apart from undo and redo, an adjustment by hand is changed only by the keys that set or clear
+  // it, while its pair is open. An action that's added later has to prove this too.
+  claim if action is not :undo | :redo {
+    font.keeps_hand_adjustments(old @font.value, @font.value, pair_set_by(action, @pair))
+  }
+
+  claim if action is :kern(_) | :clear_kerning { @pair == (old self).open_pair() }
+
   @notice = ""
   var draft = copy @font.value
   @apply(edit draft, action) catch e {
@@ -144,6 +156,10 @@ fn App.set_font(edit self, take face: Font) {
 }
 
 fn App.apply(edit self, edit draft: Font, action: Action) {
+  claim font.keeps_hand_adjustments(old draft, draft, pair_set_by(action, @pair))
+  claim if action is :kern(_) | :clear_kerning { @pair == (old self).open_pair() }
+  claim action is :undo | :redo or identical(@font, old @font)
+
   match action {
     :move(direction) => {
       @cursor = @cursor.moved(direction.step) else fail out_of_reach()

@@ -7,6 +7,17 @@ pub data Pair { left: Char, right: Char }
 // was redrawn. It's worked out again from their shapes.
 pub type Kerning = by_hand(Coordinate) | suggested
 
+pub spec fn Font.hand_adjustment(self, pair: Pair) -> Int? {
+  if @kerning.get(pair) is some(:by_hand(amount)) { amount } else { none }
+}
+
+// No adjustment by hand is changed, cleared or added, except perhaps for the pair `open`.
+pub spec fn keeps_hand_adjustments(was: Font, now: Font, open: Pair?) -> Bool {
+  every pair: Pair {
+    pair == open or now.hand_adjustment(pair) == was.hand_adjustment(pair)
+  }
+}
+
 pub fn Font.set_by_hand(edit self, pair: Pair, amount: Coordinate) {
   claim @kerning.get(pair) == :by_hand(amount)
 

@@ -1,0 +1,87 @@
+// Long sessions on whole fonts. They skip the screen, so that they can afford many actions.
+import random { Rng }
+import ./font_file
+import ./keys
+import ./random_fonts { Palette, pick }
+
+fn bound_actions(screen: Screen) -> List<Action> {
+  (keys.of_screen(screen) + keys.everywhere).flat_map(shortcut => shortcut.keys.map(key => key.1))
+}
+
+test "only the kerning screen has keys that set or clear an adjustment" {
+  screen = each(Screen.all)
+  expect bound_actions(screen).any(action => action is :kern(_) | :clear_kerning)
+    == (screen is :kerning)
+}
+
+fn any_answer(edit dice: Rng, question: Question) -> Text {
+  letters = List.filled_by(2, _ => names.of_letter(pick(edit dice, Palette {}.chars)))
+  name = pick(edit dice, ["stem", "acute", "cedilla", "gap", "sample"])
+  match question {
+    :go_to => if dice.chance(0.7) { letters[0] } else { name }
+    :use_part => name
+    :accent => "{letters[0]} {name}"
+    :pair | :sample => letters.join(" ")
+  }
+}
+
+// Returns an action that some key has, or else types an answer to the open question.
+fn any_action(edit dice: Rng, edit state: App, actions: [Action]) -> Action {
+  question = state.question else return pick(edit dice, actions)
+  state.typed = any_answer(edit dice, question)
+  if dice.chance(0.8) { :answer } else { :cancel }
+}
+
+// Calls `check` after each action, with the app as it was and as it is.
+fn run_session(seed: u64, check: fn(App, Action, App)) {
+  var dice = random.new(seed)
+  var state = App.new(random_fonts.any_font(edit dice))
+  actions = Screen.all.flat_map(screen => bound_actions(screen))
+  for _ in 0..300 {
+    action = any_action(edit dice, edit state, actions)
+    was = App { ..state, past: [], future: [] }
+    state.perform(action)
+    check(was, action, state)
+  }
+}
+
+test "each change is marked for saving, and is undone and redone as a list of fonts would be" (
+  seed: u64,
+) {
+  var versions = List<Font>(), at = 0
+  run_session(seed, (was, action, now) => {
+    if versions.is_empty() { versions.push(was.font.value) }
+    if action is :undo {
+      at = max(at - 1, 0)
+    } else if action is :redo {
+      at = min(at + 1, versions.size - 1)
+    } else if now.font != was.font {
+      at += 1
+      versions.truncate(at)
+      versions.push(now.font.value)
+    }
+
+    expect now.font.value == versions[at]
+    expect (now.revision > was.revision) == (now.font != was.font)
+  })
+}
+
+test "a key moves the open pair by one, or clears it" (seed: u64) {
+  run_session(seed, (was, action, now) => {
+    pair = was.open_pair() else return
+    kerning = now.font.kerning.get(pair)
+    if action is :clear_kerning { expect kerning is none }
+    if action is :kern(change) {
+      expect kerning is some(:by_hand(amount))
+        and amount == Spacer(was.font.value).adjustment(pair) + change.amount
+    }
+  })
+}
+
+test "whatever a session makes is read back from its file" (seed: u64) {
+  run_session(seed, (was, _, now) => {
+    if now.font != was.font {
+      expect font_file.read(font_file.write(now.font.value)) == now.font.value
+    }
+  })
+}
