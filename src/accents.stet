@@ -77,3 +77,15 @@ test "an accented i is built on a dotless one, if there is one" {
   face.set_letter('ı', Letter.drawn(Set(), 2))
   expect usual_recipe(face, 'í') == "ı acute"
 }
+
+test "a cedilla and an ogonek go below, and any other mark goes above" {
+  var face = Font.new()
+  face.set_letter('a', Letter.drawn(Set(), 2))
+  face.set_part("hook", Set())
+  name =
+    PartName.of(each(Mark.all.map(mark => Text(mark.name)) + ["hook"])) else panic("it's a name")
+  build(edit face, 'b', 'a', [name])
+  expect face.letters['b'].references == [
+    Reference { part: name, anchor: if name is "cedilla" | "ogonek" { :below } else { :above } },
+  ]
+}

@@ -1,3 +1,6 @@
+import random
+import ./random_fonts { Palette }
+
 fn pixels(places: [(Coordinate, Coordinate)]) -> Set<Pixel> {
   Set.of(places.map(((x, y)) => Pixel { x, y }))
 }
@@ -73,4 +76,23 @@ test "a base is another drawn letter, and stays one while it's used" {
   expect face.set_letter('a', Letter { body: :based_on(base) }) fails Conflict.no_such_base(_)
   expect face.set_letter('o', Letter { body: :based_on('a') }) fails Conflict.is_used('ȯ')
   expect face.remove_letter('o') fails Conflict.is_used('ȯ')
+}
+
+test "a glyph's dependents include every letter that changes when it's redrawn" (seed: u64) {
+  var dice = random.new(seed)
+  was = random_fonts.any_font(edit dice)
+  for glyph in was.letters.keys().map(char => Glyph.letter(char))
+      + was.parts.keys().map(name => Glyph.part(name)) {
+    var now = copy was
+    match glyph {
+      :letter(char) => now.set_letter(char, random_fonts.drawn_letter(edit dice, was, Palette {}))
+      :part(name) => now.set_part(name, random_fonts.any_part(edit dice))
+    }
+
+    for char in was.letters.keys() {
+      expect now.shape(char) == was.shape(char)
+        or glyph == :letter(char)
+        or was.dependents(glyph).has(char)
+    }
+  }
 }

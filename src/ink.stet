@@ -26,10 +26,32 @@ pub fn Pixel.moved(self, by: Pixel) -> Pixel? {
 
 pub fn Pixel.point(self) -> Point { Point { x: @x, y: @y } }
 
-pub fn points(pixels: Set<Pixel>) -> List<Point> { pixels.keys().map(pixel => pixel.point()) }
+// The points are the pixels, each moved by the same amount.
+pub spec fn is_moved_copy(ink: [Point], pixels: Set<Pixel>, dx: Int, dy: Int) -> Bool {
+  ink.size == pixels.size
+    and every at, pixel in pixels.keys() { ink[at].x == pixel.x + dx and ink[at].y == pixel.y + dy }
+}
+
+pub fn points(pixels: Set<Pixel>) -> List<Point> {
+  claim is_moved_copy(result, pixels, 0, 0)
+
+  pixels.keys().map(pixel => pixel.point())
+}
+
+pub spec fn is_box_of(box: Bounds, ink: [Point]) -> Bool {
+  (every point in ink {
+    box.left <= point.x <= box.right and box.bottom <= point.y <= box.top
+  })
+    and (any point in ink { point.x == box.left })
+    and (any point in ink { point.x == box.right })
+    and (any point in ink { point.y == box.bottom })
+    and (any point in ink { point.y == box.top })
+}
 
 // Returns the smallest box around the ink, or none if there is no ink.
 pub fn bounds(ink: [Point]) -> Bounds? {
+  claim if result is some(found) { is_box_of(found, ink) } else { ink.is_empty() }
+
   first = try ink.first()
   var box = Bounds { left: first.x, right: first.x, bottom: first.y, top: first.y }
   for point in ink {

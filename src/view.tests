@@ -1,17 +1,19 @@
 // A Session runs the view with no terminal.
+import random
 import ./font { Font }
 import ./font_file
 import ./typeset
+import ./random_fonts
 import ./spacer
 
-// Returns the text on an 80 by 24 screen after these keys are typed.
-fn press(edit state: App, typed: Str) -> Text {
-  var session = ui.Session.new((80, 24))
+fn frame_after(edit state: App, typed: Str, size: (Int, Int)) -> tui.Frame {
+  var session = ui.Session.new(size)
   session.send_keys(typed, uses_alt: false)
-  session
-    .render((edit provider) => with ui.View = edit provider { show(edit state, "tiny.font") })
-    .text()
+  session.render((edit provider) => with ui.View = edit provider { show(edit state, "tiny.font") })
 }
+
+// Returns the text on an 80 by 24 screen after these keys are typed.
+fn press(edit state: App, typed: Str) -> Text { frame_after(edit state, typed, (80, 24)).text() }
 
 fn screen_after(typed: Str) -> Text {
   var state = App.new(Font.new())
@@ -136,6 +138,77 @@ test "an accented form is offered its usual parts, and changes with its base" {
   expect press(edit state, "\x1bol ++").contains("used by é")
   expect press(edit state, "gé\rk").contains("baseline ▁▁ ▕▒▒▒▒▁▁")
   expect press(edit state, "").contains("7 px")
+}
+
+// Returns the pixels on the grid, from the two columns left of the origin on. The cursor has to be
+// at the origin, and hides the pixel there.
+fn grid_pixels(edit state: App, typed: Str) -> Set<(Int, Int)> {
+  rows = frame_after(edit state, typed, (100, 120)).text().lines()
+  baseline = rows.find_where(row => row.contains("[]")) else panic("the cursor is shown")
+  origin = rows[baseline].cut_text("[]").0.char_count()
+  end = rows.find_where(row => row.starts_with("──")) else panic("a line ends the grid")
+  var found = Set<(Int, Int)>()
+  for at, row in rows[..end] {
+    cells = row.char_list()
+    for x in -2..20 {
+      if cells.get(origin + 2 * x) is some('█' | '▒' | '▓') { found.add((x, baseline - at)) }
+    }
+  }
+
+  found
+}
+
+fn with_part(face: Font, under: [(Int, Int)], reference: font.Reference) -> List<(Int, Int)> {
+  mark = face.parts[reference.part].keys().map(pixel => (Int(pixel.x), Int(pixel.y)))
+  var dx = 0, dy = 0
+  if reference.anchor is not :origin and not under.is_empty() and not mark.is_empty() {
+    // Slide it in from far away, until its left margin is no less than its right one.
+    (columns, own) = (under.map(point => point.0).sorted(), mark.map(point => point.0).sorted())
+    dx = -50
+    while own[0] + dx - columns[0] < columns[columns.size - 1] - own[own.size - 1] - dx { dx += 1 }
+    if reference.anchor is :above {
+      dy = -50
+      while mark.any(a => under.any(b => a.1 + dy < b.1 + 2)) { dy += 1 }
+    } else {
+      dy = 50
+      while mark.any(a => under.any(b => a.1 + dy >= b.1)) { dy -= 1 }
+    }
+  }
+
+  under + mark.map(((x, y)) => (x + dx + reference.offset.x, y + dy + reference.offset.y))
+}
+
+// A slow model of a letter's pixels.
+fn built_by_hand(face: Font, char: Char) -> List<(Int, Int)> {
+  letter = face.letters[char]
+  var all = match letter.body {
+    :drawn(pixels, _) => pixels.keys().map(pixel => (Int(pixel.x), Int(pixel.y)))
+    :based_on(base) => built_by_hand(face, base)
+  }
+
+  for reference in letter.references { all = with_part(face, all, reference) }
+  all
+}
+
+test "the grid shows an accented form's marks in their places, after its base is redrawn" (
+  seed: u64,
+) {
+  var dice = random.new(seed)
+  var state = App.new(random_fonts.any_font(edit dice))
+  for char in state.font.letters.keys() {
+    base = state.font.letters[char].base() else continue
+    (across, up) = (dice.below(8), dice.below(9))
+    there_and_back = "{"l".repeat(across)}{"k".repeat(up)} {"h".repeat(across)}{"j".repeat(up)}"
+    had_pixel =
+      state.font.own_pixels(:letter(base)).any(pixel => pixel.x == across and pixel.y == up)
+    shown = grid_pixels(edit state, "g{base}\r{there_and_back}g{char}\r")
+
+    face = state.font.value
+    expect face.own_pixels(:letter(base)).any(pixel => pixel.x == across and pixel.y == up)
+      != had_pixel
+    expect shown
+      == Set.of(built_by_hand(face, char).filter(point => point.0 >= -2 and point != (0, 0)))
+  }
 }
 
 test "an accented form that's refused adds no mark to the font" {
