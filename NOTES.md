@@ -31,13 +31,16 @@
 - The listed pairs are the sample's drawn neighbors, without spaces, and then any other kerned pair.
 - An adjustment of 0 by hand counts as set. Adjusting an accepted suggestion makes it one by hand.
 - Deleting a letter keeps its pairs' adjustments.
+- A part may have any name, even a word that the file uses, such as `descent`.
 - A base is a drawn letter, which may use parts. It can't be an accented form, and a part can't use a part.
 - An accented form has no pixels or advance of its own. Building one replaces what the letter had.
-- A mark above leaves one blank row, a mark below leaves none, and several marks stack.
+- A mark above leaves one blank row, a mark below leaves none, and several marks stack. One that can't be
+  centered exactly goes half a pixel to the right.
 - Twelve common marks get a first drawing when an accented form names one that the font lacks.
 - An accented i or j is offered ı or ȷ as its base, if the font has it.
 - A letter that isn't drawn shows as an empty box, and a space as a blank, each as wide as the x-height.
-- Proof lines break to fit the screen. The space at a break, and its adjustments, count in neither line.
+- Proof lines break to fit the screen, with any ink that hangs over their ends. Only a letter that's too
+  wide by itself is cut off. The space at a break, and its adjustments, count in neither line.
 - What's typed at a prompt is composed (NFC), so e and a combining acute mean é.
 - A missing or blank file is a new font. Nothing is written until the font changes.
 - If something else has changed the file, it isn't saved over until Ctrl-S. Ctrl-R loads it instead.

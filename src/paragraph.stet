@@ -7,7 +7,7 @@ import ./spacer { Spacer }
 import ./typeset { Line }
 
 const width_columns = 8  // Room at the right for a line's width.
-const indent_pixels = 2  // Room at the left for ink that hangs back from the first origin.
+const indent_pixels = 2  // A line is indented further if its ink hangs back beyond this.
 
 // `chosen` has the letters or pairs to pick out, wherever they occur.
 pub data Look { zoom: Zoom, chosen: Set<List<Char>> }
@@ -64,13 +64,9 @@ pub fn draw(edit frame: Frame, face: Font, lines: [Line], look: Look) {
   for line in lines {
     if row >= frame.rows { return }
     top = row_span(face, line).1
-    raster.draw(
-      edit frame,
-      row,
-      Point { x: -indent_pixels, y: top },
-      toned_pixels(face, line, look),
-      look.zoom,
-    )
+    pixels = toned_pixels(face, line, look)
+    left = min(pixels.map(pixel => pixel.0.x).min() else 0, -indent_pixels)
+    raster.draw(edit frame, row, Point { x: left, y: top }, pixels, look.zoom)
 
     width = "{line.width} px"
     frame.put(frame.columns - width.size, row + top / look.zoom.down, width, Style { dim: true })

@@ -170,21 +170,27 @@ pub proof fn no_suggestion_makes_letters_touch(spacer: Spacer, chars: [Char]) {
 // Returns where the line that begins at `start` ends. That's at a space if it can be, and it's
 // after one letter at least, however wide that is.
 fn line_end(spacer: Spacer, chars: [Char], start: Size, max_width: Int) -> Size {
-  var width = 0, last_space: Size? = none
+  var width = 0, ink_start = 0, ink_end = 0, last_space: Size? = none
   for at in start..chars.size {
     if at > start {
       width += spacer.adjustment(Pair { left: chars[at - 1], right: chars[at] })
     }
 
-    width += spacer.face.shape(chars[at]).advance
+    shape = spacer.face.shape(chars[at])
+    if ink.bounds(shape.ink) is some(box) {
+      (ink_start, ink_end) = (min(ink_start, width + box.left), max(ink_end, width + box.right + 1))
+    }
+
+    width += shape.advance
     if at > start and chars[at] == ' ' { last_space = at }
-    if at > start and width > max_width { return last_space else at }
+    if at > start and max(width, ink_end) - ink_start > max_width { return last_space else at }
   }
 
   chars.size
 }
 
-// Breaks text into lines of at most `max_width`. The space at a break belongs to neither line.
+// Breaks text into lines of at most `max_width`, counting any ink that hangs over their ends. The
+// space at a break belongs to neither line.
 pub fn wrap(spacer: Spacer, text: Str, max_width: Int) -> List<Line> {
   chars = text.char_list()
   var lines = List<Line>(), start: Size = 0
