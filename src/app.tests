@@ -3,6 +3,7 @@ import random { Rng }
 import ./font_file
 import ./keys
 import ./random_fonts { Palette, pick }
+import ./typeset
 
 fn bound_actions(screen: Screen) -> List<Action> {
   (keys.of_screen(screen) + keys.everywhere).flat_map(shortcut => shortcut.keys.map(key => key.1))
@@ -74,6 +75,22 @@ test "a key moves the open pair by one, or clears it" (seed: u64) {
     if action is :kern(change) {
       expect kerning is some(:by_hand(amount))
         and amount == Spacer(was.font.value).adjustment(pair) + change.amount
+    }
+  })
+}
+
+test "in a session, no letters touch across a pair that a suggestion pulls closer" (seed: u64) {
+  var dice = random.new(seed)
+  chars = List.filled_by(12, _ => pick(edit dice, Palette {}.chars))
+  run_session(seed, (was, _, now) => {
+    if now.font == was.font { return }
+    placed = typeset.set_line(now.spacer.value, chars).ink()
+    for at in 1..chars.size {
+      pair = Pair { left: chars[at - 1], right: chars[at] }
+      if now.font.kerning.get(pair) == :suggested and now.spacer.adjustment(pair) < 0 {
+        two_halves = placed.map(((point, letter)) => (point, if letter < at { 0 } else { 1 }))
+        expect typeset.touching(two_halves).is_empty()
+      }
     }
   })
 }

@@ -36,3 +36,24 @@ test "there's no limit if a line can run backward" {
   face.set_by_hand(Pair { left: '.', right: 'o' }, -8)
   expect find(face, each(Side.all)) is none
 }
+
+// Each letter of the chain is pulled back onto the one before, so the f's ink is carried to the
+// end.
+fn font_with_chain(links: Size, is_reversed: Bool) -> Font {
+  var face = font_with_overhang()
+  chain = "fabcdeghijklmnpqrstuvwxyz".char_list()
+  for char in chain[1..] { face.set_letter(char, Letter.drawn(Set(), 9)) }
+  face.set_by_hand(Pair { left: 'f', right: 'a' }, -2)
+  for step in 1..links {
+    at = if is_reversed { links - step } else { step }
+    face.set_by_hand(Pair { left: chain[at], right: chain[at + 1] }, -9)
+  }
+
+  face
+}
+
+test "the search gives up on a long chain, whatever order it was set in" {
+  is_reversed = each(false, true)
+  expect find(font_with_chain(max_rounds, is_reversed), :left) is not none
+  expect find(font_with_chain(max_rounds + 1, is_reversed), :left) is none
+}
