@@ -228,11 +228,7 @@ fn Font.with_references(self, body: [Point], references: [Reference]) -> List<Po
   claim body.is_prefix_of(result) and is_stacked(self, body.size, references, result)
 
   var all = copy body
-  for at, reference in references {
-    invariant is_stacked(self, body.size, references[..at], all)
-
-    all.append(@placed(reference, all))
-  }
+  for reference in references { all.append(@placed(reference, all)) }
 
   all
 }

@@ -86,6 +86,8 @@ pub fn set_line(spacer: Spacer, chars: [Char]) -> Line {
   for at, char in chars {
     // Each new letter makes one more pair, and the claims of `adjustment` say what holds of it.
     invariant if at > 0 { pen == origins[at - 1] + shapes[at - 1].advance }
+
+    // Without these two, the proof of the width needs a much longer search.
     invariant every done in 0..at { shapes[done] == face.shape(chars[done]) }
     invariant every done in 1..at {
       if face.kerning.get(pair_before(chars, done)) == :suggested {
@@ -107,6 +109,7 @@ pub fn set_line(spacer: Spacer, chars: [Char]) -> Line {
     shapes.push(shape)
   }
 
+  // The middle columns keep automatic letters apart.
   prove every first in 0..chars.size {
     every last in first + 2..chars.size {
       if every at in first + 1..last + 1 { keeps_sides_at(shapes, origins, at) } {
@@ -153,15 +156,6 @@ pub proof fn no_suggestion_makes_letters_touch(spacer: Spacer, chars: [Char]) {
     if is_moved_by_suggestion(spacer, chars, line.shapes, line.origins, at) {
       nothing_touches_across(line.shapes, line.origins, at)
     }
-  }
-
-  prove every at in 1..chars.size {
-    spacer.is_safe(
-      pair_before(chars, at),
-      line.shapes[at - 1],
-      line.shapes[at],
-      step_before(line.origins, at),
-    )
   }
 
   nothing_touches_across_suggestions(spacer, chars, line.shapes, line.origins)

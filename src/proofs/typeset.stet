@@ -32,8 +32,6 @@ proof fn earlier_ink_is_within_reach(
     origins[first] + a.x <= origins[at] + spacer.left_reach(chars[at], shapes[at], a.y)
   }
 
-  prove passes_at(spacer, chars, shapes, origins, at)
-
   if first < at - 1 {
     earlier_ink_is_within_reach(spacer, chars, shapes, origins, first, at - 1)
   }
@@ -53,8 +51,6 @@ proof fn later_ink_is_within_reach(
   claim every b in shapes[last].ink {
     origins[at] + spacer.right_reach(chars[at], shapes[at], b.y) <= origins[last] + b.x
   }
-
-  prove passes_at(spacer, chars, shapes, origins, at + 1)
 
   if at + 1 < last {
     later_ink_is_within_reach(spacer, chars, shapes, origins, at + 1, last)
@@ -81,6 +77,7 @@ proof fn apart_across_clear_pair(
 
   claim are_apart(shapes, origins, first, last)
 
+  // Each of the two letters is either one of the pair, or else within the reach on its side.
   if first < at - 1 {
     earlier_ink_is_within_reach(spacer, chars, shapes, origins, first, at - 1)
   }
@@ -108,7 +105,6 @@ proof fn nothing_touches_across_suggestions(
   }
 
   if spacer.is_bounded() {
-    prove passes_all_along(spacer, chars, shapes, origins)
     prove every at in 1..chars.size {
       every first in 0..at {
         every last in at..chars.size {
