@@ -57,18 +57,37 @@ type `g`, `ê`, Enter, `a` and Enter to build an ê.
 - A letter that can't be seen is written as a code, such as `U+0020`. Comments aren't kept by a save.
 
 ## What's proved
-For every font and every line:
-- The two letters of a pair that takes its suggestion don't touch, even at a corner. Nor do letters
-  touch across others, where each pair between them takes its suggestion, or has no adjustment and
-  keeps its ink within advances of 1 or more.
-- Accepting suggestions changes no adjustment that was set by hand, and a line uses that number.
-- An accented form has its base's current advance and all of its base's current pixels. Where its
-  marks go is only tested.
-- A line's width is exactly its letters' advances plus its pair adjustments, and each letter is placed
-  by the same sum.
-- Every base and part that a letter refers to is in the font.
+These hold for every font and every line. They cover the calls that return, and don't rule out a panic.
+
+- **A suggestion makes no letters touch,** even at a corner.
+  - The two letters of a pair that takes its suggestion don't touch.
+  - Where a suggestion pulls a pair closer, no letter on one side of it touches any on the other,
+    whatever their overhangs and hand adjustments.
+  - The same holds where it opens a pair, if the program has found a limit to how far the font's ink can
+    be carried. It searches for that after each change. That it finds one, unless hand adjustments can
+    make a line run backward or form a long chain (see NOTES.md), is only tested.
+  - Nor do letters touch across others, where each pair between them takes its suggestion, or has no
+    adjustment and keeps its ink within advances of 1 or more.
+  - The suggestions that the app holds are always those of its current font.
+- **An adjustment by hand stays,** and a line uses that number. No action changes, clears or adds one,
+  except setting or clearing the open pair's. Undo, redo and Ctrl-R bring back a whole font, and are only
+  tested, as is which key does which action.
+- **An accented form follows its base.** It has the base's current advance and pixels, then each mark
+  whole, and nothing else. Apart from its offset, a mark is centered on the ink before it, with one blank
+  row between them if it's above and none if it's below. A drawn letter is its own pixels, then its parts
+  placed in the same way. Choosing the usual marks for a letter, and their sides, is only tested.
+- **A line's width** is exactly its letters' advances plus its pair adjustments, and each letter is
+  placed by the same sum. The proof stops at the line as it's set, before it's drawn.
+- **Every base and part** that a letter refers to is in the font.
 
 ## What's only tested
-That a suggestion is as tight as it can be, and gives way to a neighbor that was kerned by hand; turning
-a letter's own pixels and parts into its shape; line breaks; the keys and all that's drawn on the
-screen; undo; reading and writing the file; and saving through crashes, a full disk and outside edits.
+On fonts that are drawn by chance, with overhangs, accented forms and both kinds of adjustment:
+- A suggestion is as tight as it can be, compared with sliding the letters by a slow model.
+- The proof on each screen, at both zooms, has exactly the line's pixels, red cells and width. The grid
+  shows an accented form's pixels after its base is redrawn.
+- A saved font opens as the same font with the same suggestions, whatever its letters and parts are called.
+- In sessions of 300 actions, undo and redo agree with a list of versions, and each change is marked for
+  saving.
+
+Mostly by examples: where lines break, the keys, the rest of the screen, refusing a file that can't be
+read, and saving through crashes, a full disk and outside edits.
