@@ -140,6 +140,10 @@ test "an accented form is offered its usual parts, and changes with its base" {
   expect press(edit state, "").contains("7 px")
 }
 
+test "a Romanian ș has its comma below" {
+  expect screen_after("gs\r gmark-0326\r gș\ra\r").contains("mark-0326 below +0 +0")
+}
+
 // Returns the pixels on the grid, from the two columns left of the origin on. The cursor has to be
 // at the origin, and hides the pixel there.
 fn grid_pixels(edit state: App, typed: Str) -> Set<(Int, Int)> {
