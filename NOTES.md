@@ -36,7 +36,10 @@
 - An accented form has no pixels or advance of its own. Building one replaces what the letter had.
 - A mark above leaves one blank row, a mark below leaves none, and several marks stack. One that can't be
   centered exactly goes half a pixel to the right.
-- Twelve common marks get a first drawing when an accented form names one that the font lacks.
+- Twelve common marks get a first drawing when an accented form names one that the font lacks. Any other
+  is offered by its code, as `mark-0326` is for ș, and has to be drawn first.
+- A mark starts below its letter if it's written there. Any other starts above, even one such as the horn
+  of ơ, which the maker then moves to the side.
 - An accented i or j is offered ı or ȷ as its base, if the font has it.
 - A letter that isn't drawn shows as an empty box, and a space as a blank, each as wide as the x-height.
 - Proof lines break to fit the screen, with any ink that hangs over their ends. Only a letter that's too

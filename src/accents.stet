@@ -5,19 +5,36 @@ import ./ink { Pixel }
 import ./names { PartName }
 
 // `picture` has the mark's rows from the top, with a slash between them.
-table Mark   | combining: Char | anchor: font.Anchor | picture: Str {
-  grave      | '\u{300}'       | :above              | "#./.#"
-  acute      | '\u{301}'       | :above              | ".#/#."
-  circumflex | '\u{302}'       | :above              | ".#./#.#"
-  tilde      | '\u{303}'       | :above              | ".##.#/#..#."
-  macron     | '\u{304}'       | :above              | "###"
-  breve      | '\u{306}'       | :above              | "#..#/.##."
-  dot        | '\u{307}'       | :above              | "#"
-  diaeresis  | '\u{308}'       | :above              | "#.#"
-  ring       | '\u{30a}'       | :above              | ".#./#.#/.#."
-  caron      | '\u{30c}'       | :above              | "#.#/.#."
-  cedilla    | '\u{327}'       | :below              | ".#/##"
-  ogonek     | '\u{328}'       | :below              | "#./##"
+table Mark   | combining: Char | picture: Str {
+  grave      | '\u{300}'       | "#./.#"
+  acute      | '\u{301}'       | ".#/#."
+  circumflex | '\u{302}'       | ".#./#.#"
+  tilde      | '\u{303}'       | ".##.#/#..#."
+  macron     | '\u{304}'       | "###"
+  breve      | '\u{306}'       | "#..#/.##."
+  dot        | '\u{307}'       | "#"
+  diaeresis  | '\u{308}'       | "#.#"
+  ring       | '\u{30a}'       | ".#./#.#/.#."
+  caron      | '\u{30c}'       | "#.#/.#."
+  cedilla    | '\u{327}'       | ".#/##"
+  ogonek     | '\u{328}'       | "#./##"
+}
+
+// Of the marks in Unicode's accented letters, these go under the letter.
+const marks_below: List<Char> = [
+  '\u{323}', '\u{324}', '\u{325}', '\u{326}', '\u{327}', '\u{328}', '\u{32d}', '\u{32e}', '\u{330}',
+  '\u{331}', '\u{345}', '\u{5b4}', '\u{5b7}', '\u{5b8}', '\u{655}', '\u{93c}', '\u{9bc}', '\u{a3c}',
+  '\u{b3c}', '\u{110ba}',
+]
+
+// Returns the name of the part that stands for a mark, such as acute or mark-0326.
+fn mark_name(combining: Char) -> Text {
+  known = Mark.all.first_where(mark => mark.combining == combining)
+  if known is some(mark) { mark.name } else { "mark-{Int(combining).hex(4)}" }
+}
+
+fn usual_anchor(name: Str) -> font.Anchor {
+  if marks_below.any(combining => mark_name(combining) == name) { :below } else { :above }
 }
 
 fn Mark.pixels(self) -> Set<Pixel> {
@@ -36,11 +53,7 @@ pub fn usual_recipe(face: Font, char: Char) -> Text {
   chars = unicode.nfd("{char}").char_list()
   if chars.size < 2 { return "" }
   var words = List.filled(1, names.of_letter(usual_base(face, chars[0])))
-  for combining in chars[1..] {
-    known = Mark.all.first_where(mark => mark.combining == combining)
-    words.push(if known is some(mark) { mark.name } else { "mark-{Int(combining).hex(4)}" })
-  }
-
+  for combining in chars[1..] { words.push(mark_name(combining)) }
   words.join(" ")
 }
 
@@ -61,7 +74,7 @@ pub fn build(edit face: Font, char: Char, base: Char, marks: [PartName]) {
   for name in marks {
     known = Mark.from_name(name)
     if known is some(mark) and not face.parts.has(name) { face.set_part(name, mark.pixels()) }
-    references.push(Reference { part: name, anchor: known?.anchor else :above })
+    references.push(Reference { part: name, anchor: usual_anchor(name) })
   }
 
   face.set_letter(char, Letter { body: :based_on(base), references })
@@ -78,7 +91,7 @@ test "an accented i is built on a dotless one, if there is one" {
   expect usual_recipe(face, 'í') == "ı acute"
 }
 
-test "a cedilla and an ogonek go below, and any other mark goes above" {
+test "a cedilla and an ogonek go below, and another common mark or the maker's own goes above" {
   var face = Font.new()
   face.set_letter('a', Letter.drawn(Set(), 2))
   face.set_part("hook", Set())

@@ -64,3 +64,12 @@ test "each mark is on the side of its letter that Unicode gives it" {
   expect letters.size > 900
   expect misplaced == ""
 }
+
+// Unicode gives each of these points a place of its own, so their order doesn't show a side.
+test "the vowel points of Yiddish letters go below" {
+  var face = Font.new()
+  for base in ['\u{5d0}', '\u{5d9}', '\u{5f2}'] { face.set_letter(base, Letter.drawn(Set(), 4)) }
+  char = each('\u{fb1d}', '\u{fb1f}', '\u{fb2e}', '\u{fb2f}')
+  build_as_offered(edit face, char)
+  expect face.letters[char].references.map(reference => reference.anchor) == [Anchor.below]
+}
