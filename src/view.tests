@@ -144,6 +144,12 @@ test "a Romanian ș has its comma below" {
   expect screen_after("gs\r gmark-0326\r gș\ra\r").contains("mark-0326 below +0 +0")
 }
 
+test "a Lithuanian į keeps its dot" {
+  var state = App.new(font_file.read(pocket.utf8_lossy()))
+  plain = grid_pixels(edit state, "gi\r")
+  expect grid_pixels(edit state, "gį\ra\r").has_all(plain)
+}
+
 // Returns the pixels on the grid, from the two columns left of the origin on. The cursor has to be
 // at the origin, and hides the pixel there.
 fn grid_pixels(edit state: App, typed: Str) -> Set<(Int, Int)> {
