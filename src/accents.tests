@@ -73,3 +73,29 @@ test "the vowel points of Yiddish letters go below" {
   build_as_offered(edit face, char)
   expect face.letters[char].references.map(reference => reference.anchor) == [Anchor.below]
 }
+
+// Each of these has a dot, and is given with the letter that's left without it. The last is
+// Cyrillic.
+const dotted_letters = [('i', 'ı'), ('j', 'ȷ'), ('\u{456}', 'ı')]
+
+test "a letter loses its dot to a mark above, and to no other, however it was made" {
+  (dotted, dotless) = each(dotted_letters)
+  (stem, dot) = (Pixel { x: 0, y: 0 }, Pixel { x: 0, y: 2 })
+  var face = Font.new()
+  face.set_letter(dotless, Letter.drawn(Set.of([stem]), 2))
+  face.set_letter(dotted, Letter.drawn(Set.of([stem, dot]), 2))
+  if each(false, true) { build(edit face, dotted, dotless, ["dot"]) }
+
+  letters = accented_letters().filter(((_, pieces)) => pieces[0] == dotted)
+  var wrong = ""
+  for (char, pieces) in letters {
+    build_as_offered(edit face, char)
+
+    // The stem, the dot and each mark are one pixel.
+    dots = if pieces[1..].any(mark => side_in_unicode(mark) == :above) { 0 } else { 1 }
+    if Set.of(face.shape(char).ink).size != pieces.size + dots { wrong.push_char(char) }
+  }
+
+  expect not letters.is_empty()
+  expect wrong == ""
+}
