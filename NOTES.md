@@ -40,7 +40,9 @@
   is offered by its code, as `mark-0326` is for ș, and has to be drawn first.
 - A mark starts below its letter if it's written there. Any other starts above, even one such as the horn
   of ơ, which the maker then moves to the side.
-- An accented i or j is offered ı or ȷ as its base, if the font has it.
+- An i or a j with a mark above is offered ı or ȷ as its base, if the font has it. So is Ukrainian ї.
+- If the usual base is itself an accented form, its own base and marks are offered, without their offsets,
+  as in `ı dot ogonek` for į.
 - A letter that isn't drawn shows as an empty box, and a space as a blank, each as wide as the x-height.
 - Proof lines break to fit the screen, with any ink that hangs over their ends. Only a letter that's too
   wide by itself is cut off. The space at a break, and its adjustments, count in neither line.

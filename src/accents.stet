@@ -52,20 +52,29 @@ fn Mark.pixels(self) -> Set<Pixel> {
 pub fn usual_recipe(face: Font, char: Char) -> Text {
   chars = unicode.nfd("{char}").char_list()
   if chars.size < 2 { return "" }
-  var words = List.filled(1, names.of_letter(usual_base(face, chars[0])))
-  for combining in chars[1..] { words.push(mark_name(combining)) }
-  words.join(" ")
+  marks = chars[1..].map(combining => mark_name(combining))
+  "{recipe_of(face, usual_base(face, chars[0], marks))} {marks.join(" ")}"
 }
 
-// An accent takes the place of the dot on an i or a j, if the font has one without it.
-fn usual_base(face: Font, char: Char) -> Char {
+// A mark above takes the place of the dot on an i or a j, if the font has one without it.
+fn usual_base(face: Font, char: Char, marks: [Text]) -> Char {
   dotless = match char {
-    'i' => 'ı'
+    'i' | '\u{456}' => 'ı'  // The second is the Cyrillic i.
     'j' => 'ȷ'
     else => char
   }
 
-  if face.letters.has(dotless) { dotless } else { char }
+  has_mark_above = marks.any(name => usual_anchor(name) is :above)
+  if has_mark_above and face.letters.has(dotless) { dotless } else { char }
+}
+
+// An accented form can't be a base, so it's given by what it's built from, as "ı dot" is for i.
+fn recipe_of(face: Font, char: Char) -> Text {
+  letter = face.letter_or_blank(char)
+  base = letter.base() else return names.of_letter(char)
+  var recipe = names.of_letter(base)
+  for reference in letter.references { recipe.add(" {reference.part}") }
+  recipe
 }
 
 // Makes `char` an accented form. A common mark that the font lacks is added to it first.
