@@ -77,12 +77,24 @@ test "a suggestion gives way to two adjustments by hand in a row" {
   expect not has_touching(face, "T .T")
 }
 
-test "a pair isn't opened into ink that hangs over both of its letters" {
+// The f hangs over both the full stop and the exclamation mark, whose suggestion opens them.
+fn font_with_long_f() -> Font {
   var face = Font.new()
   face.set_letter('f', Letter.drawn(pixels([(4, 5)]), 1))
   face.set_letter('.', Letter.drawn(pixels([(0, 0)]), 1))
   face.set_letter('!', Letter.drawn(pixels([(0, 0), (0, 5)]), 2))
   face.accept_suggestions([Pair { left: '.', right: '!' }])
+  face
+}
+
+test "a pair isn't opened into ink that hangs over both of its letters" {
+  expect not has_touching(font_with_long_f(), "f.!")
+}
+
+test "nor is it when a pair that isn't in the line is set to run backward" {
+  var face = font_with_long_f()
+  face.set_letter('a', Letter.drawn(Set(), 4))
+  face.set_by_hand(Pair { left: 'a', right: 'a' }, -5)
   expect not has_touching(face, "f.!")
 }
 
