@@ -11,6 +11,12 @@ pub spec fn Font.hand_adjustment(self, pair: Pair) -> Int? {
   if @kerning.get(pair) is some(:by_hand(amount)) { amount } else { none }
 }
 
+// The pair is pulled closer by hand, by more than one of its letters' advances.
+pub spec fn Font.is_backward(self, pair: Pair) -> Bool {
+  @kerning.get(pair) is some(:by_hand(amount))
+    and (@advance(pair.left) + amount < 0 or @advance(pair.right) + amount < 0)
+}
+
 // No adjustment by hand is changed, cleared or added, except perhaps for the pair `open`.
 pub spec fn keeps_hand_adjustments(was: Font, now: Font, open: Pair?) -> Bool {
   every pair: Pair {

@@ -148,6 +148,11 @@ fn can_run_backward(face: Font, chars: [Char]) -> Bool {
   chars.any(char => least[(char, char)] < 0)
 }
 
+fn is_past_an_advance(face: Font, pair: Pair) -> Bool {
+  face.kerning.get(pair) is some(:by_hand(set))
+    and [pair.left, pair.right].any(char => -set > face.shape(char).advance)
+}
+
 test "letters that touch in a line would touch without its suggestions" (seed: u64) {
   var dice = random.new(seed)
   for _ in 0..10 {
@@ -160,10 +165,11 @@ test "letters that touch in a line would touch without its suggestions" (seed: u
       pairs = List.filled_by(5, at => Pair { left: chars[at], right: chars[at + 1] })
       in_use = pairs.map(pair => spacer.adjustment(pair))
 
-      // Where a line can run backward, no opening is wide enough for every text.
+      // No opening is wide enough for every line that runs backward.
+      is_excused = runs_backward and pairs.any(pair => is_past_an_advance(face, pair))
       without = List.filled_by(5, at => {
         if face.kerning.get(pairs[at]) != :suggested { return in_use[at] }
-        if runs_backward { max(in_use[at], 0) } else { 0 }
+        if is_excused { max(in_use[at], 0) } else { 0 }
       })
 
       expect letters_that_touch(face, chars, without)

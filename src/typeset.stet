@@ -123,8 +123,12 @@ pub fn set_line(spacer: Spacer, chars: [Char]) -> Line {
   Line { chars, shapes, origins, width: pen }
 }
 
-// A suggestion has pulled the pair closer, or else has opened it in a font where there's a limit to
-// how far ink can be carried.
+spec fn runs_forward(face: Font, chars: [Char]) -> Bool {
+  every at in 1..chars.size { not face.is_backward(pair_before(chars, at)) }
+}
+
+// A suggestion has pulled the pair closer. Or else it has opened it, either in a line with no
+// backward pair, or in a font where there's a limit to how far such pairs can carry ink.
 spec fn is_moved_by_suggestion(
   spacer: Spacer,
   chars: [Char],
@@ -134,7 +138,7 @@ spec fn is_moved_by_suggestion(
 ) -> Bool {
   amount = step_before(origins, at) - shapes[at - 1].advance
   spacer.face.kerning.get(pair_before(chars, at)) == :suggested
-    and (amount < 0 or (amount > 0 and spacer.is_bounded()))
+    and (amount < 0 or (amount > 0 and (runs_forward(spacer.face.value, chars) or spacer.is_bounded())))
 }
 
 spec fn nothing_touches_across(shapes: [Shape], origins: [Int], at: Int) -> Bool {
