@@ -6,10 +6,11 @@
 - How far does rule 1 reach past the pair? I took it to cover any two letters in any text, since the
   display will show more than the sample. The price is that one letter with a long overhang, or one very
   tight adjustment by hand, holds back or widens suggestions all over the font until it's mended.
-- What if adjustments by hand can make a line run backward, as `a a` does at less than minus the advance?
-  Earlier ink can then be anywhere, and no opening suits every text. I pull no pair closer, and open a
-  pair just enough for its own two letters. That's the one case in which a suggestion can make two other
-  letters touch. The same goes for ink that hand adjustments carry over some 16 letters in a row.
+- Should a *backward* pair be refused? That's one that is pulled closer by hand by more than the advance
+  of one of its letters. I allow it. If such pairs can make a line run backward without end, as `a a` can,
+  or the font has one and ink is carried over some 16 letters in a row, no opening may suit every text. I
+  then pull no pair closer, anywhere in the font, and open pairs enough for any line with no backward pair.
+  A line that has one is then the only place where a suggestion can make two other letters touch.
 - The spec gives no sizes. Positions, advances, guides and hand adjustments stop at 999 pixels either
   way, since a letter is saved as a picture with a character for every cell.
 

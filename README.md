@@ -63,9 +63,10 @@ These hold for every font and every line. They cover the calls that return, and 
   - The two letters of a pair that takes its suggestion don't touch.
   - Where a suggestion pulls a pair closer, no letter on one side of it touches any on the other,
     whatever their overhangs and hand adjustments.
-  - The same holds where it opens a pair, if the program has found a limit to how far the font's ink can
-    be carried. It searches for that after each change. That it finds one, unless hand adjustments can
-    make a line run backward or form a long chain (see NOTES.md), is only tested.
+  - The same holds where it opens a pair, in any line with no backward pair, which is one that's pulled
+    closer by hand by more than the advance of one of its letters.
+  - In a line with a backward pair it holds if the program has found a limit to how far the font's ink can
+    be carried. When it finds one (see NOTES.md) is only tested.
   - Nor do letters touch across others, where each pair between them takes its suggestion, or has no
     adjustment and keeps its ink within advances of 1 or more.
   - The suggestions that the app holds are always those of its current font.

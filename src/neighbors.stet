@@ -8,14 +8,18 @@ import ./font { Font, Pair }
 import ./ink { Shape }
 import ./outline { Outline, Side, covers, covers_letter, depth_of, reach, wall_of }
 
-// If ink is still advancing after it has been carried over this many letters, it's taken to have no
-// limit. That's so if adjustments by hand can make a line run backward.
+// Backward pairs can make a line run backward without end. So in a font that has one, ink that's
+// still advancing after it has been carried over this many letters is taken to have no limit.
 const max_rounds = 16
+
+// The lines that a search allows for: all of them, or those with no backward pair.
+pub type Scope = any_line | forward_lines
 
 // The letters beyond one side of a pair. Their ink is within `anywhere` at any letter, apart from
 // what `by_hand` adds for that letter.
 pub type Neighbors {
   pub readonly side: Side,
+  pub readonly scope: Scope,
   anywhere: Outline = Outline {},
   by_hand: Map<Char, Outline> = Map(),
 }
@@ -23,9 +27,9 @@ pub type Neighbors {
 // A pair that's set by hand. Ink passes from the `far` letter to the `near` one, `step` columns on.
 data Link { far: Char, near: Char, step: Int }
 
-fn links_of(face: Font, side: Side) -> List<Link> {
+fn links_of(face: Font, side: Side, scope: Scope) -> List<Link> {
   claim every pair, kerning in face.kerning {
-    if kerning is :by_hand(amount) {
+    if kerning is :by_hand(amount) and scope.has(face, pair) {
       any link in result {
         link.far == far_letter(side, pair)
           and link.near == near_letter(side, pair)
@@ -38,17 +42,18 @@ fn links_of(face: Font, side: Side) -> List<Link> {
   for pair, kerning in face.kerning {
     :by_hand(amount) = kerning else continue
     (far, near) = if side is :left { (pair.left, pair.right) } else { (pair.right, pair.left) }
-    links.push(Link { far, near, step: face.advance(far) + amount })
+    step = face.advance(far) + amount
+    if scope is :any_line or step >= 0 { links.push(Link { far, near, step }) }
   }
 
   links
 }
 
 // Returns the ink of just the next letter.
-fn adjacent(face: Font, side: Side, links: [Link]) -> Neighbors {
-  claim result.side == side and has_adjacent(result, face, links)
+fn adjacent(face: Font, side: Side, scope: Scope, links: [Link]) -> Neighbors {
+  claim result.side == side and result.scope == scope and has_adjacent(result, face, links)
 
-  var found = Neighbors { side }
+  var found = Neighbors { side, scope }
   for char, _ in face.letters {
     shape = face.shape(char)
     found.anywhere.add_letter(side, shape, shape.advance, face.guides.gap)
@@ -80,14 +85,17 @@ fn Neighbors.carried(self, face: Font, links: [Link]) -> Neighbors {
   next
 }
 
-// Returns none if there's no limit to where the ink can be.
-pub fn find(face: Font, side: Side) -> Neighbors? {
-  claim if result is some(found) { found.is_complete(face, side) }
+// Returns none if there's no limit to where the ink can be. In forward lines there's always one.
+pub fn find(face: Font, side: Side, scope: Scope = :any_line) -> Neighbors? {
+  claim if result is some(found) { found.scope == scope and found.is_complete(face, side) }
 
-  links = links_of(face, side)
-  var found = adjacent(face, side, links)
-  for _ in 0..max_rounds {
-    invariant found.side == side and has_adjacent(found, face, links)
+  links = links_of(face, side, scope)
+  var found = adjacent(face, side, scope, links)
+
+  // With no step backward, ink gains nothing by crossing a link twice, so the search has to settle.
+  rounds = if links.all(link => link.step >= 0) { links.size + 2 } else { max_rounds }
+  for _ in 0..rounds {
+    invariant found.side == side and found.scope == scope and has_adjacent(found, face, links)
 
     next = found.carried(face, links)
     if next == found { return found }

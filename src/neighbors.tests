@@ -52,8 +52,20 @@ fn font_with_chain(links: Size, is_reversed: Bool) -> Font {
   face
 }
 
-test "the search gives up on a long chain, whatever order it was set in" {
+test "a long chain is followed to its end, whatever order it was set in" {
+  face = font_with_chain(24, each(false, true))
+  expect top_row(face, :left, 'z') == 5
+}
+
+// This pair is backward, but no line gains by repeating it.
+fn with_backward_pair(take face: Font) -> Font {
+  face.set_by_hand(Pair { left: 'W', right: 'o' }, -6)
+  face
+}
+
+test "with a backward pair the search gives up on a long chain, whatever order it was set in" {
   is_reversed = each(false, true)
-  expect find(font_with_chain(max_rounds, is_reversed), :left) is not none
-  expect find(font_with_chain(max_rounds + 1, is_reversed), :left) is none
+  expect find(with_backward_pair(font_with_chain(max_rounds, is_reversed)), :left) is not none
+  face = with_backward_pair(font_with_chain(max_rounds + 1, is_reversed))
+  expect find(face, :left) is none and find(face, :left, :forward_lines) is not none
 }

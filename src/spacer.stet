@@ -3,41 +3,46 @@ part proofs/spacer
 
 import ./font { Font, Pair }
 import ./ink { Shape }
-import ./neighbors { Neighbors }
+import ./neighbors { Neighbors, Scope }
 import ./outline
 import ./spacing
 
 // `before` and `after` are the letters that may stand on each side of a pair.
-pub type Spacer { pub readonly face: Frozen<Font>, before: Neighbors?, after: Neighbors? }
-  claim if @before is some(found) { found.is_complete(@face.value, :left) }
-  claim if @after is some(found) { found.is_complete(@face.value, :right) }
+pub type Spacer { pub readonly face: Frozen<Font>, before: Neighbors, after: Neighbors }
+  claim @before.is_complete(@face.value, :left)
+  claim @after.is_complete(@face.value, :right)
+  claim @before.scope == @after.scope
 
-// There's a limit to where a line's other letters can have ink.
-pub spec fn Spacer.is_bounded(self) -> Bool { @before is not none and @after is not none }
+// Lines with this pair are allowed for. That's so of any pair that isn't backward, and of the rest
+// too if there's a limit to how far they can carry ink.
+pub spec fn Spacer.allows_for(self, pair: Pair) -> Bool { @before.scope.has(@face.value, pair) }
 
 // This looks at every letter, so make one Spacer for many pairs.
 pub fn Spacer.new(take face: Font) -> Spacer {
-  before = neighbors.find(face, :left)
-  after = if before is none { none } else { neighbors.find(face, :right) }
-  Spacer { face: Frozen.of(face), before, after }
+  for scope in [Scope.any_line, :forward_lines] {
+    before = neighbors.find(face, :left, scope) else continue
+    after = neighbors.find(face, :right, scope) else continue
+    return Spacer { face: Frozen.of(face), before, after }
+  }
+
+  panic("there's always a limit to the ink in forward lines")
 }
 
 // Returns the least adjustment that keeps all that can come before the pair clear of all that can
-// come after it, or none if no adjustment does.
-fn Spacer.least_in_any_text(self, pair: Pair) -> Int? {
+// come after it.
+fn Spacer.least_among_neighbors(self, pair: Pair) -> Int {
   spec left_shape = @face.shape(pair.left)
   spec right_shape = @face.shape(pair.right)
-  claim (result is not none) == @is_bounded()
   claim every amount: Int {
-    if result is some(least) and amount >= least {
+    if amount >= result {
       @is_clear(pair, left_shape, right_shape, left_shape.advance + amount)
         and @passes_right(pair, left_shape, right_shape, left_shape.advance + amount)
         and @passes_left(pair, left_shape, right_shape, left_shape.advance + amount)
     }
   }
 
-  left = (try @before).outline_at(@face.value, pair.left)
-  right = (try @after).outline_at(@face.value, pair.right)
+  left = @before.outline_at(@face.value, pair.left)
+  right = @after.outline_at(@face.value, pair.right)
   width = outline.least_width(left, right, @face.guides.gap)
   width - @face.advance(pair.left) - @face.advance(pair.right)
 }
@@ -47,7 +52,10 @@ fn Spacer.least_in_any_text(self, pair: Pair) -> Int? {
 pub fn Spacer.suggestion(self, pair: Pair) -> Int {
   alone = spacing.suggest(@face.shape(pair.left), @face.shape(pair.right), @face.guides.gap)
   if alone == 0 { return 0 }
-  least = max(alone, @least_in_any_text(pair) else 0)
+
+  // In a line that runs backward the other ink could be anywhere, so nothing is pulled closer.
+  if alone < 0 and @before.scope is :forward_lines { return 0 }
+  least = max(alone, @least_among_neighbors(pair))
 
   // Other letters can stop a pair from closing up, but they're no reason to open it.
   if alone < 0 { min(least, 0) } else { least }
@@ -75,7 +83,7 @@ pub fn Spacer.adjustment(self, pair: Pair) -> Int {
   }
 
   proof if @face.shape(pair.left) returns first and @face.shape(pair.right) returns second {
-    if @is_bounded() and (amount >= 0 or @face.kerning.get(pair) != :suggested) {
+    if @allows_for(pair) and (amount >= 0 or @face.kerning.get(pair) != :suggested) {
       passes_unless_pulled(self, pair, first, second, amount)
     }
   }

@@ -197,11 +197,23 @@ fn all_that_side(face: Font, chars: [Char], char: Char, is_left: Bool) -> (List<
   (ink, (if is_left { walls.max() } else { walls.min() }) else panic("the letter itself has one"))
 }
 
+// If a line can run backward, each side leaves out the pairs that step backward on their way to it.
+fn as_seen_from(face: Font, chars: [Char], is_left: Bool) -> Font {
+  var seen = copy face
+  if not can_run_backward(face, chars) { return seen }
+  for pair, kerning in face.kerning {
+    advance = face.shape(if is_left { pair.left } else { pair.right }).advance
+    if kerning is :by_hand(set) and -set > advance { seen.clear_kerning(pair) }
+  }
+
+  seen
+}
+
 fn slid_suggestion(face: Font, chars: [Char], pair: Pair) -> Int {
   alone = spacing.suggest(face.shape(pair.left), face.shape(pair.right), face.guides.gap)
-  if alone == 0 or can_run_backward(face, chars) { return max(alone, 0) }
-  (left, left_wall) = all_that_side(face, chars, pair.left, true)
-  (right, right_wall) = all_that_side(face, chars, pair.right, false)
+  if alone == 0 or (alone < 0 and can_run_backward(face, chars)) { return 0 }
+  (left, left_wall) = all_that_side(as_seen_from(face, chars, true), chars, pair.left, true)
+  (right, right_wall) = all_that_side(as_seen_from(face, chars, false), chars, pair.right, false)
   var amount = alone
   while amount != 0 {
     step = face.shape(pair.left).advance + amount

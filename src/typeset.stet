@@ -127,6 +127,10 @@ spec fn runs_forward(face: Font, chars: [Char]) -> Bool {
   every at in 1..chars.size { not face.is_backward(pair_before(chars, at)) }
 }
 
+spec fn is_allowed_for(spacer: Spacer, chars: [Char]) -> Bool {
+  every at in 1..chars.size { spacer.allows_for(pair_before(chars, at)) }
+}
+
 // A suggestion has pulled the pair closer. Or else it has opened it, either in a line with no
 // backward pair, or in a font where there's a limit to how far such pairs can carry ink.
 spec fn is_moved_by_suggestion(
@@ -138,7 +142,8 @@ spec fn is_moved_by_suggestion(
 ) -> Bool {
   amount = step_before(origins, at) - shapes[at - 1].advance
   spacer.face.kerning.get(pair_before(chars, at)) == :suggested
-    and (amount < 0 or (amount > 0 and (runs_forward(spacer.face.value, chars) or spacer.is_bounded())))
+    and (amount < 0
+      or (amount > 0 and (runs_forward(spacer.face.value, chars) or is_allowed_for(spacer, chars))))
 }
 
 spec fn nothing_touches_across(shapes: [Shape], origins: [Int], at: Int) -> Bool {

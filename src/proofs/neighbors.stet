@@ -10,6 +10,10 @@ spec fn near_letter(side: Side, pair: Pair) -> Char {
   if side is :left { pair.right } else { pair.left }
 }
 
+pub spec fn Scope.has(self, face: Font, pair: Pair) -> Bool {
+  self is :any_line or not face.is_backward(pair)
+}
+
 // Each letter's own ink is allowed for at any letter that can stand next to it.
 spec fn has_adjacent(found: Neighbors, face: Font, links: [Link]) -> Bool {
   (every char, _ in face.letters {
@@ -24,6 +28,7 @@ spec fn has_adjacent(found: Neighbors, face: Font, links: [Link]) -> Bool {
 // A round forgets no ink.
 spec fn keeps(next: Neighbors, last: Neighbors) -> Bool {
   next.side == last.side
+    and next.scope == last.scope
     and covers(next.anywhere, last.anywhere, 0)
     and every char, ink in last.by_hand {
       next.by_hand.get(char) is some(now) and covers(now, ink, 0)
@@ -37,7 +42,8 @@ spec fn carries_over(next: Neighbors, last: Neighbors, far: Char, near: Char, st
     and if last.by_hand.get(far) is some(ink) { covers(outline, ink, step) }
 }
 
-// No pair, whether it's unadjusted or set by hand, brings in ink that isn't allowed for already.
+// No pair in the scope, whether it's unadjusted or set by hand, brings in ink that isn't allowed
+// for already.
 pub spec fn Neighbors.is_complete(self, face: Font, side: Side) -> Bool {
   @side == side
     and (every char, _ in face.letters {
@@ -45,7 +51,7 @@ pub spec fn Neighbors.is_complete(self, face: Font, side: Side) -> Bool {
     })
     and (every char, ink in @by_hand { covers(@anywhere, ink, face.advance(char)) })
     and every pair, kerning in face.kerning {
-      if kerning is :by_hand(amount) {
+      if kerning is :by_hand(amount) and @scope.has(face, pair) {
         @has_link(
           face,
           far_letter(side, pair),
@@ -96,7 +102,7 @@ pub proof fn passes_on_unless_pulled(
   spec far = far_letter(side, pair)
   spec near = near_letter(side, pair)
 
-  require found.is_complete(face, side)
+  require found.is_complete(face, side) and found.scope.has(face, pair)
   require amount >= 0 or (face.kerning.get(pair) is some(:by_hand(set)) and amount == set)
 
   claim found.passes_on(

@@ -3,12 +3,12 @@ part of spacer
 
 // The last column, from this letter's origin, in which earlier letters can have ink in row `y`.
 pub spec fn Spacer.left_reach(self, char: Char, shape: Shape, y: Int) -> Int {
-  if @before is some(found) { found.reach_at(char, shape, y) } else { 0 }
+  @before.reach_at(char, shape, y)
 }
 
 // The first column in which later letters can.
 pub spec fn Spacer.right_reach(self, char: Char, shape: Shape, y: Int) -> Int {
-  if @after is some(found) { shape.advance - 1 - found.reach_at(char, shape, y) } else { 0 }
+  shape.advance - 1 - @after.reach_at(char, shape, y)
 }
 
 // If the earlier ink is within the left letter's reach, then it and that letter are within the
@@ -47,29 +47,30 @@ pub spec fn Spacer.is_clear(self, pair: Pair, left: Shape, right: Shape, step: I
     }
 }
 
-// Every pair keeps the reaches true, and one that a suggestion has moved is clear as well.
+// Every pair that's allowed for keeps the reaches true, and one that a suggestion has moved is
+// clear as well. It's pulled closer only if all pairs are allowed for.
 pub spec fn Spacer.is_safe(self, pair: Pair, left: Shape, right: Shape, step: Int) -> Bool {
   opaque
 
   is_moved = @face.kerning.get(pair) == :suggested and step != left.advance
-  if not @is_bounded() { return not is_moved or step > left.advance }
+  if not @allows_for(pair) { return true }
   @passes_right(pair, left, right, step)
     and @passes_left(pair, left, right, step)
     and if is_moved {
-      spacing.are_apart(left, right, step) and @is_clear(pair, left, right, step)
+      spacing.are_apart(left, right, step)
+        and @is_clear(pair, left, right, step)
+        and (step > left.advance or @before.scope is :any_line)
     }
 }
 
 proof fn passes_unless_pulled(spacer: Spacer, pair: Pair, left: Shape, right: Shape, amount: Int) {
-  require spacer.is_bounded()
+  require spacer.allows_for(pair)
   require spacer.face.shape(pair.left) == left and spacer.face.shape(pair.right) == right
   require amount >= 0 or (spacer.face.kerning.get(pair) is some(:by_hand(set)) and amount == set)
 
   claim spacer.passes_right(pair, left, right, left.advance + amount)
   claim spacer.passes_left(pair, left, right, left.advance + amount)
 
-  if spacer.before is some(before) and spacer.after is some(after) {
-    neighbors.passes_on_unless_pulled(before, spacer.face.value, :left, pair, amount)
-    neighbors.passes_on_unless_pulled(after, spacer.face.value, :right, pair, amount)
-  }
+  neighbors.passes_on_unless_pulled(spacer.before, spacer.face.value, :left, pair, amount)
+  neighbors.passes_on_unless_pulled(spacer.after, spacer.face.value, :right, pair, amount)
 }

@@ -104,7 +104,7 @@ proof fn nothing_touches_across_suggestions(
     }
   }
 
-  if spacer.is_bounded() {
+  if is_allowed_for(spacer, chars) {
     prove every at in 1..chars.size {
       every first in 0..at {
         every last in at..chars.size {
