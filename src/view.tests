@@ -359,3 +359,10 @@ test "a pair that's wider than the grid shows its facing edges" {
 test "a deletion says how to take it back" {
   expect screen_after(" D").contains("Deleted A. Press u")
 }
+
+test "a font that's taller than the screen has room for still shows its pixels" {
+  var state = with_sample("AA")
+  proof = press(edit state, "3llllll1 ").cut_text("──\n").1 else panic("a line ends the grid")
+  expect proof.contains("▄    ▄") and proof.contains("10 px")
+  expect press(edit state, "2").contains("baseline ▁▁ ▕██▁▁▁▁▁▁▁▁▒▒")
+}
