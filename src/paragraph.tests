@@ -35,12 +35,15 @@ fn pixels_in_cell(zoom: Zoom) -> (Int, Int) {
   if zoom is :blocks { (1, 2) } else { (2, 4) }
 }
 
-// The screen is tall enough for the whole sample.
-fn shown(edit state: App, typed: Str, columns: Int) -> Picture {
-  var session = ui.Session.new((columns, 400))
+fn frame_after(edit state: App, typed: Str, size: (Int, Int)) -> Frame {
+  var session = ui.Session.new(size)
   session.send_keys(typed)
-  frame =
-    session.render((edit provider) => with ui.View = edit provider { view.show(edit state, "") })
+  session.render((edit provider) => with ui.View = edit provider { view.show(edit state, "") })
+}
+
+// By default the screen is tall enough for the whole sample.
+fn shown(edit state: App, typed: Str, columns: Int, screen_rows: Int = 400) -> Picture {
+  frame = frame_after(edit state, typed, (columns, screen_rows))
   rows = frame.text().lines()
   first = (rows.find_where(row => row.starts_with("──")) else 0) + 1
   (across, down) = pixels_in_cell(state.zoom)
@@ -126,4 +129,36 @@ test "ink that hangs far over either end of a line is still shown" {
   face.sample = "ffffffffffffffffffffffff"
   var state = App.new(face)
   expect shown(edit state, each("4", "4z"), 40).pixels.size == 24
+}
+
+test "a short screen shows the baseline, and all the ink that there's room for with it" (
+  seed: u64,
+) {
+  var dice = random.new(seed)
+  var face = random_fonts.any_font(edit dice)
+  face.guides = face.guides.changed(:ascent, dice.below(30)) else panic("the ascent may be raised")
+  face.sample = "ab"
+  face.set_by_hand(Pair { left: 'a', right: 'b' }, 0)
+  points = Set.of(typeset.set_line(Spacer(face), ['a', 'b']).ink().map(placed => placed.0))
+  var top = 0, bottom = 0
+  for point in points { (top, bottom) = (max(top, point.y), min(bottom, point.y)) }
+
+  screen_rows = dice.between(10, 30)
+  for typed in ["1", "2", "3", "1z", "2z", "3z"] {
+    var state = App.new(face)
+    picture = shown(edit state, typed, 100, screen_rows)
+    rows = frame_after(edit state, "", (100, screen_rows)).text().lines()
+    divider = rows.find_where(row => row.starts_with("──")) else panic("a line ends the grid")
+
+    proof_height = (screen_rows - divider - 2) * pixels_in_cell(state.zoom).1
+    expect picture.widths.size == 1
+    if top - bottom < proof_height { expect picture.pixels.size == points.size }
+
+    grid = rows[1..divider]
+    expect grid.any(row => row.contains("baseline"))
+    if state.screen is :kerning and top - bottom < grid.size {
+      inked_cells = grid.join("").char_list().count(cell => cell is '█' | '▒' | '╳')
+      expect inked_cells == 2 * points.count(point => point.x >= -2)
+    }
+  }
 }
