@@ -45,7 +45,9 @@
 - If the usual base is itself an accented form, its own base and marks are offered, without their offsets,
   as in `ı dot ogonek` for į.
 - A letter that isn't drawn shows as an empty box, and a space as a blank, each as wide as the x-height.
-- Proof lines break to fit the screen, with any ink that hangs over their ends. Only a letter that's too
+- Where the grid or the live proof is too short for the font, it shows the baseline, and the ink from its
+  bottom up. The Proof screen scrolls through all of it.
+- Proof lines break to fit the screen, with any ink that hangs over their ends. A letter that's too
   wide by itself is cut off. The space at a break, and its adjustments, count in neither line.
 - What's typed at a prompt is composed (NFC), so e and a combining acute mean é.
 - A missing or blank file is a new font. Nothing is written until the font changes.

@@ -36,7 +36,7 @@ pub fn show_guides(state: App, max_rows: Size) {
 
 // Shows a scene on the grid, with a column at its right.
 pub fn beside_grid(scene: Scene, max_rows: Size, side: fn()) {
-  (bottom, top) = scene.row_span()
+  (bottom, top) = scene.guides.row_span(scene.bounds())
   ui.row(height: :fixed(min(max(top - bottom + 1, side_rows), max_rows)), gap: 2, () => {
     ui.canvas((edit frame) => grid.draw(edit frame, scene))
     ui.column(width: :fixed(side_columns), children: side)

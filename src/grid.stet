@@ -1,7 +1,7 @@
 // The drawing grid: big pixels, two columns each, against the guides.
 import extra/tui { Frame, Style }
 import ./guides { Guides }
-import ./ink { Pixel, Point }
+import ./ink { Bounds, Pixel, Point }
 
 const label_columns = 11
 const margin_pixels = 2  // How much is shown to the left of the origin.
@@ -24,11 +24,7 @@ pub data Scene {
   center: Int = 0,
 }
 
-// Returns the lowest and highest rows that have a guide or ink.
-pub fn Scene.row_span(self) -> (Int, Int) {
-  box = ink.bounds(@ink.keys())
-  (min(-@guides.descent, box?.bottom else 0), max(@guides.ascent - 1, box?.top else 0))
-}
+pub fn Scene.bounds(self) -> Bounds? { ink.bounds(@ink.keys()) }
 
 // A guide runs along the top or the bottom edge of a row of pixels. Returns its name and its line.
 fn guide_at(guides: Guides, y: Int) -> (Str, Str)? {
@@ -57,7 +53,7 @@ fn Scene.cell(self, point: Point) -> (Str, Style) {
 // The view scrolls only as far as it must to show the cursor.
 pub fn draw(edit frame: Frame, scene: Scene) {
   columns = (frame.columns - label_columns) / 2
-  var left = -margin_pixels, top = scene.row_span().1
+  var left = -margin_pixels, top = scene.guides.top_shown(scene.bounds(), frame.rows)
   if scene.advance is some(end) {
     left = max(left, min(scene.center - columns / 2, end + 1 - columns))
   }

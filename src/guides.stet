@@ -1,5 +1,5 @@
 // The measurements that all of a font's letters are drawn against.
-import ./ink { Distance }
+import ./ink { Bounds, Distance }
 
 // Heights are rows above the baseline, and `descent` is rows below it. `gap` is the number of blank
 // columns that the maker likes between letters.
@@ -44,6 +44,18 @@ pub fn from_values(value: fn(Guide) -> Int) -> Guides? {
 
 pub fn Guides.changed(self, guide: Guide, by: Int) -> Guides? {
   from_values(each => @get(each) + if each == guide { by } else { 0 })
+}
+
+// Returns the lowest and highest rows that have a guide, or ink that's within `box`.
+pub fn Guides.row_span(self, box: Bounds?) -> (Int, Int) {
+  (min(-@descent, box?.bottom else 0), max(@ascent - 1, box?.top else 0))
+}
+
+// Returns the highest row to show where there's room for `rows`. If they don't all fit, the
+// baseline stays in view, and then as much of the ink as can, from its bottom up.
+pub fn Guides.top_shown(self, box: Bounds?, rows: Int) -> Int {
+  lowest = min(box?.bottom else 0, 0)
+  (lowest + rows - 1).clamp(0, @row_span(box).1)
 }
 
 expect Guides {}.changed(:x_height, 2) == Guides { x_height: 7 }

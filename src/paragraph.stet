@@ -1,7 +1,7 @@
 // Draws lines of text in the font, each with its width beside it.
 import extra/tui { Frame, Style }
 import ./font { Font }
-import ./ink { Point }
+import ./ink { Bounds, Point }
 import ./raster { Tone, Zoom }
 import ./spacer { Spacer }
 import ./typeset { Line }
@@ -45,16 +45,11 @@ fn toned_pixels(face: Font, line: Line, look: Look) -> List<(Point, Tone)> {
   placed.map(((point, at)) => (point, if touching.has(point) { Tone.touching } else { tones[at] }))
 }
 
-// Returns a line's lowest and highest rows. It's as tall as the guides, or as its ink if that's
-// more.
-fn row_span(face: Font, line: Line) -> (Int, Int) {
-  box = ink.bounds(line.ink().map(placed => placed.0))
-  (min(-face.guides.descent, box?.bottom else 0), max(face.guides.ascent - 1, box?.top else 0))
-}
+fn bounds(line: Line) -> Bounds? { ink.bounds(line.ink().map(placed => placed.0)) }
 
 // Returns how many rows of the screen a line takes.
 pub fn height(face: Font, line: Line, zoom: Zoom) -> Size {
-  (bottom, top) = row_span(face, line)
+  (bottom, top) = face.guides.row_span(bounds(line))
   (top - bottom + 1).ceil_div(zoom.down)
 }
 
@@ -63,7 +58,15 @@ pub fn draw(edit frame: Frame, face: Font, lines: [Line], look: Look) {
   var row = 0
   for line in lines {
     if row >= frame.rows { return }
-    top = row_span(face, line).1
+
+    // Only the first line can lose its top, since a later one would run into the line above.
+    box = bounds(line)
+    top = if row == 0 {
+      face.guides.top_shown(box, frame.rows * look.zoom.down)
+    } else {
+      face.guides.row_span(box).1
+    }
+
     pixels = toned_pixels(face, line, look)
     left = min(pixels.map(pixel => pixel.0.x).min() else 0, -indent_pixels)
     raster.draw(edit frame, row, Point { x: left, y: top }, pixels, look.zoom)

@@ -144,7 +144,7 @@ test "a short screen shows the baseline, and all the ink that there's room for w
   for point in points { (top, bottom) = (max(top, point.y), min(bottom, point.y)) }
 
   screen_rows = dice.between(10, 30)
-  for typed in ["1", "2", "3", "1z", "2z", "3z"] {
+  for typed in ["1", "2gab\r", "3", "1z", "2gab\rz", "3z"] {
     var state = App.new(face)
     picture = shown(edit state, typed, 100, screen_rows)
     rows = frame_after(edit state, "", (100, screen_rows)).text().lines()
