@@ -69,7 +69,8 @@ These hold for every font and every line. They cover the calls that return, and 
     be carried. When it finds one (see NOTES.md) is only tested.
   - Nor do letters touch across others, where each pair between them takes its suggestion, or has no
     adjustment and keeps its ink within advances of 1 or more.
-  - The suggestions that the app holds are always those of its current font.
+  - The suggestions that the app holds are always those of its current font, and a pair that has
+    accepted one uses exactly that number.
 - **An adjustment by hand stays,** and a line uses that number. No action changes, clears or adds one,
   except setting or clearing the open pair's. Undo, redo and Ctrl-R bring back a whole font, and are only
   tested, as is which key does which action.

@@ -67,6 +67,7 @@ pub fn Spacer.adjustment(self, pair: Pair) -> Int {
   spec right = @face.shape(pair.right)
   claim if @face.kerning.get(pair) is some(:by_hand(set)) { result == set }
   claim if not @face.kerning.has(pair) { result == 0 }
+  claim if @face.kerning.get(pair) == :suggested { result == @suggestion(pair) }
   claim if @face.kerning.get(pair) == :suggested {
     spacing.are_apart(left, right, left.advance + result)
       and spacing.keeps_sides(left, right, left.advance + result)
