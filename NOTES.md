@@ -11,6 +11,10 @@
   or the font has one and ink is carried over some 16 letters in a row, no opening may suit every text. I
   then pull no pair closer, anywhere in the font, and open pairs enough for any line with no backward pair.
   A line that has one is then the only place where a suggestion can make two other letters touch.
+- Should an accented form share its base's kerning? I kern each pair by itself, so setting `T o` leaves
+  `T ô` alone. Sharing would save work, but could pull a mark into its neighbor.
+- Should a save keep comments that were added to the file by hand? It drops them, with no warning. To keep
+  them, each would have to belong to a letter, a part or a pair, since a save sorts those.
 - The spec gives no sizes. Positions, advances, guides and hand adjustments stop at 999 pixels either
   way, since a letter is saved as a picture with a character for every cell.
 

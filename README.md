@@ -75,9 +75,10 @@ These hold for every font and every line. They cover the calls that return, and 
   except setting or clearing the open pair's. Undo, redo and Ctrl-R bring back a whole font, and are only
   tested, as is which key does which action.
 - **An accented form follows its base.** It has the base's current advance and pixels, then each mark
-  whole, and nothing else. Apart from its offset, a mark is centered on the ink before it, with one blank
-  row between them if it's above and none if it's below. A drawn letter is its own pixels, then its parts
-  placed in the same way. Choosing the usual marks for a letter, and their sides, is only tested.
+  whole, and nothing else. Apart from its offset, a mark above or below is centered on the ink before it,
+  with one blank row between them if it's above and none if it's below. With no ink before it, it goes at
+  the origin. A drawn letter is its own pixels, then its parts placed in the same way. Choosing the usual
+  base and marks for a letter, and their sides, is only tested.
 - **A line's width** is exactly its letters' advances plus its pair adjustments, and each letter is
   placed by the same sum. The proof stops at the line as it's set, before it's drawn.
 - **Every base and part** that a letter refers to is in the font.
@@ -87,6 +88,7 @@ On fonts that are drawn by chance, with overhangs, accented forms and both kinds
 - A suggestion is as tight as it can be, compared with sliding the letters by a slow model.
 - The proof on each screen, at both zooms, has exactly the line's pixels, red cells and width. The grid
   shows an accented form's pixels after its base is redrawn.
+- A screen that's too short for the font shows its baseline, and its ink if there's room for that.
 - A saved font opens as the same font with the same suggestions, whatever its letters and parts are called.
 - In sessions of 300 actions, undo and redo agree with a list of versions, and each change is marked for
   saving.
