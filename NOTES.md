@@ -1,36 +1,36 @@
 # Notes
 
 ## Open questions
-- Do pixels that meet only at a corner "touch"? I took it that they do.
-- Should a suggestion apply by itself? I took it that the maker accepts it first.
-- How far does rule 1 reach past the pair? I took it to cover any two letters in any text, since the
-  display will show more than the sample. The price is that one letter with a long overhang, or one very
-  tight adjustment by hand, holds back or widens suggestions all over the font until it's mended.
-- Should a *backward* pair be refused? That's one that is pulled closer by hand by more than the advance
-  of one of its letters. I allow it. If such pairs can make a line run backward without end, as `a a` can,
-  or the font has one and ink is carried over some 16 letters in a row, no opening may suit every text. I
-  then pull no pair closer, anywhere in the font, and open pairs enough for any line with no backward pair.
-  A line that has one is then the only place where a suggestion can make two other letters touch.
-- Should an accented form share its base's kerning? I kern each pair by itself, so setting `T o` leaves
-  `T ô` alone. Sharing would save work, but could pull a mark into its neighbor.
-- Should a save keep comments that were added to the file by hand? It drops them, with no warning. To keep
-  them, each would have to belong to a letter, a part or a pair, since a save sorts those.
-- The spec gives no sizes. Positions, advances, guides and hand adjustments stop at 999 pixels either
-  way, since a letter is saved as a picture with a character for every cell.
+None.
 
 ## Rules that must always hold
-1. A suggested adjustment never makes two letters' pixels touch, even after I redraw one of them.
+1. A suggested adjustment never makes two letters' pixels touch, even after I redraw one of them. That
+   covers any text, and not just the sample. Pixels that meet at a corner touch.
 2. A suggestion never replaces an adjustment that I set by hand.
 3. When I change a base letter, all its accented forms change with it.
 4. A proof line is exactly as wide as its letters' advances plus its pair adjustments.
 5. A letter never loses the base or a part that it's built from.
 6. The font that I open is the font that I saved, and a file that can't be read is left alone.
+7. A save never loses or repeats a comment of mine, unless I removed what it belongs to.
+8. Whenever other letters change a suggestion, the Kern screen tells me, and names a real cause. Telling me
+   changes no suggestion, and no proof line's width.
 
 ## Other rules
 - A suggestion is the tightest adjustment that leaves the font's gap between the facing edges and keeps
   each letter short of the other's middle column. It may be positive.
 - A suggestion other than 0 does the same for all the ink that could come before and after the pair. That
   can take a negative one back as far as 0, and can widen a positive one.
+- The Kern screen says that such a pair is "held back" or "widened", from the number that its two letters
+  would get alone. It names one cause: a letter whose ink is in the way, or a pair set by hand that carries
+  ink there. The list marks each such pair.
+- A *backward* pair is one that's pulled closer by hand by more than the advance of one of its letters. It's
+  allowed, and the list marks it "backward".
+- If backward pairs can make a line run backward without end, as `a a` can, or the font has one and ink is
+  carried over some 16 letters in a row, no suggestion in the font pulls closer, and pairs are opened enough
+  for any line with no backward pair. All four screens then say so, and name a backward pair that causes it.
+- A suggestion applies only once it's accepted.
+- An accented form doesn't share its base's kerning, so setting `T o` leaves `T ô` alone.
+- Positions, advances, guides and hand adjustments stop at 999 pixels either way. Undo has no limit.
 - Letters with no facing edges are never pulled closer.
 - Accepting all suggestions covers the listed pairs, apart from those whose suggestion is 0.
 - The listed pairs are the sample's drawn neighbors, without spaces, and then any other kerned pair.
