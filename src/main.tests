@@ -170,3 +170,54 @@ test "whatever fails during a save, the file is the old font or the new one" wit
       or (saved() == before and not is_running)
   })
 }
+
+const pocket: [u8] = embed "../examples/pocket.font"
+
+// Opens a file with this text, types the keys and quits. Returns what the file then holds.
+fn saved_after(text: Str, keys: Str) -> Text {
+  write_file("tiny.font", text)
+  program = start()
+  program.type_text(keys)
+  expect quit(program) == 0
+  saved()
+}
+
+test "comments at the top, at the end and in a letter outlast a save" with scenarios {
+  scenarios.run(main, autostart: false, () => {
+    top = "fontbench 1\n// Copyright 2027. Licence: OFL\n"
+    first_row = "letter A advance 6\n  pixels 0 6\n  ..#.."
+    commented = pocket.utf8_lossy()
+      .replace("fontbench 1\n", top)
+      .replace(first_row, "// wide on purpose\n{first_row} // apex")
+
+    text = saved_after("{commented}// to do: digits\n", " ")
+    expect text.starts_with("{top}\nascent 10\n") and text.ends_with("\n// to do: digits\n")
+    expect text.contains("\n\n// wide on purpose\n// apex\nletter A advance 6\n")
+    expect saved_after(text, "  ") == text
+  })
+}
+
+test "a pair's `now` is the program's, and the words after it are kept" with scenarios {
+  scenarios.run(main, autostart: false, () => {
+    t_o = "kern T o suggested // now -2"
+    edited = pocket.utf8_lossy()
+      .replace("kern A V suggested", "kern A V -2")
+      .replace(t_o, "{t_o} check on the display")
+
+    expect saved_after(edited, "  ")
+      == pocket.utf8_lossy()
+        .replace("kern A V suggested // now -1", "kern A V -2")
+        .replace(t_o, "// check on the display\n{t_o}")
+  })
+}
+
+test "a comment goes with its letter, and undo brings it back" with scenarios {
+  scenarios.run(main, autostart: false, () => {
+    above_z = "\n// from the old sign\nletter z "
+    commented = pocket.utf8_lossy().replace("\nletter z ", above_z)
+    expect not saved_after(commented, "gz\rD").contains("old sign")
+
+    text = saved_after(commented, "gz\rDugA\r ")
+    expect text.contains(above_z) and text.count("old sign") == 1
+  })
+}
