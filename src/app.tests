@@ -33,10 +33,32 @@ fn any_action(edit dice: Rng, edit state: App, actions: [Action]) -> Action {
   if dice.chance(0.8) { :answer } else { :cancel }
 }
 
+// Returns the words that name what a line of the file begins, such as "letter a" or "kern a b".
+fn heading(line: Str) -> Text? {
+  if line.starts_with(" ") or line.starts_with("//") { return none }
+  match line.words().list() {
+    [] | ["fontbench", _] => none
+    ["kern", left, right, ..] => "kern {left} {right}"
+    [kind, name, ..] if kind is "letter" | "part" => "{kind} {name}"
+    [word, ..] => Text(word)
+  }
+}
+
+// Gives each thing in the font its own heading as a comment.
+fn with_comments(face: Font) -> Font {
+  var text = ""
+  for line in font_file.write(face).lines() {
+    if heading(line) is some(words) { text.add("// {words}\n") }
+    text.add("{line}\n")
+  }
+
+  font_file.read(text)
+}
+
 // Calls `check` after each action, with the app as it was and as it is.
 fn run_session(seed: u64, check: fn(App, Action, App)) {
   var dice = random.new(seed)
-  var state = App.new(random_fonts.any_font(edit dice))
+  var state = App.new(with_comments(random_fonts.any_font(edit dice)))
   actions = Screen.all.flat_map(screen => bound_actions(screen))
   for _ in 0..300 {
     action = any_action(edit dice, edit state, actions)
@@ -99,6 +121,29 @@ test "whatever a session makes is read back from its file" (seed: u64) {
   run_session(seed, (was, _, now) => {
     if now.font != was.font {
       expect font_file.read(font_file.write(now.font.value)) == now.font.value
+    }
+  })
+}
+
+// Returns the comments that a save puts above each heading.
+fn saved_comments(face: Font) -> Map<Text, Text> {
+  var found = Map<Text, Text>(), above = ""
+  for line in font_file.write(face).lines() {
+    if line.starts_with("//") { above.add(line) }
+    if heading(line) is some(words) { found[words] = replace(edit above, "") }
+  }
+
+  expect above.is_empty()
+  found
+}
+
+test "through a session, a comment is saved for just as long as its owner lasts" (seed: u64) {
+  run_session(seed, (was, action, now) => {
+    if now.font == was.font or action is :undo | :redo { return }
+    before = saved_comments(was.font.value)
+    if was.revision == 0 { expect before.all((words, above) => above == "// {words}") }
+    for words, above in saved_comments(now.font.value) {
+      expect above == (before.get(words) else "")
     }
   })
 }

@@ -1,4 +1,4 @@
-import random
+import random { Rng }
 import ./random_fonts { Palette }
 import ./typeset
 
@@ -171,4 +171,100 @@ test "the example is as the program would save it, and no letters touch in its s
   expect write(face).bytes == pocket
   expect face.sample.char_list().all(char => face.letters.has(char))
   expect typeset.touching(typeset.set_line(Spacer(face), face.sample.char_list()).ink()).is_empty()
+}
+
+// Each of these could be mistaken for something else in a file.
+const awkward_comments: List<Text> = [
+  "//",
+  "///",
+  "//tight",
+  "//   indented",
+  "// a // b",
+  "// ##.",
+  "// sample a",
+  "// kern a b 1",
+  "// now",
+  "// now 2nd try",
+  "// nowhere 1",
+  "// é😀\t\u{0}\r\u{2028}.",
+]
+
+fn any_comment(edit dice: Rng) -> Text {
+  if dice.chance(0.5) {
+    "// note {dice.below(1000)}"
+  } else {
+    random_fonts.pick(edit dice, awkward_comments)
+  }
+}
+
+// Returns some comments, each on a line of its own.
+fn comment_lines(edit dice: Rng) -> Text {
+  var text = ""
+  while dice.chance(0.3) {
+    text.add(if dice.chance(0.1) { "// now -1\n" } else { "{any_comment(edit dice)}\n" })
+  }
+
+  text
+}
+
+// A guide, the sample, a part, a letter or a pair. `saved` has its lines as the program writes
+// them, and `typed` has them with the comments `within` on and among them.
+data Block {
+  is_after_blank: Bool,
+  above: Text,
+  within: Text = "",
+  saved: Text = "",
+  typed: Text = "",
+}
+
+fn commented_blocks(edit dice: Rng, face: Font) -> List<Block> {
+  text = write(face)
+  lines = text.lines()
+  var blocks = List<Block>()
+  for at, line in lines {
+    if at == 0 or line.is_empty() { continue }
+    is_first = not line.starts_with(" ")
+    if is_first {
+      blocks.push(Block {
+        is_after_blank: lines[at - 1].is_empty(),
+        above: comment_lines(edit dice),
+      })
+    }
+
+    edit block = blocks[blocks.size - 1]
+    among = if is_first { "" } else { comment_lines(edit dice) }
+    block.within.add(among)
+    block.saved.add("{line}\n")
+    block.typed.add("{among}{line}")
+    if dice.chance(0.2) and not line.starts_with("sample") {
+      comment = if line.contains("// now") { "// note {at}" } else { any_comment(edit dice) }
+      block.typed.add(if line.contains("// now") { " note {at}" } else { " {comment}" })
+      block.within.add("{comment}\n")
+    }
+
+    block.typed.add(if dice.chance(0.2) { "\n\n" } else { "\n" })
+  }
+
+  blocks
+}
+
+test "a save has each comment once, above its owner, wherever it was typed" (seed: u64) {
+  var dice = random.new(seed)
+  var blocks = commented_blocks(edit dice, random_fonts.any_font(edit dice, Palette {
+    chars: ['a', '/', '#', ' '],
+    part_names: ["gap", "sample"],
+  }))
+
+  var order = List.filled_by(blocks.size, at => at)
+  if dice.chance(0.7) { dice.shuffle(edit order) }
+  top = replace(edit blocks[order[0]].above, "")
+  end = comment_lines(edit dice)
+  typed = order.map(at => blocks[at].above + blocks[at].typed).join("")
+  face = read("{signature}\n{top}\n{typed}{end}")
+
+  saved = blocks.map(
+    block => "{if block.is_after_blank { "\n" } else { "" }}{block.above}{block.within}{block.saved}"
+  )
+  expect write(face) == "{signature}\n{top}{saved.join("")}{end}"
+  expect read(write(face)) == face
 }
