@@ -35,7 +35,7 @@ None.
 - Accepting all suggestions covers the listed pairs, apart from those whose suggestion is 0.
 - The listed pairs are the sample's drawn neighbors, without spaces, and then any other kerned pair.
 - An adjustment of 0 by hand counts as set. Adjusting an accepted suggestion makes it one by hand.
-- Deleting a letter keeps its pairs' adjustments.
+- Deleting a letter keeps its pairs' adjustments, and their comments.
 - A part may have any name, even a word that the file uses, such as `descent`.
 - A base is a drawn letter, which may use parts. It can't be an accented form, and a part can't use a part.
 - An accented form has no pixels or advance of its own. Building one replaces what the letter had.
@@ -55,5 +55,8 @@ None.
   wide by itself is cut off. The space at a break, and its adjustments, count in neither line.
 - What's typed at a prompt is composed (NFC), so e and a combining acute mean é.
 - A missing or blank file is a new font. Nothing is written until the font changes.
-- If something else has changed the file, it isn't saved over until Ctrl-S. Ctrl-R loads it instead.
+- If something else has changed the file, it isn't saved over until Ctrl-S. Ctrl-R loads it instead. Both
+  replace the whole font with its comments, and so does undoing Ctrl-R.
+- A comment is saved without the spaces at its end. `fontbench 1` has to be alone on the first line, so a
+  file with a comment before it or on it is refused.
 - If the last save fails at exit, the font is printed and the exit code is 1. Ctrl-C saves too.

@@ -54,7 +54,14 @@ type `g`, `ê`, Enter, `a` and Enter to build an ê.
   moves it by X and Y.
 - A `kern` with a number is set by hand. `suggested` follows the drawing, and its comment has the
   current value. To fix a value, replace the word.
-- A letter that can't be seen is written as a code, such as `U+0020`. Comments aren't kept by a save.
+- A letter that can't be seen is written as a code, such as `U+0020`.
+- `//` begins a comment, except on the sample's line, and a save keeps it.
+  - Comments before the first guide, sample, part, letter or pair stay at the top, under `fontbench 1`.
+    Those after the last stay at the end.
+  - Any other belongs to the one whose lines it's on or among, or else to the next one below it, and is
+    saved on a line of its own just above that. Deleting its owner, or clearing its pair, removes it, and
+    undo brings it back.
+  - `// now N` after a pair's amount is the program's, and isn't kept. Any words after that are.
 
 ## What's proved
 These hold for every font and every line. They cover the calls that return, and don't rule out a panic.

@@ -1,8 +1,8 @@
 // A font: its guides, its letters, the parts that they share and the adjustments between pairs of
 // them.
-part kerning
+part comments, kerning
 
-import ./guides { Guides }
+import ./guides { Guide, Guides }
 import ./ink { Bounds, Coordinate, Distance, Pixel, Point, Shape }
 import ./names { Glyph, PartName }
 
@@ -53,6 +53,7 @@ pub type Font {
   pub readonly letters: Map<Char, Frozen<Letter>> = Map(),
   pub readonly parts: Map<PartName, Frozen<Set<Pixel>>> = Map(),
   pub readonly kerning: Map<Pair, Kerning> = Map(),
+  pub readonly comments: Frozen<Map<Place, List<Text>>> = Frozen.of(Map()),
 }
   // A letter never loses a part that it's built from.
   claim every _, letter in @letters {
@@ -61,6 +62,15 @@ pub type Font {
   // Nor does it lose its base. A base is never an accented form itself, so there are no cycles.
   claim every _, letter in @letters {
     if letter.body is :based_on(base) { is_drawn(@letters, base) }
+  }
+  // A comment belongs to something that's in the font, so a save has a place for it.
+  claim every place, _ in @comments.value {
+    match place {
+      :above(:glyph(:letter(char))) => @letters.has(char)
+      :above(:glyph(:part(name))) => @parts.has(name)
+      :above(:pair(pair)) => @kerning.has(pair)
+      else => true
+    }
   }
 
 fn is_drawn(letters: Map<Char, Frozen<Letter>>, char: Char) -> Bool {
@@ -106,6 +116,7 @@ pub fn Font.set_letter(edit self, char: Char, take letter: Letter) {
 // Its pairs stay, since the maker may be about to draw it again.
 pub fn Font.remove_letter(edit self, char: Char) {
   @refuse_if_base(char)
+  @remove_comments(:glyph(:letter(char)))
   @letters.swap_remove(char)
 }
 
@@ -152,6 +163,7 @@ pub fn Font.remove_part(edit self, name: PartName) {
     if letter.uses_part(name) { fail Conflict.is_used(char) }
   }
 
+  @remove_comments(:glyph(:part(name)))
   @parts.swap_remove(name)
 }
 

@@ -1,7 +1,7 @@
 // A font as text that a person can read and edit. README.md describes the format.
 part font_reader
 
-import ./font { Conflict, Font, Letter, Pair, Reference, Sample }
+import ./font { Conflict, Font, Letter, Pair, Place, Reference, Sample, Subject }
 import ./guides { Guide }
 import ./ink { Coordinate, Distance, Pixel, Point }
 import ./names { Glyph, PartName }
@@ -11,15 +11,25 @@ const signature = "fontbench 1"
 
 // Everything is in sorted order, so that two versions of a font make a short diff.
 pub fn write(face: Font) -> Text {
-  var out = "{signature}\n\n"
-  for guide in Guide.all { out.add("{guide.word} {face.guides.get(guide)}\n") }
+  var out = "{signature}\n{comments_at(face, :top)}\n"
+  for guide in Guide.all {
+    out.add(comments_at(face, :above(:guide(guide))))
+    out.add("{guide.word} {face.guides.get(guide)}\n")
+  }
+
+  out.add(comments_at(face, :above(:sample)))
   out.add("sample {face.sample}\n")
 
   for name in face.parts.keys().sorted() {
-    out.add("\npart {name}\n{picture(face.parts[name].value)}")
+    out.add("\n{comments_at(face, :above(:glyph(:part(name))))}")
+    out.add("part {name}\n{picture(face.parts[name].value)}")
   }
 
-  for char in face.letters.keys().sorted() { out.add(letter_text(char, face.letters[char].value)) }
+  for char in face.letters.keys().sorted() {
+    out.add("\n{comments_at(face, :above(:glyph(:letter(char))))}")
+    out.add(letter_text(char, face.letters[char].value))
+  }
+
   if not face.kerning.is_empty() { out.add("\n") }
   spacer = Spacer(face)
   for pair in face.kerning.keys().sorted_by(pair => (pair.left, pair.right)) {
@@ -28,14 +38,20 @@ pub fn write(face: Font) -> Text {
       :suggested => "suggested // now {spacer.adjustment(pair)}"
     }
 
+    out.add(comments_at(face, :above(:pair(pair))))
     out.add("kern {names.of_letter(pair.left)} {names.of_letter(pair.right)} {amount}\n")
   }
 
-  out
+  out + comments_at(face, :end)
+}
+
+fn comments_at(face: Font, place: Place) -> Text {
+  comments = face.comments.get(place) else return ""
+  comments.map(comment => "//{comment}\n").join("")
 }
 
 fn letter_text(char: Char, letter: Letter) -> Text {
-  var out = "\nletter {names.of_letter(char)} "
+  var out = "letter {names.of_letter(char)} "
   match letter.body {
     :drawn(pixels, advance) => out.add("advance {advance}\n{picture(pixels)}")
     :based_on(base) => out.add("base {names.of_letter(base)}\n")

@@ -48,7 +48,26 @@ test "a font is read as it's pictured, and written back the same" {
 }
 
 test "comments, CR LF and a byte-order mark are allowed" {
-  expect read("\u{feff}{small}// The end\n".replace("\n", "\r\n")) == read(small)
+  expect read("\u{feff}{small}// The end\n".replace("\n", "\r\n")) == read("{small}// The end\n")
+}
+
+test "a comment is saved in its place" {
+  (lines, saved) = each(
+    ("// mine", "fontbench 1\n// mine\n\nascent"),
+    ("// mine\nletter a advance 1", "fontbench 1\n// mine\n\nascent"),
+    ("// first\n\nascent 9 // mine \r\r", "fontbench 1\n// first\n\n// mine\nascent 9\n"),
+    ("sample a // mine", "gap 1\nsample a // mine\n"),
+    ("part dot\npixels 0 0\n#\n  // mine", "\n  #\n// mine\n"),
+    ("part dot\n// mine\ngap 2\npixels 0 0", "\n// mine\npart dot\n"),
+    ("part dot\ngap 2 // mine\npixels 0 0", "\n// mine\ngap 2\n"),
+    ("gap 2 // now 1 mine", "\n// now 1 mine\ngap 2\n"),
+    ("kern a b 1 // now mine", "\n\n// now mine\nkern a b 1\n"),
+    ("kern a b 1 //now  0 // mine", "\n\n// mine\nkern a b 1\n"),
+    ("kern a b 1 // now 1 now 1 mine", "\n\n// now 1 mine\nkern a b 1\n"),
+  )
+
+  text = write(read("{signature}\n{lines}\n"))
+  expect text.contains(saved) and text.count("mine") == 1 and write(read(text)) == text
 }
 
 test "a suggestion follows a picture that was edited in the file" {

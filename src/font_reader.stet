@@ -11,12 +11,11 @@ data Problem { reason: Text }
 // starts.
 data Entry { line_number: Int, glyph: Glyph, letter: Letter, next_row: Point? = none }
 
-// What a file may give only once. Each kind is a case of its own, since a part may have any name,
-// even that of a guide.
-type Subject = sample | guide(Guide) | glyph(Glyph) | pair(Pair)
+// `subject` is what the rest of its line is about, unless it has the line to itself.
+data Comment { line_number: Int, text: Text, subject: Subject? }
 
-fn Subject.words(self) -> Text {
-  match self {
+fn words_for(subject: Subject) -> Text {
+  match subject {
     :sample => "the sample"
     :guide(guide) => guide.word
     :glyph(glyph) => glyph.word()
@@ -30,7 +29,11 @@ type Reader {
   entries: List<Entry> = [],
   guide_values: Map<Guide, Int> = Map(),
   last_guide_line: Int = 1,
-  defined: Set<Subject> = Set(),
+  // The last line of each subject so far, in the order that they begin.
+  last_lines: Map<Subject, Int> = Map(),
+  comments: List<Comment> = [],
+  // The comments before this line are the ones at the top.
+  top_end: Int = 1,
 }
 
 pub fn read(text: Str) -> Font {
@@ -62,20 +65,67 @@ fn letter_named(word: Str) -> Char {
 
 fn part_named(word: Str) -> PartName { PartName.of(word) else fail problem(names.part_name_rule) }
 
-fn Reader.define(edit self, subject: Subject) {
-  if not @defined.add(subject) { fail problem("{subject.words()} is given twice") }
+fn Reader.define(edit self, subject: Subject, line_number: Int) {
+  if @last_lines.has(subject) { fail problem("{words_for(subject)} is given twice") }
+
+  // The ascent is saved first, so a comment just above it is at the top already, and can stay put.
+  if @last_lines.is_empty() and subject != :guide(:ascent) { @top_end = line_number }
+  @last_lines[subject] = line_number
 }
 
 fn Reader.read_line(edit self, line: Str, line_number: Int) {
   // The sample is the rest of its line, even if that looks like a comment.
   if line.trim_start().cut(' ') is ("sample", rest) {
-    @define(:sample)
+    @define(:sample, line_number)
     @face.sample = Sample.of(rest else "") else fail problem("the sample has a control character")
     return
   }
 
-  match line.cut_text("//").0.words().list() {
-    [] => {}
+  if line.is_blank() and @last_lines.is_empty() { @top_end = line_number }
+  (content, comment) = line.cut_text("//")
+  subject = @read_words(content.words().list(), line_number)
+  whole = comment else return
+  text = (if subject is some(:pair(_)) { without_now(whole) } else { whole }) else return
+  @comments.push(Comment { line_number, text: text.trim_end(), subject })
+}
+
+// A pair's comment may begin with `now N`, which the program wrote. Returns the maker's part, if
+// there is one.
+fn without_now(comment: Str) -> Str? {
+  ["now", amount, ..] = comment.words().list() else return comment
+  if amount.to_int() is none { return comment }
+  rest = try comment.cut_text(amount).1
+  if rest.is_blank() { none } else { rest.trim_start().strip_prefix("//") else rest }
+}
+
+// Returns what the line is about, or none if it has no words.
+fn Reader.read_words(edit self, words: [Str], line_number: Int) -> Subject? {
+  match words {
+    [] => none
+    ["kern", left, right, amount] => {
+      pair = Pair { left: letter_named(left), right: letter_named(right) }
+      @define(:pair(pair), line_number)
+      @read_kerning(pair, amount)
+      :pair(pair)
+    }
+    [word, amount] if Guide.all.first_where(each => each.word == word) is some(guide) => {
+      @define(:guide(guide), line_number)
+      @guide_values[guide] = coordinate(amount)
+      @last_guide_line = line_number
+      :guide(guide)
+    }
+    else => {
+      @read_entry_words(words, line_number)
+      subject = Subject.glyph(@open_entry().glyph)
+      @last_lines[subject] = line_number
+      subject
+    }
+  }
+}
+
+// Reads a line that begins a part or a letter, or else adds to the last one.
+fn Reader.read_entry_words(edit self, words: [Str], line_number: Int) {
+  match words {
     ["part", name] => @begin(line_number, :part(part_named(name)), Letter.drawn(Set(), 0))
     ["letter", name, "advance", amount] => {
       advance = Distance.of(coordinate(amount)) else fail problem("an advance can't be negative")
@@ -96,18 +146,12 @@ fn Reader.read_line(edit self, line: Str, line_number: Int) {
       anchor: font.Anchor.from_name(anchor) else fail problem("expected origin, above or below"),
       offset: Pixel { x: coordinate(x), y: coordinate(y) },
     })
-    ["kern", left, right, amount] => @read_kerning(letter_named(left), letter_named(right), amount)
-    [word, amount] if Guide.all.first_where(each => each.word == word) is some(guide) => {
-      @define(:guide(guide))
-      @guide_values[guide] = coordinate(amount)
-      @last_guide_line = line_number
-    }
     else => fail problem("this isn't a line that a font can have")
   }
 }
 
 fn Reader.begin(edit self, line_number: Int, take glyph: Glyph, take letter: Letter) {
-  @define(:glyph(glyph))
+  @define(:glyph(glyph), line_number)
   @entries.push(Entry { line_number, glyph, letter })
 }
 
@@ -135,9 +179,7 @@ fn Entry.add_reference(edit self, take reference: Reference) {
   @letter.references.push(reference)
 }
 
-fn Reader.read_kerning(edit self, left: Char, right: Char, amount: Str) {
-  pair = Pair { left, right }
-  @define(:pair(pair))
+fn Reader.read_kerning(edit self, pair: Pair, amount: Str) {
   if amount == "suggested" {
     @face.accept_suggestions([pair])
   } else {
@@ -145,7 +187,21 @@ fn Reader.read_kerning(edit self, left: Char, right: Char, amount: Str) {
   }
 }
 
+// Returns each comment's place. One that has a line to itself belongs to the first subject that
+// ends below it, which is the one whose lines it's among, or else the next.
+fn Reader.comment_places(self) -> List<Place> {
+  subjects = @last_lines.keys()
+  var next = 0
+  @comments.map(comment => {
+    if comment.subject is some(subject) { return Place.above(subject) }
+    if subjects.is_empty() or comment.line_number < @top_end { return Place.top }
+    while next < subjects.size and @last_lines[subjects[next]] < comment.line_number { next += 1 }
+    if subjects.get(next) is some(subject) { Place.above(subject) } else { Place.end }
+  })
+}
+
 fn Reader.finish(take self) -> Font {
+  places = @comment_places()
   var face = take @face
   usual = guides.Guides {}
   face.guides = guides.from_values(guide => @guide_values.get(guide) else usual.get(guide))
@@ -156,12 +212,13 @@ fn Reader.finish(take self) -> Font {
     each => (each.glyph is :letter(_), each.letter.base() is not none)
   ) {
     match entry.glyph {
-      :part(name) => if entry.letter.body is :drawn(pixels, _) { face.set_part(name, pixels) }
+      :part(name) => if entry.letter.body is :drawn(pixels, _) { face.set_part(name, copy pixels) }
       :letter(char) => face.set_letter(char, entry.letter) catch conflict {
         fail Invalid { line_number: entry.line_number, reason: conflict.message() }
       }
     }
   }
 
+  for at, comment in @comments { face.add_comment(places[at], comment.text) }
   face
 }

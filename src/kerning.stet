@@ -30,7 +30,10 @@ pub fn Font.set_by_hand(edit self, pair: Pair, amount: Coordinate) {
   @kerning[pair] = :by_hand(amount)
 }
 
-pub fn Font.clear_kerning(edit self, pair: Pair) { @kerning.swap_remove(pair) }
+pub fn Font.clear_kerning(edit self, pair: Pair) {
+  @remove_comments(:pair(pair))
+  @kerning.swap_remove(pair)
+}
 
 pub fn Font.accept_suggestions(edit self, pairs: [Pair]) {
   // Nothing that was set is replaced, and each of these pairs that wasn't takes its suggestion.
