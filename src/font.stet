@@ -287,6 +287,16 @@ pub fn Font.advance(self, char: Char) -> Distance {
   advance
 }
 
+// Returns a font with the same advances and pairs, whose letters are blank.
+pub fn Font.without_ink(self) -> Font {
+  var letters = Map<Char, Frozen<Letter>>()
+  for char, _ in @letters {
+    letters[char] = Frozen.of(Letter.drawn(Set(), @advance(char)))
+  }
+
+  Font { guides: @guides, letters, kerning: @kerning }
+}
+
 // In any font, whatever was changed to make it, an accented form is its base as that is now, and
 // then its marks.
 pub proof fn accented_form_follows_base(face: Font, char: Char, base: Char) {

@@ -39,7 +39,7 @@ pub fn write(face: Font) -> Text {
     }
 
     out.add(comments_at(face, :above(:pair(pair))))
-    out.add("kern {names.of_letter(pair.left)} {names.of_letter(pair.right)} {amount}\n")
+    out.add("kern {pair.words()} {amount}\n")
   }
 
   out + comments_at(face, :end)

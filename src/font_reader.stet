@@ -19,7 +19,7 @@ fn words_for(subject: Subject) -> Text {
     :sample => "the sample"
     :guide(guide) => guide.word
     :glyph(glyph) => glyph.word()
-    :pair(pair) => "the pair {names.of_letter(pair.left)} {names.of_letter(pair.right)}"
+    :pair(pair) => "the pair {pair.words()}"
   }
 }
 

@@ -3,6 +3,8 @@ part of font
 
 pub data Pair { left: Char, right: Char }
 
+pub fn Pair.words(self) -> Text { "{names.of_letter(@left)} {names.of_letter(@right)}" }
+
 // An accepted suggestion keeps no number, since that could make the letters touch once one of them
 // was redrawn. It's worked out again from their shapes.
 pub type Kerning = by_hand(Coordinate) | suggested
@@ -12,7 +14,7 @@ pub spec fn Font.hand_adjustment(self, pair: Pair) -> Int? {
 }
 
 // The pair is pulled closer by hand, by more than one of its letters' advances.
-pub spec fn Font.is_backward(self, pair: Pair) -> Bool {
+pub fn Font.is_backward(self, pair: Pair) -> Bool {
   @kerning.get(pair) is some(:by_hand(amount))
     and (@advance(pair.left) + amount < 0 or @advance(pair.right) + amount < 0)
 }

@@ -221,3 +221,18 @@ test "a comment goes with its letter, and undo brings it back" with scenarios {
     expect text.contains(above_z) and text.count("old sign") == 1
   })
 }
+
+test "a smaller advance can stop suggestions, and the font says so when it's opened"
+    with scenarios {
+  scenarios.run(main, autostart: false, () => {
+    notice = ". . stops suggestions from pulling closer"
+    write_file("tiny.font", "{pocket.utf8_lossy()}kern . . -2\n")
+    first = start()
+    expect not screen(first).contains(notice)
+    press(first, "g.\r-", notice)
+    expect quit(first) == 0
+
+    second = start()
+    expect screen(second).contains(notice) and quit(second) == 0
+  })
+}

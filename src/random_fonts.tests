@@ -104,3 +104,8 @@ pub fn any_font(edit dice: Rng, palette: Palette = Palette {}) -> Font {
   face.sample = Sample.of(sample) else panic("control characters were left out")
   face
 }
+
+pub fn without_pair(take face: Font, pair: Pair) -> Font {
+  face.clear_kerning(pair)
+  face
+}

@@ -1,6 +1,7 @@
 // Works out a font's suggestions, and the adjustment that each pair ends up with.
 part proofs/spacer
 
+import ./backward
 import ./font { Font, Pair }
 import ./ink { Shape }
 import ./neighbors { Neighbors, Scope }
@@ -8,10 +9,18 @@ import ./outline
 import ./spacing
 
 // `before` and `after` are the letters that may stand on each side of a pair.
-pub type Spacer { pub readonly face: Frozen<Font>, before: Neighbors, after: Neighbors }
+pub type Spacer {
+  pub readonly face: Frozen<Font>,
+  // A backward pair that stops every suggestion in the font from pulling closer.
+  pub readonly stopped_by: Pair?,
+  before: Neighbors,
+  after: Neighbors,
+}
   claim @before.is_complete(@face.value, :left)
   claim @after.is_complete(@face.value, :right)
   claim @before.scope == @after.scope
+  claim (@stopped_by is not none) == (@before.scope is :forward_lines)
+  claim if @stopped_by is some(pair) { @face.is_backward(pair) }
 
 // Lines with this pair are allowed for. That's so of any pair that isn't backward, and of the rest
 // too if there's a limit to how far they can carry ink.
@@ -22,7 +31,8 @@ pub fn Spacer.new(take face: Font) -> Spacer {
   for scope in [Scope.any_line, :forward_lines] {
     before = neighbors.find(face, :left, scope) else continue
     after = neighbors.find(face, :right, scope) else continue
-    return Spacer { face: Frozen.of(face), before, after }
+    stopped_by = if scope is :forward_lines { backward.culprit(face) } else { none }
+    return Spacer { face: Frozen.of(face), stopped_by, before, after }
   }
 
   panic("there's always a limit to the ink in forward lines")

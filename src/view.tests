@@ -366,3 +366,20 @@ test "a font that's taller than the screen has room for still shows its pixels" 
   expect proof.contains("▄    ▄") and proof.contains("10 px")
   expect press(edit state, "2").contains("baseline ▁▁ ▕██▁▁▁▁▁▁▁▁▒▒")
 }
+
+fn pocket_with(lines: Str) -> App { App.new(font_file.read("{pocket.utf8_lossy()}{lines}")) }
+
+const stop_notice = "The backward pair . . stops suggestions from pulling closer"
+
+test "each screen names the pair that stops suggestions, until that's undone" {
+  var state = pocket_with("")
+  expect not press(edit state, "2g..\rhh").contains("backward")
+  for typed in ["h", "3", "4", "1", "g", "\x1b", "D"] {
+    expect press(edit state, typed).contains(stop_notice)
+  }
+
+  expect not press(edit state, "uu").contains("backward")
+  expect press(edit state, "U").contains(stop_notice)
+  expect not press(edit state, "x").contains("backward")
+  expect press(edit state, "u").contains(stop_notice)
+}
