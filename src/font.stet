@@ -291,6 +291,8 @@ pub fn Font.advance(self, char: Char) -> Distance {
 pub fn Font.without_ink(self) -> Font {
   var letters = Map<Char, Frozen<Letter>>()
   for char, _ in @letters {
+    invariant every _, letter in letters { letter.references.is_empty() and letter.base() is none }
+
     letters[char] = Frozen.of(Letter.drawn(Set(), @advance(char)))
   }
 

@@ -6,7 +6,7 @@ part proofs/neighbors
 
 import ./font { Font, Pair }
 import ./ink { Shape }
-import ./outline { Outline, Side, covers, covers_letter, depth_of, reach, wall_of }
+import ./outline { Cause, Outline, Side, Tip, covers, covers_letter, depth_of, reach, wall_of }
 
 // Backward pairs can make a line run backward without end. So in a font that has one, ink that's
 // still advancing after it has been carried over this many letters is taken to have no limit.
@@ -22,10 +22,15 @@ pub type Neighbors {
   pub readonly scope: Scope,
   anywhere: Outline = Outline {},
   by_hand: Map<Char, Outline> = Map(),
+  // How those grew, in the order of the search's rounds.
+  history: List<Stage> = [],
 }
 
+// An outline as one round left it. It's for the letter `near`, or else for any letter.
+data Stage { near: Char?, ink: Outline }
+
 // A pair that's set by hand. Ink passes from the `far` letter to the `near` one, `step` columns on.
-data Link { far: Char, near: Char, step: Int }
+data Link { pair: Pair, far: Char, near: Char, step: Int }
 
 fn links_of(face: Font, side: Side, scope: Scope) -> List<Link> {
   claim every pair, kerning in face.kerning {
@@ -43,7 +48,7 @@ fn links_of(face: Font, side: Side, scope: Scope) -> List<Link> {
     :by_hand(amount) = kerning else continue
     (far, near) = if side is :left { (pair.left, pair.right) } else { (pair.right, pair.left) }
     step = face.advance(far) + amount
-    if scope is :any_line or step >= 0 { links.push(Link { far, near, step }) }
+    if scope is :any_line or step >= 0 { links.push(Link { pair, far, near, step }) }
   }
 
   links
@@ -56,12 +61,12 @@ fn adjacent(face: Font, side: Side, scope: Scope, links: [Link]) -> Neighbors {
   var found = Neighbors { side, scope }
   for char, _ in face.letters {
     shape = face.shape(char)
-    found.anywhere.add_letter(side, shape, shape.advance, face.guides.gap)
+    found.anywhere.add_letter(side, shape, shape.advance, face.guides.gap, :letter(char))
   }
 
   for link in links {
     edit near = found.by_hand.get_or_insert(link.near, Outline {})
-    near.add_letter(side, face.shape(link.far), link.step, face.guides.gap)
+    near.add_letter(side, face.shape(link.far), link.step, face.guides.gap, :pair(link.pair))
   }
 
   found
@@ -78,11 +83,23 @@ fn Neighbors.carried(self, face: Font, links: [Link]) -> Neighbors {
   for char, ink in @by_hand { next.anywhere.add(ink, face.advance(char), face.guides.gap) }
   for link in links {
     edit near = next.by_hand.get_or_insert(link.near, Outline {})
-    near.add(@anywhere, link.step, face.guides.gap)
-    if @by_hand.get(link.far) is some(ink) { near.add(ink, link.step, face.guides.gap) }
+    near.add(@anywhere, link.step, face.guides.gap, :pair(link.pair))
+    if @by_hand.get(link.far) is some(ink) {
+      near.add(ink, link.step, face.guides.gap, :pair(link.pair))
+    }
   }
 
   next
+}
+
+fn Neighbors.changes_since(self, last: Neighbors) -> List<Stage> {
+  var changes = List<Stage>()
+  if @anywhere != last.anywhere { changes.push(Stage { near: none, ink: @anywhere }) }
+  for near, ink in @by_hand {
+    if last.by_hand.get(near) != ink { changes.push(Stage { near, ink }) }
+  }
+
+  changes
 }
 
 // Returns none if there's no limit to where the ink can be. In forward lines there's always one.
@@ -91,6 +108,7 @@ pub fn find(face: Font, side: Side, scope: Scope = :any_line) -> Neighbors? {
 
   links = links_of(face, side, scope)
   var found = adjacent(face, side, scope, links)
+  var history = found.changes_since(Neighbors { side, scope })
 
   // With no step backward, ink gains nothing by crossing a link twice, so the search has to settle.
   rounds = if links.all(link => link.step >= 0) { links.size + 2 } else { max_rounds }
@@ -98,7 +116,13 @@ pub fn find(face: Font, side: Side, scope: Scope = :any_line) -> Neighbors? {
     invariant found.side == side and found.scope == scope and has_adjacent(found, face, links)
 
     next = found.carried(face, links)
-    if next == found { return found }
+    if next == found {
+      proof same_reach_if_equal(next, found)
+      found.history = history
+      return found
+    }
+
+    history.append(next.changes_since(found))
     found = next
   }
 
@@ -112,6 +136,19 @@ pub fn Neighbors.outline_at(self, face: Font, char: Char) -> Outline {
 
   var all = copy @anywhere
   if @by_hand.get(char) is some(ink) { all.add(ink, 0, face.guides.gap) }
-  all.add_letter(@side, face.shape(char), 0, face.guides.gap)
+  all.add_letter(@side, face.shape(char), 0, face.guides.gap, :letter(char))
   all
+}
+
+// Returns something beyond a letter that needs its pair to be at least this wide. Ink that
+// took less carrying comes first, so that a pair isn't blamed for what was in the way without it.
+pub fn Neighbors.obstacle_at(self, char: Char, width: Int, other: Outline, gap: Int) -> Tip? {
+  require gap >= 1
+
+  for stage in @history {
+    if stage.near is some(near) and near != char { continue }
+    if stage.ink.obstacle(width, other, gap) is some(tip) { return tip }
+  }
+
+  none
 }

@@ -12,7 +12,7 @@ fn font_with_overhang() -> Font {
 }
 
 fn top_row(face: Font, side: Side, char: Char) -> Int? {
-  (try find(face, side)).outline_at(face, char).rows.get(6)
+  (try find(face, side)).outline_at(face, char).rows.get(6)?.depth
 }
 
 test "an overhang reaches any letter that follows it, and none that comes before" {

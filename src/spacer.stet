@@ -1,11 +1,11 @@
 // Works out a font's suggestions, and the adjustment that each pair ends up with.
-part proofs/spacer
+part hindrance, proofs/spacer
 
 import ./backward
 import ./font { Font, Pair }
 import ./ink { Shape }
 import ./neighbors { Neighbors, Scope }
-import ./outline
+import ./outline { Cause, Outline, Side, Tip }
 import ./spacing
 
 // `before` and `after` are the letters that may stand on each side of a pair.
@@ -57,10 +57,14 @@ fn Spacer.least_among_neighbors(self, pair: Pair) -> Int {
   width - @face.advance(pair.left) - @face.advance(pair.right)
 }
 
+fn Spacer.suggestion_alone(self, pair: Pair) -> Int {
+  spacing.suggest(@face.shape(pair.left), @face.shape(pair.right), @face.guides.gap)
+}
+
 // An adjustment moves all the letters that follow the pair, so one that isn't 0 has to suit any
 // text that the pair may be in.
 pub fn Spacer.suggestion(self, pair: Pair) -> Int {
-  alone = spacing.suggest(@face.shape(pair.left), @face.shape(pair.right), @face.guides.gap)
+  alone = @suggestion_alone(pair)
   if alone == 0 { return 0 }
 
   // In a line that runs backward the other ink could be anywhere, so nothing is pulled closer.

@@ -247,3 +247,107 @@ test "a suggestion gives way no further than sliding the two sides apart does" (
     }
   }
 }
+
+fn pocket_hindrance(lines: Str, left: Char, right: Char) -> Hindrance? {
+  Spacer(font_file.read("{pocket.utf8_lossy()}{lines}")).hindrance(Pair { left, right })
+}
+
+test "a pair isn't blamed for ink that was in the way without it" {
+  underscore = "letter _ advance 4\npixels 0 -1\n########\n"
+  expect pocket_hindrance("{underscore}kern _ r {each(-1, 0, 1)}", 'r', ',')
+    == Hindrance { alone: -2, cause: :letter('_') }
+  expect pocket_hindrance("kern T . -6\nkern . ' -1", '\'', 's')
+    == Hindrance { alone: -1, cause: :pair(t_stop) }
+}
+
+test "nor is one that only brings the same ink round again" {
+  expect pocket_hindrance("kern T . -4\nkern . a -7", '.', 'V')
+    == Hindrance { alone: -1, cause: :pair(t_stop) }
+}
+
+test "a right letter with no advance leaves room for whatever follows it" {
+  var face = font_with_t()
+  face.set_letter('.', Letter.drawn(pixels([(0, 0)]), 0))
+  expect Spacer(face).hindrance(t_stop) == Hindrance { alone: -1, cause: none }
+}
+
+test "where ink from the two sides meets, the one that sticks out further is blamed" {
+  var face = font_with_t()
+  (to_right, to_left, blamed) = each((10, -3, 'f'), (9, -4, 'j'))
+  face.set_letter('o', Letter.drawn(pixels([(2, 0)]), 7))
+  face.set_letter('c', Letter.drawn(pixels([(5, 0)]), 7))
+  face.set_letter('f', Letter.drawn(pixels([(to_right, 6)]), 7))
+  face.set_letter('j', Letter.drawn(pixels([(to_left, 6)]), 7))
+  face.guides = face.guides.changed(:gap, 2) else panic("the gap may be widened")
+  expect Spacer(face).hindrance(Pair { left: 'o', right: 'c' })?.cause == :letter(blamed)
+}
+
+// A pair, and the side of it whose neighbors are varied. `facing` is what's on its other side.
+data Trial { pair: Pair, side: Side, facing: Outline }
+
+fn trials(spacer: Spacer, pair: Pair) -> List<Trial> {
+  [
+    Trial { pair, side: :left, facing: spacer.own_outline(:right, pair.right) },
+    Trial { pair, side: :right, facing: spacer.own_outline(:left, pair.left) },
+    Trial { pair, side: :left, facing: spacer.after.outline_at(spacer.face.value, pair.right) },
+    Trial { pair, side: :right, facing: spacer.before.outline_at(spacer.face.value, pair.left) },
+  ]
+}
+
+// Whether the pair still needs all of its suggestion if only the `kept` letters have ink as its
+// neighbors, and only the `kept` pairs are set by hand.
+fn Trial.is_enough(self, spacer: Spacer, kept: [Cause]) -> Bool {
+  face = spacer.face.value
+  var less = face.without_ink()
+  for pair in face.kerning.keys().filter(pair => not kept.has(:pair(pair))) {
+    less.clear_kerning(pair)
+  }
+
+  for char in face.letters.keys().filter(char => kept.has(:letter(char))) {
+    drawn = Set.of(face.shape(char).ink.map(point => Pixel { x: point.x, y: point.y }))
+    less.set_letter(char, Letter.drawn(drawn, face.advance(char)))
+  }
+
+  beyond = neighbors.find(less, @side, spacer.before.scope) else panic("less ink has a limit too")
+  all = beyond.outline_at(face, if @side is :left { @pair.left } else { @pair.right })
+  outline.least_width(all, @facing, face.guides.gap)
+    >= face.advance(@pair.left) + spacer.suggestion(@pair) + face.advance(@pair.right)
+}
+
+// Whether `kept` and some choice of the others is enough with the named cause, and isn't without
+// it.
+fn Trial.needs(self, spacer: Spacer, named: Cause, kept: [Cause], others: [Cause]) -> Bool {
+  if not @is_enough(spacer, kept + others + [named]) or @is_enough(spacer, kept) { return false }
+  others.is_empty()
+    or @needs(spacer, named, kept, others[1..])
+    or @needs(spacer, named, kept + others[..1], others[1..])
+}
+
+test "each suggestion that's changed has a cause, which makes a difference to it" (seed: u64) {
+  set_time_limit(120s)
+  var dice = random.new(seed)
+
+  // Five letters, since the choices double with each pair that's set by hand.
+  palette = Palette { ..any_palette(edit dice), chars: ['a', 'b', 'c', 'é', ' '] }
+  face = random_fonts.any_font(edit dice, palette)
+  spacer = Spacer(face)
+  causes = face.letters.keys().map(char => Cause.letter(char))
+    + face.kerning.keys()
+      .filter(pair => face.kerning[pair] is :by_hand(_))
+      .map(pair => Cause.pair(pair))
+
+  for left in palette.chars {
+    for right in palette.chars {
+      pair = Pair { left, right }
+      found = spacer.hindrance(pair) else continue
+      if found.alone < 0 and spacer.stopped_by is some(stopper) {
+        expect found.cause == :pair(stopper)
+      } else if found.cause is some(named) {
+        others = causes.filter(cause => cause != named)
+        expect trials(spacer, pair).any(trial => trial.needs(spacer, named, [], others))
+      } else {
+        expect face.advance(right) == 0 and trials(spacer, pair)[0].is_enough(spacer, [])
+      }
+    }
+  }
+}

@@ -42,6 +42,12 @@ spec fn carries_over(next: Neighbors, last: Neighbors, far: Char, near: Char, st
     and if last.by_hand.get(far) is some(ink) { covers(outline, ink, step) }
 }
 
+proof fn same_reach_if_equal(next: Neighbors, last: Neighbors) {
+  require next == last
+
+  claim keeps(last, next)
+}
+
 // No pair in the scope, whether it's unadjusted or set by hand, brings in ink that isn't allowed
 // for already.
 pub spec fn Neighbors.is_complete(self, face: Font, side: Side) -> Bool {
