@@ -8,7 +8,7 @@ import ./guides { Guide }
 import ./ink { Point }
 import ./names
 
-const side_columns = 30
+pub const side_columns = 30
 const side_rows = 10
 const listed_neighbors = 14  // How many glyphs are listed on each side of the open one.
 const muted = Style { dim: true }
@@ -34,12 +34,22 @@ pub fn show_guides(state: App, max_rows: Size) {
   })
 }
 
-// Shows a scene on the grid, with a column at its right.
-pub fn beside_grid(scene: Scene, max_rows: Size, side: fn()) {
+// Returns how many rows the grid and the column beside it take.
+pub fn height(scene: Scene, max_rows: Size) -> Size {
   (bottom, top) = scene.guides.row_span(scene.bounds())
-  ui.row(height: :fixed(min(max(top - bottom + 1, side_rows), max_rows)), gap: 2, () => {
+  min(max(top - bottom + 1, side_rows), max_rows)
+}
+
+// Shows a scene on the grid, with a column at its right.
+pub fn beside_grid(
+  scene: Scene,
+  max_rows: Size,
+  side_width: ui.Length = :fixed(side_columns),
+  side: fn(),
+) {
+  ui.row(height: :fixed(height(scene, max_rows)), gap: 2, () => {
     ui.canvas((edit frame) => grid.draw(edit frame, scene))
-    ui.column(width: :fixed(side_columns), children: side)
+    ui.column(width: side_width, children: side)
   })
 }
 

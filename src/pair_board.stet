@@ -9,15 +9,34 @@ import ./names
 import ./spacer { Spacer }
 import ./typeset
 
+const hindered_mark = "*"
+
 pub fn show(state: App, max_rows: Size) {
   open = state.open_pair() else return ui.text(
     "There are no pairs yet. Draw two letters that are neighbors in the sample."
   )
 
-  board.beside_grid(scene_of(state.spacer.value, open), max_rows, () => {
-    ui.label(columns("pair", "suggested", "in use"), style: Style { dim: true })
-    ui.with_size((_, rows) => pair_list(state, open, rows))
+  // The list takes room from the grid if its marks need that.
+  scene = scene_of(state.spacer.value, open)
+  board.beside_grid(scene, max_rows, side_width: :fit, () => {
+    heading = columns("pair", "suggested", "in use")
+    ui.label(heading.pad_end(board.side_columns), style: Style { dim: true })
+    pair_list(state, open, rows: max(board.height(scene, max_rows) - 1, 0))
   })
+}
+
+// Says what changes the open pair's suggestion, if anything does.
+pub fn footnote(state: App) -> Text? {
+  pair = try state.open_pair()
+  hindrance = try state.spacer.hindrance(pair)
+  effect = if hindrance.alone < 0 { "held back" } else { "widened" }
+  cause = match hindrance.cause {
+    some(:letter(char)) => "{names.of_letter(char)} (ink in the way)"
+    some(:pair(carrier)) => "{carrier.words()} (set by hand)"
+    none => "{names.of_letter(pair.right)} (no advance)"
+  }
+
+  "{hindered_mark} {pair.words()} is {effect} from {names.signed(hindrance.alone)} by {cause}"
 }
 
 pub fn affected(state: App) -> Set<List<Char>> {
@@ -57,8 +76,9 @@ fn pair_list(state: App, open: Pair, rows: Size) {
       some(:suggested) => "{amount} accepted"
     }
 
-    title = "{names.of_letter(pair.left)} {names.of_letter(pair.right)}"
-    suggested = names.signed(state.spacer.suggestion(pair))
-    ui.label(columns(title, suggested, in_use), style: Style { reverse: pair == open })
+    var row = columns(pair.words(), names.signed(state.spacer.suggestion(pair)), in_use)
+    if state.spacer.hindrance(pair) is not none { row.add(" {hindered_mark}") }
+    if state.font.is_backward(pair) { row.add(" backward") }
+    ui.label(row, style: Style { reverse: pair == open })
   }
 }

@@ -150,7 +150,7 @@ test "a short screen shows the baseline, and all the ink that there's room for w
     rows = frame_after(edit state, "", (100, screen_rows)).text().lines()
     divider = rows.find_where(row => row.starts_with("──")) else panic("a line ends the grid")
 
-    notices = rows.count(row => row.contains("stops suggestions"))
+    notices = rows.count(row => row.starts_with("* ") or row.contains("stops suggestions"))
     proof_height = (screen_rows - divider - 2 - notices) * pixels_in_cell(state.zoom).1
     expect picture.widths.size == 1
     if top - bottom < proof_height { expect picture.pixels.size == points.size }

@@ -53,6 +53,7 @@ fn workspace(state: App, max_rows: Size) {
     :kerning => {
       pair_board.show(state, max_rows)
       live_proof(state, pair_board.affected(state))
+      if pair_board.footnote(state) is some(note) { ui.text(note, style: notice_style) }
     }
     :guides => {
       board.show_guides(state, max_rows)

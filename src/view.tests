@@ -383,3 +383,103 @@ test "each screen names the pair that stops suggestions, until that's undone" {
   expect not press(edit state, "x").contains("backward")
   expect press(edit state, "u").contains(stop_notice)
 }
+
+// Returns the pairs on the screen that have this mark.
+fn marked(screen: Str, mark: Str) -> List<Text> {
+  rows = screen.lines()
+  start = rows[1].cut_text("pair").0.char_count()
+  end = rows.find_where(row => row.starts_with("──")) else panic("a line ends the grid")
+  rows[2..end].filter_map(row => {
+    listed = row.pad_end(start).char_list()[start..].map(char => "{char}").join("")
+    words = listed.words().list()
+    if words.has(mark) { words[..2].join(" ") } else { none }
+  })
+}
+
+// Opens each listed pair in turn, and returns those with the mark. Just the starred ones have a
+// note.
+fn all_marked(edit state: App, mark: Str) -> List<Text> {
+  var found = Set<Text>()
+  for _ in 0..state.pairs().size {
+    screen = press(edit state, "2j")
+    open = state.open_pair() else panic("a pair is listed")
+    expect marked(screen, "*").has(open.words())
+      == (screen.contains("held back") or screen.contains("widened"))
+    found.extend(marked(screen, mark))
+  }
+
+  found.keys().sorted()
+}
+
+test "nothing is marked or explained while no suggestion is changed" {
+  var state = pocket_with("")
+  expect press(edit state, each("2", "2g..\rhhgAV\r")).contains("A V          -1  -1 accepted")
+  expect all_marked(edit state, each("*", "backward")).is_empty()
+}
+
+test "a backward pair is marked, and so is each pair that it holds back" {
+  var state = pocket_with("")
+  expect press(edit state, "2g..\rhhh").contains(". .          +0  -3 by hand backward")
+  screen = press(edit state, "gAV\r")
+  expect screen.contains("A V          +0  +0 accepted *") and screen.contains(stop_notice)
+  expect screen.contains("A V is held back from -1 by . . (set by hand)")
+
+  undone = press(edit state, "ugAV\r")
+  expect undone.contains("A V          -1  -1 accepted") and not undone.contains(stop_notice)
+  expect all_marked(edit state, each("*", "backward")).is_empty()
+}
+
+test "an underscore that overhangs is named by the two pairs that it holds back" {
+  var state = pocket_with("letter _ advance 4\npixels 0 -1\n########")
+  expect all_marked(edit state, "*") == ["' s", "r ,"]
+  for (pair, alone) in [("r ,", -2), ("' s", -1)] {
+    screen = press(edit state, "g{pair}\r")
+    expect screen.contains("{pair}          +0") and screen.contains("held back from {alone} by _ ")
+  }
+
+  screen = press(edit state, "gTo\r")
+  expect screen.contains("T o          -2") and not screen.contains("stops suggestions")
+}
+
+test "the pair that carries ink there is named, and not a tighter one" {
+  var state = pocket_with("kern T . -2\nkern T a -3")
+  screen = press(edit state, "2g.V\r")
+  expect screen.contains(". V          +0")
+  expect screen.lines().has("* . V is held back from -1 by T . (set by hand)")
+  expect all_marked(edit state, "backward").is_empty()
+}
+
+test "a pair that's widened names the letter that hangs over it" {
+  var state = App.new(font_file.read("""
+    fontbench 1
+    letter f advance 1
+      pixels 4 5
+      #
+    letter . advance 1
+      pixels 0 0
+      #
+    letter ! advance 2
+      pixels 0 0
+      #
+      pixels 0 5
+      #
+    """))
+
+  screen = press(edit state, "2g.!\r")
+  expect screen.contains(". !          +4") and screen.contains("widened from +1 by f ")
+  expect marked(screen, "*") == [". !"]
+}
+
+test "a pair that's held back only by a letter's lack of an advance says so" {
+  var state = pocket_with("")
+  expect press(edit state, "g.\r--2gT.\r").contains("held back from -1 by . (no advance)")
+}
+
+test "the longest names and numbers leave room for the marks and both notices" {
+  name = "U+10FFFF"
+  var state = pocket_with("letter {name} advance 500\npixels 0 30\n#\nkern {name} {name} -999")
+  screen = press(edit state, "2g{name} {name}\r")
+  expect screen.contains("{name} {name}        +0  -999 by hand * backward")
+  expect screen.contains("held back from -250 by {name} {name} (set by hand)")
+  expect screen.contains("{name} {name} stops suggestions from pulling closer")
+}
