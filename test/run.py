@@ -64,6 +64,14 @@ saved = session("large.font", f"2Ajj1g{chars[0]}\r" + " l" * 5 + "4")
 assert saved.count("\nletter ") == 3000
 assert saved.count("\nkern ") == 2000 + 1999 and saved.count("suggested") == 1999
 
+# The same with a comment on each letter's lines, and 1,500 backward pairs, of which one does harm.
+lines = lines[:2] + [f"{line} // note {at}" for at, line in enumerate(lines[2:])]
+notes = [line[line.index("//"):] for line in lines[2:]]
+lines += [f"kern {chars[at]} {chars[at + 1500]} -19" for at in range(1499)]
+write("large.font", lines + [f"kern {chars[700]} {chars[700]} -19"])
+saved = session("large.font", f"2jj1g{chars[0]}\r" + " l" * 5)
+assert [line for line in saved.splitlines() if "//" in line] == notes
+
 # The widest and tallest letter that a font can have.
 edge = "#" + "." * 1997 + "#"
 write("wide.font", ["letter A advance 999", "pixels -999 999", edge] + ["."] * 1997 + [edge])
