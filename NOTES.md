@@ -1,7 +1,9 @@
 # Notes
 
 ## Open questions
-None.
+- What should be named when a pair's right letter has an advance of 0? Whatever follows starts in the same
+  column, so the suggestion can be one looser than for the two alone, though no one letter or pair is to
+  blame. I name that right letter, as in "held back from -1 by . (no advance)".
 
 ## Rules that must always hold
 1. A suggested adjustment never makes two letters' pixels touch, even after I redraw one of them. That
@@ -22,7 +24,7 @@ None.
   can take a negative one back as far as 0, and can widen a positive one.
 - The Kern screen says that such a pair is "held back" or "widened", from the number that its two letters
   would get alone. It names one cause: a letter whose ink is in the way, or a pair set by hand that carries
-  ink there. The list marks each such pair.
+  ink there. The list marks each such pair. If there are several causes, mending one shows the next.
 - A *backward* pair is one that's pulled closer by hand by more than the advance of one of its letters. It's
   allowed, and the list marks it "backward".
 - If backward pairs can make a line run backward without end, as `a a` can, or the font has one and ink is

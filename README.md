@@ -19,6 +19,11 @@ It needs a UTF-8 terminal, best at 80 by 24 or more. `?` lists the keys, `u` und
 To try it on the example, type `g`, `e` and Enter, and flip a pixel: the é in "café" changes too. Then
 type `g`, `ê`, Enter, `a` and Enter to build an ê.
 
+Other letters can hold a suggestion back, or widen it. The Kern screen marks each such pair with `*`, and
+says why while it's open, as in `* r , is held back from -2 by _ (ink in the way)`. A pair that's pulled
+closer by hand by more than one of its letters' advances is marked `backward`. If such pairs stop every
+suggestion from pulling closer, all four screens say so, and name one that does.
+
 ## The file
     fontbench 1
     x-height 3
@@ -89,6 +94,11 @@ These hold for every font and every line. They cover the calls that return, and 
 - **A line's width** is exactly its letters' advances plus its pair adjustments, and each letter is
   placed by the same sum. The proof stops at the line as it's set, before it's drawn.
 - **Every base and part** that a letter refers to is in the font.
+- **An action leaves comments alone,** unless it removes what they belong to, and each one belongs to
+  something that's in the font. Reading and saving them, undo and Ctrl-R are only tested.
+- **A changed suggestion is noticed,** just when it isn't the one for its two letters alone, and is
+  reported with that number. A pair that's blamed for stopping all suggestions is a backward one. That a
+  cause is real, and that the screen shows any of this, is only tested.
 
 ## What's only tested
 On fonts that are drawn by chance, with overhangs, accented forms and both kinds of adjustment:
@@ -97,6 +107,9 @@ On fonts that are drawn by chance, with overhangs, accented forms and both kinds
   shows an accented form's pixels after its base is redrawn.
 - A screen that's too short for the font shows its baseline, and its ink if there's room for that.
 - A saved font opens as the same font with the same suggestions, whatever its letters and parts are called.
+- A save has each comment once, in order and in its place, wherever it was typed and after any session.
+- The letter or pair that's named as a cause makes a difference to that side of the pair, with some choice
+  of the others. So does the backward pair that's named for the whole font.
 - In sessions of 300 actions, undo and redo agree with a list of versions, and each change is marked for
   saving.
 
