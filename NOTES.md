@@ -1,9 +1,7 @@
 # Notes
 
 ## Open questions
-- What should be named when a pair's right letter has an advance of 0? Whatever follows starts in the same
-  column, so the suggestion can be one looser than for the two alone, though no one letter or pair is to
-  blame. I name that right letter, as in "held back from -1 by . (no advance)".
+None.
 
 ## Rules that must always hold
 1. A suggested adjustment never makes two letters' pixels touch, even after I redraw one of them. That
@@ -16,6 +14,10 @@
 7. A save never loses or repeats a comment of mine, unless I removed what it belongs to.
 8. Whenever other letters change a suggestion, the Kern screen tells me, and names a real cause. Telling me
    changes no suggestion, and no proof line's width.
+9. Any line of exported letters, drawn from the table's bytes alone, has exactly the proof's pixels and
+   width. No number is ever wrapped or cut to fit.
+10. Each letter in the BDF has exactly the proof's pixels and advance.
+11. Exporting never changes or creates my font's file.
 
 ## Other rules
 - A suggestion is the tightest adjustment that leaves the font's gap between the facing edges and keeps
@@ -25,6 +27,8 @@
 - The Kern screen says that such a pair is "held back" or "widened", from the number that its two letters
   would get alone. It names one cause: a letter whose ink is in the way, or a pair set by hand that carries
   ink there. The list marks each such pair. If there are several causes, mending one shows the next.
+- If a pair's right letter has an advance of 0, whatever follows starts in the same column. Where that's the
+  cause, the right letter is named, as in "held back from -1 by . (no advance)".
 - A *backward* pair is one that's pulled closer by hand by more than the advance of one of its letters. It's
   allowed, and the list marks it "backward".
 - If backward pairs can make a line run backward without end, as `a a` can, or the font has one and ink is
@@ -56,9 +60,20 @@
 - Proof lines break to fit the screen, with any ink that hangs over their ends. A letter that's too
   wide by itself is cut off. The space at a break, and its adjustments, count in neither line.
 - What's typed at a prompt is composed (NFC), so e and a combining acute mean é.
-- A missing or blank file is a new font. Nothing is written until the font changes.
+- A missing or blank file is a new font, except to an export, which refuses it. Nothing is written until the
+  font changes.
 - If something else has changed the file, it isn't saved over until Ctrl-S. Ctrl-R loads it instead. Both
   replace the whole font with its comments, and so does undoing Ctrl-R.
 - A comment is saved without the spaces at its end. `fontbench 1` has to be alone on the first line, so a
   file with a comment before it or on it is refused.
 - If the last save fails at exit, the font is printed and the exit code is 1. Ctrl-C saves too.
+- An export has the space even if it isn't drawn, with its pairs. Any other undrawn letter in `--only` is
+  refused, even another kind of space. An empty `--only` keeps just the space.
+- An exported pair has the number that it has in the whole font, whatever `--only` leaves out. The warning
+  about a backward pair is for the whole font too.
+- A blank letter's line in the table counts the picture bytes before it, as any other does.
+- If several numbers don't fit the table, the first is named. A refused export gives no warnings.
+- The pairs that BDF leaves out are those that the table would have.
+- In BDF, a control character in a comment or in the file's name becomes a space, unless it's a tab, so that
+  it can't begin a line. A dot that begins the file's name isn't an ending.
+- If an export can't all be written, it says so and the exit code is 1.
