@@ -1,0 +1,41 @@
+// The letters and pairs that an export holds, in either format.
+import ./font { Pair }
+import ./spacer { Spacer }
+
+// A pair with its adjustment in use.
+pub data Kerned { pair: Pair, amount: Int }
+
+// `spacer` has the whole font, so that leaving letters out changes no pair's number. `chars` and
+// `pairs` are in code order.
+pub type Export {
+  pub readonly spacer: Spacer,
+  pub readonly chars: List<Char>,
+  pub readonly pairs: List<Kerned>,
+}
+
+// The letters that were asked for and aren't in the font, in code order.
+pub data Undrawn { chars: List<Char> }
+
+// Takes every letter, or else those of `only`, and the space whether or not it's drawn.
+pub fn Export.new(take spacer: Spacer, only: Str? = none) -> Export {
+  var wanted =
+    Set.of(if only is some(text) { text.char_list() } else { spacer.face.letters.keys() })
+  wanted.add(' ')
+  chars = wanted.keys().sorted()
+  undrawn = chars.filter(char => char != ' ' and not spacer.face.letters.has(char))
+  if not undrawn.is_empty() { fail Undrawn { chars: undrawn } }
+
+  pairs = kerned_among(spacer, wanted)
+  Export { spacer, chars, pairs }
+}
+
+fn kerned_among(spacer: Spacer, chars: Set<Char>) -> List<Kerned> {
+  var found = List<Kerned>()
+  for pair in spacer.face.kerning.keys().sorted_by(pair => (pair.left, pair.right)) {
+    if not (chars.has(pair.left) and chars.has(pair.right)) { continue }
+    amount = spacer.adjustment(pair)
+    if amount != 0 { found.push(Kerned { pair, amount }) }
+  }
+
+  found
+}
