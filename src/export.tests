@@ -1,22 +1,11 @@
-import ./font_file
-
-const pocket: [u8] = embed "../examples/pocket.font"
-
-fn exported(lines: Str, only: Str? = none) -> Export {
-  Export(Spacer(font_file.read("fontbench 1\n{lines}")), only)
-}
-
-// The example font, with more lines at its end.
-fn example(more: Str, only: Str? = none) -> Export {
-  Export(Spacer(font_file.read("{pocket.utf8_lossy()}{more}")), only)
-}
+import ./sample_fonts { exported, pocket }
 
 fn Export.listed(self) -> List<Text> { @pairs.map(each => "{each.pair.words()} {each.amount}") }
 
-const two_letters = "letter b advance 2\nletter a advance 2\n"
+const two_letters = "fontbench 1\nletter b advance 2\nletter a advance 2\n"
 
 test "letters are in code order, each once, and the space is always among them" {
-  expect exported("").chars == [' ']
+  expect exported("fontbench 1").chars == [' ']
   expect exported("{two_letters}letter U+0009 advance 8").chars == ['\t', ' ', 'a', 'b']
   expect exported(two_letters, only: each("bb", "b b")).chars == [' ', 'b']
   expect exported(two_letters, only: "").chars == [' ']
@@ -33,9 +22,9 @@ test "pairs are in order, without those of 0 or of a letter that's left out" {
 }
 
 test "a letter that's left out still holds a suggestion back" {
-  expect example("", only: "r,").listed() == ["r , -2"]
+  expect exported(pocket(), only: "r,").listed() == ["r , -2"]
 
-  low_line = "letter _ advance 4\npixels 0 -1\n########\n"
-  expect example(low_line, only: "r,").chars == [' ', ',', 'r']
-  expect example(low_line, only: "r,").listed().is_empty()
+  held_back = "{pocket()}letter _ advance 4\npixels 0 -1\n########\n"
+  expect exported(held_back, only: "r,").chars == [' ', ',', 'r']
+  expect exported(held_back, only: "r,").listed().is_empty()
 }
