@@ -1,5 +1,6 @@
 // The letters and pairs that an export holds, in either format.
 import ./font { Pair }
+import ./names
 import ./spacer { Spacer }
 
 // A pair with its adjustment in use.
@@ -15,6 +16,10 @@ pub type Export {
 
 // The letters that were asked for and aren't in the font, in code order.
 pub data Undrawn { chars: List<Char> }
+
+pub fn Undrawn.message(self) -> Text {
+  "these letters aren't drawn: {@chars.map(char => names.of_letter(char)).join(" ")}"
+}
 
 // Takes every letter, or else those of `only`, and the space whether or not it's drawn.
 pub fn Export.new(take spacer: Spacer, only: Str? = none) -> Export {

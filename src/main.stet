@@ -1,4 +1,4 @@
-// fontbench FILE
+// fontbench FILE [--export FORMAT [--only TEXT]]
 //
 // A workbench for drawing a pixel font. The font is saved in FILE as it changes.
 import cli
@@ -6,18 +6,29 @@ import io
 import screen_io { ScreenIo }
 import system
 import terminal
+import unicode
 import extra/term_ui as ui
 import extra/tui { Style }
 import ./app { App }
+import ./byte_table
+import ./export { Export }
 import ./font { Font }
 import ./font_file
+import ./spacer { Spacer }
 import ./storage { Storage }
 import ./view
 
 // Draws a pixel font, and saves it in FILE as it changes. Press ? in the program for its keys.
-data Options { file: cli.File }
+// To export the font instead: fontbench my.font --export table --only "0123456789:" > font.inc
+data Options {
+  file: cli.File,
+  format: Format?,     // print the font, as a table of bytes for firmware
+  only: cli.AnyText?,  // export just these letters and the space
+} where only is none or format is not none, "--only needs --export"
 
-Options is cli.Cli { file as "FILE" }
+Options is cli.Cli { file as "FILE", format as "--export", only as "--only TEXT" }
+
+type Format = | table
 
 // How long the program has to finish after a signal such as SIGTERM.
 const time_to_stop = 5s
@@ -107,8 +118,34 @@ fn save_at_exit(path: Path, edit state: State) {
   }
 }
 
+fn refusal(message: Str) -> Failure { Failure { message: system.unquoted_line(message) } }
+
+// Nothing is printed until the whole export is known to fit.
+fn print_export(file: cli.File, format: Format, only: Str?) {
+  (face, opened) = open(file.path())
+  if opened.has_no_font() {
+    fail Failure { message: "{file.text()} is missing or blank" }
+  }
+
+  composed = only.map(text => unicode.nfc(text))
+  chosen = Export(Spacer(face), composed) catch undrawn { fail refusal(undrawn.message()) }
+  text = match format {
+    :table => byte_table.write(chosen) catch misfit { fail refusal(misfit.message()) }
+  }
+
+  io.write_stdout(text) catch e { fail Failure { message: "can't write the export: {e}" } }
+}
+
 fn main() -> u8 {
   options = cli.read<Options>("fontbench") catch e { return cli.report(e) }
+  if options.format is some(format) {
+    print_export(options.file, format, options.only?.text()) catch failure {
+      return io.report(1, "fontbench: {failure.message}")
+    }
+
+    return 0
+  }
+
   ending = run(options.file) catch failure { return io.report(1, "fontbench: {failure.message}") }
   match ending {
     :quit => 0

@@ -1,9 +1,10 @@
 // These tests run the real main on a simulated machine and terminal.
 import extra/tui
 import server/scenarios {
-  HostProcess, becomes_true, read_file, run_command, set_disk_fault, start_command, wait,
-  write_file,
+  CommandResult, HostProcess, becomes_true, read_file, run_command, set_disk_fault, start_command,
+  wait, write_file,
 }
+import ./sample_fonts { exported, tiny }
 
 const one_pixel = "letter A advance 5\n  pixels 0 0\n  #\n"
 const two_pixels = "letter A advance 5\n  pixels 0 0\n  ##\n"
@@ -234,5 +235,81 @@ test "a smaller advance can stop suggestions, and the font says so when it's ope
 
     second = start()
     expect screen(second).contains(notice) and quit(second) == 0
+  })
+}
+
+// Runs the program on a file with this text, which has to be the same afterward.
+fn run_on(text: Str, options: Str) -> CommandResult {
+  write_file("tiny.font", text)
+  result = run_command("tiny.font {options}")
+  expect read_file("tiny.font") == text
+  result
+}
+
+fn refused(message: Str) -> CommandResult {
+  CommandResult { exit_code: 1, stderr: "fontbench: {message}\n" }
+}
+
+test "a table is printed with no terminal, and the file is left alone" with scenarios {
+  scenarios.run(main, autostart: false, () => {
+    expect run_on(tiny, "--export table")
+      == CommandResult { stdout: byte_table.write(exported(tiny)) }
+  })
+}
+
+test "the text of --only is composed" with scenarios {
+  scenarios.run(main, autostart: false, () => {
+    stdout = """
+      0x0A, 0x02, 0x00, 0x03, 0x00, 0x01,
+      0x00, 0x00, 0x20, 0x03, 0x00, 0x00, 0x00, 0x00, 0x00, 0x00, 0x00,
+      0x00, 0x00, 0x66, 0x05, 0x04, 0x07, 0x00, 0x00, 0x00, 0x00, 0x00,
+      0x00, 0x00, 0xE9, 0x05, 0x04, 0x08, 0x00, 0x00, 0x00, 0x00, 0x07,
+      0x00, 0x00, 0x66, 0x00, 0x00, 0xE9, 0xFF,
+      0x30, 0x40, 0xE0, 0x40, 0x40, 0x40, 0x40,
+      0x20, 0x40, 0x00, 0x60, 0x90, 0xF0, 0x80, 0x70,
+
+      """
+    expect run_on(pocket.utf8_lossy(), "--export table --only e\u{301}ff")
+      == CommandResult { stdout }
+  })
+}
+
+test "the text of --only may begin with a dash" with scenarios {
+  scenarios.run(main, autostart: false, () => {
+    file = "{tiny}letter - advance 2\n"
+    expect run_on(file, "--export table --only -o")
+      == CommandResult { stdout: byte_table.write(exported(file, only: "o-")) }
+  })
+}
+
+test "an export that can't be made prints nothing, and says why" with scenarios {
+  scenarios.run(main, autostart: false, () => {
+    no_font = refused(`"tiny.font" is missing or blank`)
+    expect run_command("tiny.font --export table") == no_font
+    expect read_file("tiny.font") is none
+    for blank in ["", " \n"] { expect run_on(blank, "--export table") == no_font }
+
+    expect run_on("fontbench 1\nmilk\n", "--export table")
+      == refused("line 2: this isn't a line that a font can have")
+    expect run_on(tiny, `--export table --only "Tx y"`)
+      == refused("these letters aren't drawn: x y")
+    expect run_on(tiny.replace("o T -1", "o T -129"), "--export table") == refused(
+      "the pair o T doesn't fit the table: the adjustment is -129, and has to be from -128 to 127"
+    )
+  })
+}
+
+test "an unknown format, or --only by itself, is a mistake in the command" with scenarios {
+  scenarios.run(main, autostart: false, () => {
+    (options, reason) = each(("--export png", "has to be one of"), ("--only T", "needs --export"))
+    result = run_on(tiny, options)
+    expect result.exit_code == 2 and result.stdout == "" and result.stderr.contains(reason)
+  })
+}
+
+test "the help shows how to export" with scenarios {
+  scenarios.run(main, autostart: false, () => {
+    help = run_command("--help").stdout
+    expect help.contains("my.font --export table") and help.contains("--only TEXT")
   })
 }

@@ -40,6 +40,9 @@ pub const tiny = """
   """
 
 // Its one letter hangs below the descent, and over both ends of its advance.
-pub const low_line = "fontbench 1\nletter _ advance 8\npixels -1 -3\n#########\nkern _ _ suggested\n"
+pub const low_line =
+  "fontbench 1\nletter _ advance 8\npixels -1 -3\n#########\nkern _ _ suggested\n"
 
-pub fn exported(file: Str, only: Str? = none) -> Export { Export(Spacer(font_file.read(file)), only) }
+pub fn exported(file: Str, only: Str? = none) -> Export {
+  Export(Spacer(font_file.read(file)), only)
+}

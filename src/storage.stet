@@ -19,6 +19,11 @@ pub fn open(path: Path) -> (Font, Storage) {
   (if text.is_blank() { Font.new() } else { font_file.read(text) }, Storage { known })
 }
 
+// The file was missing or blank when it was last read.
+pub fn Storage.has_no_font(self) -> Bool {
+  (@known else []).utf8() is some(text) and text.is_blank()
+}
+
 // Replaces the whole file or none of it. If something else has changed the file, this fails with
 // `changed` unless it's told to overwrite that.
 pub fn Storage.save(edit self, path: Path, face: Font, overwrites: Bool = false) {
