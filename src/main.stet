@@ -10,6 +10,7 @@ import unicode
 import extra/term_ui as ui
 import extra/tui { Style }
 import ./app { App }
+import ./bdf
 import ./byte_table
 import ./export { Export }
 import ./font { Font }
@@ -22,13 +23,15 @@ import ./view
 // To export the font instead: fontbench my.font --export table --only "0123456789:" > font.inc
 data Options {
   file: cli.File,
-  format: Format?,     // print the font, as a table of bytes for firmware
+  format: Format?,     // print the font, as bytes for firmware or as BDF 2.1
   only: cli.AnyText?,  // export just these letters and the space
 } where only is none or format is not none, "--only needs --export"
 
-Options is cli.Cli { file as "FILE", format as "--export", only as "--only TEXT" }
+Options is cli.Cli {
+  file as "FILE", format as "--export FORMAT", only as "--only TEXT"
+}
 
-type Format = | table
+type Format = table | bdf
 
 // How long the program has to finish after a signal such as SIGTERM.
 const time_to_stop = 5s
@@ -131,6 +134,7 @@ fn print_export(file: cli.File, format: Format, only: Str?) {
   chosen = Export(Spacer(face), composed) catch undrawn { fail refusal(undrawn.message()) }
   text = match format {
     :table => byte_table.write(chosen) catch misfit { fail refusal(misfit.message()) }
+    :bdf => bdf.write(chosen, file.text())
   }
 
   io.write_stdout(text) catch e { fail Failure { message: "can't write the export: {e}" } }

@@ -257,6 +257,14 @@ test "a table is printed with no terminal, and the file is left alone" with scen
   })
 }
 
+test "BDF is named after the file, and has numbers that the table can't" with scenarios {
+  scenarios.run(main, autostart: false, () => {
+    file = "{tiny}letter W advance 999\n"
+    expect run_on(file, "--export bdf --only W")
+      == CommandResult { stdout: bdf.write(exported(file, only: "W"), "tiny") }
+  })
+}
+
 test "the text of --only is composed" with scenarios {
   scenarios.run(main, autostart: false, () => {
     stdout = """

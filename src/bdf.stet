@@ -1,0 +1,88 @@
+// An export as BDF 2.1, for other font tools. The format has no place for pairs.
+import codec
+import unicode
+import ./bitmap { Extent }
+import ./export { Export }
+import ./font { Font, Place }
+import ./ink { Point }
+
+// `path` is that of the font's file, which gives the font its name.
+pub fn write(chosen: Export, path: Str) -> Text {
+  face = chosen.spacer.face.value
+  var out = "STARTFONT 2.1\n"
+  for comment in heading_comments(face) {
+    words = unicode.trim(on_one_line(comment))
+    out.add(if words.is_empty() { "COMMENT\n" } else { "COMMENT {words}\n" })
+  }
+
+  out.add("""
+    FONT {on_one_line(font_name(path))}
+    SIZE {size(face)} 72 72
+    FONTBOUNDINGBOX {box_words(whole_extent(face, chosen.chars))}
+    STARTPROPERTIES 4
+    FONT_ASCENT {face.guides.ascent}
+    FONT_DESCENT {face.guides.descent}
+    CHARSET_REGISTRY "ISO10646"
+    CHARSET_ENCODING "1"
+    ENDPROPERTIES
+    CHARS {chosen.chars.size}
+
+    """)
+
+  for char in chosen.chars { out.add(letter_text(face, char)) }
+  out + "ENDFONT\n"
+}
+
+fn letter_text(face: Font, char: Char) -> Text {
+  shape = face.shape(char)
+  var out = """
+    STARTCHAR U+{Int(char).hex(4).upper_ascii()}
+    ENCODING {Int(char)}
+    SWIDTH {1000 * shape.advance / size(face)} 0
+    DWIDTH {shape.advance} 0
+    BBX {box_words(bitmap.extent(shape.ink))}
+    BITMAP
+
+    """
+
+  for row in bitmap.rows(shape.ink) { out.add("{codec.hex(row).upper_ascii()}\n") }
+  out + "ENDCHAR\n"
+}
+
+fn size(face: Font) -> Int { face.guides.ascent + face.guides.descent }
+
+fn box_words(box: Extent) -> Text { "{box.width} {box.height} {box.left} {box.bottom}" }
+
+// The box around all of these letters' ink, when they share an origin.
+fn whole_extent(face: Font, chars: [Char]) -> Extent {
+  var corners = List<Point>()
+  for char in chars {
+    box = ink.bounds(face.shape(char).ink) else continue
+    corners.extend([Point { x: box.left, y: box.bottom }, Point { x: box.right, y: box.top }])
+  }
+
+  bitmap.extent(corners)
+}
+
+// The comments that a save puts above `ascent`: those at the top, and then that guide's own.
+fn heading_comments(face: Font) -> List<Text> {
+  [Place.top, :above(:guide(:ascent))].flat_map(place => face.comments.get(place) else [])
+}
+
+// Returns a file's name without its folders or its last ending.
+fn font_name(path: Str) -> Str {
+  name = path.cut_last('/').1 else path
+  stem = name.cut_last('.').0
+  if stem.is_empty() { name } else { stem }
+}
+
+// A comment or a file's name may hold a character that other tools take for the end of a line.
+fn on_one_line(text: Str) -> Text {
+  var line = ""
+  for char in text.chars {
+    is_control = char is '\0'..='\u{1f}' | '\u{7f}'..='\u{9f}' | '\u{2028}' | '\u{2029}'
+    line.push_char(if is_control and char != '\t' { ' ' } else { char })
+  }
+
+  line
+}

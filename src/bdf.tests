@@ -1,0 +1,76 @@
+import ./font_file
+import ./sample_fonts { exported, low_line, tiny }
+
+fn bdf_of(file: Str, only: Str? = none) -> Text { write(exported(file, only), "tiny.font") }
+
+test "BDF has the licence, the guides and each letter" {
+  licensed = tiny.replace("fontbench 1\n", "fontbench 1\n// Licence: OFL\n")
+  expect bdf_of(licensed).contains("\nCHARS 4\n")
+  expect bdf_of(licensed, only: "ȯ") == """
+    STARTFONT 2.1
+    COMMENT Licence: OFL
+    FONT tiny
+    SIZE 12 72 72
+    FONTBOUNDINGBOX 3 5 0 0
+    STARTPROPERTIES 4
+    FONT_ASCENT 10
+    FONT_DESCENT 2
+    CHARSET_REGISTRY "ISO10646"
+    CHARSET_ENCODING "1"
+    ENDPROPERTIES
+    CHARS 2
+    STARTCHAR U+0020
+    ENCODING 32
+    SWIDTH 250 0
+    DWIDTH 3 0
+    BBX 0 0 0 0
+    BITMAP
+    ENDCHAR
+    STARTCHAR U+022F
+    ENCODING 559
+    SWIDTH 333 0
+    DWIDTH 4 0
+    BBX 3 5 0 0
+    BITMAP
+    40
+    00
+    E0
+    A0
+    E0
+    ENDCHAR
+    ENDFONT
+
+    """
+}
+
+test "ink past the guides and the advance is exported whole" {
+  expect bdf_of(low_line)
+    .contains("\nSWIDTH 666 0\nDWIDTH 8 0\nBBX 9 1 -1 -3\nBITMAP\nFF80\nENDCHAR\n")
+}
+
+test "the font's box is around the exported ink, and a blank letter adds nothing to it" {
+  file = "{low_line}letter 😀 advance 999\npixels 300 200\n#\n"
+  expect bdf_of(file).contains("\nFONTBOUNDINGBOX 302 204 -1 -3\n")
+  expect bdf_of(file, only: "😀").contains("\nFONTBOUNDINGBOX 1 1 300 200\n")
+  expect bdf_of(file, only: "").contains("\nFONTBOUNDINGBOX 0 0 0 0\n")
+  expect bdf_of(file).contains("\nSTARTCHAR U+1F600\nENCODING 128512\n")
+}
+
+test "the comments are those that a save puts above the ascent" {
+  file = "fontbench 1\n//  top \n//\n\ngap 1 // no\n// own\nascent 9 //\u{a0}too\n// end\n"
+  expected = "STARTFONT 2.1\nCOMMENT top\nCOMMENT\nCOMMENT own\nCOMMENT too\nFONT tiny\n"
+  expect bdf_of(file).starts_with(expected)
+  expect bdf_of(font_file.write(font_file.read(file))) == bdf_of(file)
+}
+
+test "a comment or a name can't begin a line of its own" {
+  expect write(exported("fontbench 1\n// a\tb\rENDFONT\n"), "c\nCHARS 9.font")
+    .starts_with("STARTFONT 2.1\nCOMMENT a\tb ENDFONT\nFONT c CHARS 9\nSIZE ")
+}
+
+test font_name {
+  "tiny.font"           => "tiny"
+  "../my.fonts/tiny"    => "tiny"
+  "/fonts/tiny.v2.font" => "tiny.v2"
+  "fonts/.font"         => ".font"
+}
