@@ -31,3 +31,8 @@ pub fn culprit(face: Font) -> Pair {
 
   suspects[few]
 }
+
+// What the maker is told of a culprit, on the screens and by an export.
+pub fn notice(pair: Pair) -> Text {
+  "The backward pair {pair.words()} stops suggestions from pulling closer"
+}

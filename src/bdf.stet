@@ -5,6 +5,7 @@ import ./bitmap { Extent }
 import ./export { Export }
 import ./font { Font, Place }
 import ./ink { Point }
+import ./spacing
 
 // `path` is that of the font's file, which gives the font its name.
 pub fn write(chosen: Export, path: Str) -> Text {
@@ -31,6 +32,22 @@ pub fn write(chosen: Export, path: Str) -> Text {
 
   for char in chosen.chars { out.add(letter_text(face, char)) }
   out + "ENDFONT\n"
+}
+
+// Says how many pairs are left out, and which of them then touch.
+pub fn warnings(chosen: Export) -> List<Text> {
+  if chosen.pairs.is_empty() { return [] }
+
+  face = chosen.spacer.face.value
+  count = chosen.pairs.size.with_noun("pair is", "pairs are")
+  var found: List<Text> = ["{count} left out, since BDF holds none"]
+  for kerned in chosen.pairs {
+    if spacing.touch_unadjusted(face.shape(kerned.pair.left), face.shape(kerned.pair.right)) {
+      found.push("The letters of {kerned.pair.words()} then touch")
+    }
+  }
+
+  found
 }
 
 fn letter_text(face: Font, char: Char) -> Text {

@@ -74,3 +74,13 @@ test font_name {
   "/fonts/tiny.v2.font" => "tiny.v2"
   "fonts/.font"         => ".font"
 }
+
+test "the pairs that are left out are counted, and named if their letters then touch" {
+  expect warnings(exported(tiny)) == ["2 pairs are left out, since BDF holds none"]
+  expect warnings(exported(tiny, only: "ȯ")).is_empty()
+
+  // Only the first of these touches without its adjustment. The last isn't left out.
+  file = "{tiny}letter _ advance 2\npixels 0 0\n##\nkern _ o 1\nkern o _ -2\nkern _ _ 0"
+  expect warnings(exported(file, only: "_o"))
+    == ["2 pairs are left out, since BDF holds none", "The letters of _ o then touch"]
+}

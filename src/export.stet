@@ -1,5 +1,7 @@
 // The letters and pairs that an export holds, in either format.
+import ./backward
 import ./font { Pair }
+import ./ink
 import ./names
 import ./spacer { Spacer }
 
@@ -42,5 +44,25 @@ fn kerned_among(spacer: Spacer, chars: Set<Char>) -> List<Kerned> {
     if amount != 0 { found.push(Kerned { pair, amount }) }
   }
 
+  found
+}
+
+// Returns the warnings that apply to either format.
+pub fn Export.warnings(self) -> List<Text> {
+  face = @spacer.face.value
+  var found = List<Text>()
+  for char in @chars {
+    box = ink.bounds(face.shape(char).ink) else continue
+    guides = match (box.top >= face.guides.ascent, box.bottom < -face.guides.descent) {
+      (false, false) => continue
+      (true, false) => "ascent"
+      (false, true) => "descent"
+      (true, true) => "ascent and the descent"
+    }
+
+    found.push("The letter {names.of_letter(char)} has ink past the {guides}")
+  }
+
+  if @spacer.stopped_by is some(pair) { found.push(backward.notice(pair)) }
   found
 }

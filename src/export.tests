@@ -1,4 +1,4 @@
-import ./sample_fonts { exported, pocket }
+import ./sample_fonts { exported, pocket, tiny }
 
 fn Export.listed(self) -> List<Text> { @pairs.map(each => "{each.pair.words()} {each.amount}") }
 
@@ -27,4 +27,27 @@ test "a letter that's left out still holds a suggestion back" {
   held_back = "{pocket()}letter _ advance 4\npixels 0 -1\n########\n"
   expect exported(held_back, only: "r,").chars == [' ', ',', 'r']
   expect exported(held_back, only: "r,").listed().is_empty()
+}
+
+test "ink is past a guide from one row beyond it" {
+  (pixels, expected) = each<(Str, List<Text>)>(
+    ("0 9\n#", []),
+    ("0 -2\n#", []),
+    ("0 10\n#", ["The letter a has ink past the ascent"]),
+    ("0 -3\n#", ["The letter a has ink past the descent"]),
+    ("0 10\n{"#\n".repeat(14)}", ["The letter a has ink past the ascent and the descent"]),
+  )
+
+  file = "fontbench 1\nletter a advance 2\npixels {pixels}"
+  expect exported(file).warnings() == expected
+  expect exported(file, only: "").warnings().is_empty()
+}
+
+test "a mark can take its letter past the ascent" {
+  expect exported(tiny.replace("above 0 0", "above 0 6")).warnings()
+    == ["The letter ȯ has ink past the ascent"]
+}
+
+test "a backward pair that stops no suggestion isn't warned of" {
+  expect exported("{pocket()}kern T . -7").warnings().is_empty()
 }

@@ -137,6 +137,8 @@ fn print_export(file: cli.File, format: Format, only: Str?) {
     :bdf => bdf.write(chosen, file.text())
   }
 
+  warnings = chosen.warnings() + if format is :bdf { bdf.warnings(chosen) } else { [] }
+  for warning in warnings { io.print_error("fontbench: warning: {warning}") }
   io.write_stdout(text) catch e { fail Failure { message: "can't write the export: {e}" } }
 }
 

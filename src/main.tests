@@ -4,7 +4,7 @@ import server/scenarios {
   CommandResult, HostProcess, becomes_true, read_file, run_command, set_disk_fault, start_command,
   wait, write_file,
 }
-import ./sample_fonts { exported, tiny }
+import ./sample_fonts { exported, low_line, tiny }
 
 const one_pixel = "letter A advance 5\n  pixels 0 0\n  #\n"
 const two_pixels = "letter A advance 5\n  pixels 0 0\n  ##\n"
@@ -319,5 +319,42 @@ test "the help shows how to export" with scenarios {
   scenarios.run(main, autostart: false, () => {
     help = run_command("--help").stdout
     expect help.contains("my.font --export table") and help.contains("--only TEXT")
+  })
+}
+
+fn warned(take stdout: Text, warnings: [Str]) -> CommandResult {
+  CommandResult { stdout, stderr: warnings.map(each => "fontbench: warning: {each}\n").join("") }
+}
+
+test "warnings change neither the output nor the exit code" with scenarios {
+  scenarios.run(main, autostart: false, () => {
+    too_low = "The letter _ has ink past the descent"
+    expect run_on(low_line, "--export table")
+      == warned(byte_table.write(exported(low_line)), [too_low])
+    expect run_on(low_line, "--export bdf") == warned(bdf.write(exported(low_line), "tiny"), [
+      too_low,
+      "1 pair is left out, since BDF holds none",
+      "The letters of _ _ then touch",
+    ])
+
+    expect run_on(low_line.replace("-1 -3", "-1 -2"), "--export table").stderr == ""
+  })
+}
+
+test "a backward pair that stops suggestions is warned of, even if it's left out" with scenarios {
+  scenarios.run(main, autostart: false, () => {
+    stops = "The backward pair o T stops suggestions from pulling closer"
+    fits = run_on(tiny.replace("o T -1", "o T -128"), "--export table")
+    expect fits == warned(fits.stdout, [stops])
+    expect fits.stdout.starts_with("0x0A, 0x02, 0x00, 0x04, 0x00, 0x01,\n")
+    expect fits.stdout.lines()[5] == "0x00, 0x00, 0x6F, 0x00, 0x00, 0x54, 0x80,"
+
+    file = tiny.replace("o T -1", "o T -129")
+    expect run_on(file, "--export table --only T")
+      == warned(byte_table.write(exported(tiny, only: "T")), [stops])
+    expect run_on(file, "--export bdf") == warned(bdf.write(exported(tiny), "tiny"), [
+      stops,
+      "1 pair is left out, since BDF holds none",
+    ])
   })
 }

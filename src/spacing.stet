@@ -18,6 +18,20 @@ pub spec fn are_apart(left: Shape, right: Shape, step: Int) -> Bool {
   }
 }
 
+// Whether the letters touch when there's no adjustment between them.
+pub fn touch_unadjusted(left: Shape, right: Shape) -> Bool {
+  taken = Set.of(left.ink)
+  for point in right.ink {
+    for dx in -1..2 {
+      for dy in -1..2 {
+        if taken.has(Point { x: left.advance + point.x + dx, y: point.y + dy }) { return true }
+      }
+    }
+  }
+
+  false
+}
+
 pub spec fn leaves_gap(left: Shape, right: Shape, step: Int, gap: Int) -> Bool {
   every a in left.ink {
     every b in right.ink {

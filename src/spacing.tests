@@ -36,6 +36,12 @@ test "with no facing edges, nothing is pulled closer" {
   expect suggest(quote, stop, 1) == 0
 }
 
+test "with no adjustment, letters touch at a side or a corner, and not across a blank pixel" {
+  expect touch_unadjusted(shape(1, ["#"]), stop) and touch_unadjusted(shape(1, ["#", "."]), stop)
+  expect not touch_unadjusted(stop, stop) and not touch_unadjusted(shape(0, ["#", ".", "."]), stop)
+  expect not touch_unadjusted(shape(1, ["...#"]), stop)
+}
+
 type Small = Int where -3 <= it <= 6
 
 test "it agrees with sliding one letter in from far away" (

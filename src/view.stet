@@ -2,6 +2,7 @@
 import extra/term_ui as ui
 import extra/tui { Run, Style }
 import ./app { App, Question, Screen }
+import ./backward
 import ./board
 import ./keys { Shortcut }
 import ./pair_board
@@ -18,12 +19,7 @@ pub fn show(edit state: App, title: Str) {
   })
 
   ui.with_size((_, rows) => workspace(state, max_rows: rows * 2 / 3))
-  if state.spacer.stopped_by is some(pair) {
-    ui.text(
-      "The backward pair {pair.words()} stops suggestions from pulling closer",
-      style: notice_style,
-    )
-  }
+  if state.spacer.stopped_by is some(pair) { ui.text(backward.notice(pair), style: notice_style) }
 
   shortcuts = keys.of_screen(state.screen) + keys.everywhere
   if state.question is some(question) { return prompt(edit state, question) }
