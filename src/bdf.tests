@@ -1,5 +1,8 @@
+import random
 import ./font_file
 import ./sample_fonts { exported, low_line, tiny }
+import ./spacer { Spacer }
+import ./typeset
 
 fn bdf_of(file: Str, only: Str? = none) -> Text { write(exported(file, only), "tiny.font") }
 
@@ -83,4 +86,58 @@ test "the pairs that are left out are counted, and named if their letters then t
   file = "{tiny}letter _ advance 2\npixels 0 0\n##\nkern _ o 1\nkern o _ -2\nkern _ _ 0"
   expect warnings(exported(file, only: "_o"))
     == ["2 pairs are left out, since BDF holds none", "The letters of _ o then touch"]
+}
+
+// Reads each letter's pixels and advance by its code, as another tool would.
+fn read_letters(text: Str) -> Map<Int, (Set<Point>, Int)> {
+  var letters = Map<Int, (Set<Point>, Int)>()
+  for entry in text.split_text("\nSTARTCHAR ").list()[1..] {
+    lines = entry.lines()
+    [width, height, left, bottom] = numbers(lines[4], "BBX") else panic("a box has four numbers")
+    expect lines[5] == "BITMAP" and lines[6 + height] == "ENDCHAR"
+
+    var pixels = Set<Point>()
+    for row, digits in lines[6..6 + height] {
+      expect digits.size == (width + 7) / 8 * 2
+      for column in 0..digits.size * 4 {
+        digit = digits[column / 4].to_digit(16) else panic("a row is in hex")
+        if ((digit >> (3 - column % 4)) & 1) == 1 {
+          pixels.add(Point { x: left + column, y: bottom + height - 1 - row })
+        }
+      }
+    }
+
+    letters[numbers(lines[1], "ENCODING")[0]] = (pixels, numbers(lines[3], "DWIDTH")[0])
+  }
+
+  letters
+}
+
+fn numbers(line: Str, keyword: Str) -> List<Int> {
+  words = line.words().list()
+  expect words[0] == keyword
+  words[1..].map(word => word.to_int() else panic("a number"))
+}
+
+test "each letter reads back with the proof's pixels and advance" (seed: u64) {
+  var dice = random.new(seed)
+  chosen = sample_fonts.any_export(edit dice)
+  expect read_letters(write(chosen, "any")) == Map.of(chosen.chars, char => {
+    line = typeset.set_line(chosen.spacer, [char])
+    (Int(char), (Set.of(line.ink().map(placed => placed.0)), line.width))
+  })
+}
+
+test "a pair is named just when the proof would be red without its adjustment" (seed: u64) {
+  var dice = random.new(seed)
+  chosen = sample_fonts.any_export(edit dice)
+  var face = chosen.spacer.face.value
+  for kerned in chosen.pairs { face.clear_kerning(kerned.pair) }
+
+  (unkerned, given) = (Spacer(face), warnings(chosen))
+  for kerned in chosen.pairs {
+    line = typeset.set_line(unkerned, [kerned.pair.left, kerned.pair.right])
+    expect given.has("The letters of {kerned.pair.words()} then touch")
+      == not typeset.touching(line.ink()).is_empty()
+  }
 }

@@ -1,8 +1,10 @@
+import random
 import ./font { Font, Letter }
 import ./font_file
-import ./ink { Pixel }
+import ./ink { Pixel, Point }
 import ./sample_fonts { exported, low_line, pocket, tiny }
 import ./spacer { Spacer }
+import ./typeset
 
 fn table_of(file: Str, only: Str? = none) -> Text { write(exported(file, only)) }
 
@@ -100,4 +102,81 @@ test "what isn't exported needn't fit" {
   file = "{tiny.replace("o T -1", "o T -129")}letter W advance 999\n"
   expect refusal(exported(file, only: "To")) is some(message) and message.contains("pair o T ")
   expect refusal(exported(file, only: "T")) is none
+}
+
+// What follows is a display's firmware, as README.md describes it. It has only the table's bytes.
+
+fn bytes_of(text: Str) -> List<Int> {
+  text.words()
+    .map(word => word.trim_prefix("0x").trim_suffix(",").parse_digits(16) else panic("hex"))
+    .map(byte => Int(byte))
+}
+
+fn number_at(bytes: [Int], at: Int, size: Int) -> Int {
+  var number = 0
+  for byte in bytes[at..at + size] { number = number * 256 + byte }
+  number
+}
+
+fn signed_at(bytes: [Int], at: Int) -> Int {
+  if bytes[at] < 128 { bytes[at] } else { bytes[at] - 256 }
+}
+
+// Returns a line's pixels and its width.
+fn drawn_from(bytes: [Int], chars: [Char]) -> (Set<Point>, Int) {
+  letters = List.filled_by(number_at(bytes, 2, 2), index => 6 + 11 * index)
+  pairs = List.filled_by(number_at(bytes, 4, 2), index => 6 + 11 * letters.size + 7 * index)
+  pictures = 6 + 11 * letters.size + 7 * pairs.size
+  var pixels = Set<Point>(), pen = 0
+  for index, char in chars {
+    for at in pairs {
+      if index > 0
+          and number_at(bytes, at, 3) == Int(chars[index - 1])
+          and number_at(bytes, at + 3, 3) == Int(char) {
+        pen += signed_at(bytes, at + 6)
+      }
+    }
+
+    at = letters.first_where(at => number_at(bytes, at, 3) == Int(char))
+      else panic("no such letter")
+    (width, height) = (bytes[at + 4], bytes[at + 5])
+    (left, bottom) = (signed_at(bytes, at + 6), signed_at(bytes, at + 7))
+    picture = pictures + number_at(bytes, at + 8, 3)
+    for row in 0..height {
+      for column in 0..width {
+        byte = bytes[picture + row * ((width + 7) / 8) + column / 8]
+        if ((byte >> (7 - column % 8)) & 1) == 1 {
+          pixels.add(Point { x: pen + left + column, y: bottom + height - 1 - row })
+        }
+      }
+    }
+
+    pen += bytes[at + 3]
+  }
+
+  (pixels, pen)
+}
+
+fn proof_of(face: Font, chars: [Char]) -> (Set<Point>, Int) {
+  line = typeset.set_line(Spacer(face), chars)
+  (Set.of(line.ink().map(placed => placed.0)), line.width)
+}
+
+test "the example's lines are drawn from the table as the proof has them" {
+  bytes = bytes_of(table_of(pocket()))
+  expect drawn_from(bytes, "AVA To a lazy".char_list()).1 == 57
+
+  face = font_file.read(pocket())
+  for chars in [face.sample.char_list(), face.letters.keys()] {
+    expect drawn_from(bytes, chars) == proof_of(face, chars)
+  }
+}
+
+test "any line that's drawn from the table has the proof's pixels and width" (seed: u64) {
+  var dice = random.new(seed)
+  chosen = sample_fonts.any_export(edit dice)
+
+  // Every pair of the letters is in this line.
+  chars = chosen.chars.flat_map(left => chosen.chars.flat_map(right => [left, right]))
+  expect drawn_from(bytes_of(write(chosen)), chars) == proof_of(chosen.spacer.face.value, chars)
 }

@@ -1,6 +1,8 @@
 // Fonts' files, for the tests of exporting.
+import random { Rng }
 import ./export { Export }
 import ./font_file
+import ./random_fonts { Palette }
 import ./spacer { Spacer }
 
 const pocket_bytes: [u8] = embed "../examples/pocket.font"
@@ -45,4 +47,23 @@ pub const low_line =
 
 pub fn exported(file: Str, only: Str? = none) -> Export {
   Export(Spacer(font_file.read(file)), only)
+}
+
+// An export of a font that's drawn by chance, with all of its letters or just some. A letter may be
+// several bytes wide, and a pair may be backward.
+pub fn any_export(edit dice: Rng) -> Export {
+  palette = Palette {
+    chars: ['a', 'b', 'c', 'é', '字', '😀', ' '],
+    overhang: random_fonts.pick(edit dice, [1, 12]),
+    tightest: random_fonts.pick(edit dice, [2, 9]),
+  }
+
+  face = random_fonts.any_font(edit dice, palette)
+  if dice.chance(0.5) { return Export(Spacer(face)) }
+  var only = ""
+  for char in face.letters.keys() {
+    if dice.chance(0.6) { only.push_char(char) }
+  }
+
+  Export(Spacer(face), only)
 }
