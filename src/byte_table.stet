@@ -2,6 +2,7 @@
 import ./bitmap { Extent }
 import ./export { Export, Kerned }
 import ./font { Pair }
+import ./ink { Shape }
 import ./names
 
 // Each number in the table, with its size in bytes and the values that fit.
@@ -37,6 +38,51 @@ pub fn Misfit.message(self) -> Text {
     + "and has to be from {@field.lowest} to {@field.highest}"
 }
 
+// How firmware reads the number that begins at `at`.
+spec fn two_bytes(line: [u8], at: Int) -> Int {
+  (line.get(at) else 0) * 256 + (line.get(at + 1) else 0)
+}
+
+spec fn three_bytes(line: [u8], at: Int) -> Int {
+  two_bytes(line, at) * 256 + (line.get(at + 2) else 0)
+}
+
+spec fn signed(byte: Int) -> Int {
+  if byte < 128 { byte } else { byte - 256 }
+}
+
+spec fn is_head_line(line: [u8], chosen: Export) -> Bool {
+  line.size == 6
+    and line[0] == chosen.spacer.face.guides.ascent
+    and line[1] == chosen.spacer.face.guides.descent
+    and two_bytes(line, 2) == chosen.chars.size
+    and two_bytes(line, 4) == chosen.pairs.size
+}
+
+spec fn is_letter_line(line: [u8], char: Char, advance: Int, box: Extent, offset: Int) -> Bool {
+  line.size == 11
+    and three_bytes(line, 0) == Int(char)
+    and line[3] == advance
+    and line[4] == box.width
+    and line[5] == box.height
+    and signed(line[6]) == box.left
+    and signed(line[7]) == box.bottom
+    and three_bytes(line, 8) == offset
+}
+
+spec fn is_pair_line(line: [u8], kerned: Kerned) -> Bool {
+  line.size == 7
+    and three_bytes(line, 0) == Int(kerned.pair.left)
+    and three_bytes(line, 3) == Int(kerned.pair.right)
+    and signed(line[6]) == kerned.amount
+}
+
+// The pictures are read as one run of bytes, which has `picture` from `offset` on.
+spec fn has_picture(pictures: [List<u8>], offset: Int, picture: [u8]) -> Bool {
+  all = pictures.flat_map(each => each)
+  0 <= offset <= all.size - picture.size and all[offset..offset + picture.size] == picture
+}
+
 // Adds a number with its high byte first. A negative one is in two's complement.
 fn put(edit line: List<u8>, owner: Owner, field: Field, number: Int) {
   if not (field.lowest <= number <= field.highest) { fail Misfit { owner, field, number } }
@@ -48,6 +94,12 @@ fn put(edit line: List<u8>, owner: Owner, field: Field, number: Int) {
 }
 
 fn head_line(chosen: Export) -> List<u8> {
+  spec guides = chosen.spacer.face.guides
+  claim if succeeds { is_head_line(result, chosen) }
+  claim succeeds
+    == (max(guides.ascent, guides.descent) <= 255
+      and max(chosen.chars.size, chosen.pairs.size) <= 0xFFFF)
+
   var line = List<u8>()
   put(edit line, :font, :ascent, chosen.spacer.face.guides.ascent)
   put(edit line, :font, :descent, chosen.spacer.face.guides.descent)
@@ -57,6 +109,15 @@ fn head_line(chosen: Export) -> List<u8> {
 }
 
 fn letter_line(char: Char, advance: Int, box: Extent, offset: Int) -> List<u8> {
+  claim if succeeds { is_letter_line(result, char, advance, box, offset) }
+  claim succeeds
+    == (0 <= advance <= 255
+      and 0 <= box.width <= 255
+      and 0 <= box.height <= 255
+      and -128 <= box.left <= 127
+      and -128 <= box.bottom <= 127
+      and 0 <= offset <= 0xFF_FFFF)
+
   owner = Owner.letter(char)
   var line = List<u8>()
   put(edit line, owner, :code, Int(char))
@@ -70,6 +131,9 @@ fn letter_line(char: Char, advance: Int, box: Extent, offset: Int) -> List<u8> {
 }
 
 fn pair_line(kerned: Kerned) -> List<u8> {
+  claim if succeeds { is_pair_line(result, kerned) }
+  claim succeeds == (-128 <= kerned.amount <= 127)
+
   owner = Owner.pair(kerned.pair)
   var line = List<u8>()
   put(edit line, owner, :code, Int(kerned.pair.left))
@@ -78,19 +142,60 @@ fn pair_line(kerned: Kerned) -> List<u8> {
   line
 }
 
+fn picture_of(shape: Shape) -> List<u8> { bitmap.rows(shape.ink).flat_map(row => row) }
+
 // Returns each item's bytes, or fails with the first number that doesn't fit.
 fn lines(chosen: Export) -> List<List<u8>> {
+  spec face = chosen.spacer.face.value
+
+  // Every number reads back as it is in the font, and each letter's offset leads to its picture.
+  claim if succeeds {
+    result.size > chosen.chars.size + chosen.pairs.size and is_head_line(result[0], chosen)
+  }
+
+  claim if succeeds {
+    every at, char in chosen.chars {
+      is_letter_line(
+        result[1 + at],
+        char,
+        face.shape(char).advance,
+        bitmap.extent(face.shape(char).ink),
+        three_bytes(result[1 + at], 8),
+      )
+    }
+  }
+
+  claim if succeeds {
+    every at, kerned in chosen.pairs { is_pair_line(result[1 + chosen.chars.size + at], kerned) }
+  }
+
+  claim if succeeds {
+    every at, char in chosen.chars {
+      has_picture(
+        result[1 + chosen.chars.size + chosen.pairs.size..],
+        three_bytes(result[1 + at], 8),
+        picture_of(face.shape(char)),
+      )
+    }
+  }
+
   var all: List<List<u8>> = [head_line(chosen)]
   var pictures = List<List<u8>>(), offset = 0
-  for char in chosen.chars {
+  for at, char in chosen.chars {
+    invariant all.size == 1 + at and offset == pictures.flat_map(each => each).size
+    invariant every done, earlier in chosen.chars[..at] {
+      has_picture(pictures, three_bytes(all[1 + done], 8), picture_of(face.shape(earlier)))
+    }
+
     shape = chosen.spacer.face.shape(char)
     all.push(letter_line(char, shape.advance, bitmap.extent(shape.ink), offset))
-    picture = bitmap.rows(shape.ink).flat_map(row => row)
+    picture = picture_of(shape)
     offset += picture.size
     if not picture.is_empty() { pictures.push(picture) }
   }
 
   for kerned in chosen.pairs { all.push(pair_line(kerned)) }
+  prove (all + pictures)[1 + chosen.chars.size + chosen.pairs.size..] == pictures
   all + pictures
 }
 

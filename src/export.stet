@@ -25,6 +25,42 @@ pub fn Undrawn.message(self) -> Text {
 
 // Takes every letter, or else those of `only`, and the space whether or not it's drawn.
 pub fn Export.new(take spacer: Spacer, only: Str? = none) -> Export {
+  spec face = (old spacer).face.value
+  claim succeeds
+    == if only is some(text) {
+      every char in text.char_list() { char == ' ' or face.letters.has(char) }
+    } else {
+      true
+    }
+
+  claim if succeeds {
+    identical(result.spacer, old spacer) and every char: Char {
+      result.chars.has(char)
+        == (char == ' '
+          or if only is some(text) { text.char_list().has(char) } else { face.letters.has(char) })
+    }
+  }
+
+  // It has just the pairs of those letters that the proof adjusts, with the proof's numbers.
+  claim if succeeds {
+    every kerned in result.pairs {
+      result.chars.has(kerned.pair.left)
+        and result.chars.has(kerned.pair.right)
+        and kerned.amount != 0
+        and kerned.amount == result.spacer.adjustment(kerned.pair)
+    }
+  }
+
+  claim if succeeds {
+    every pair: Pair {
+      if result.chars.has(pair.left)
+          and result.chars.has(pair.right)
+          and result.spacer.adjustment(pair) != 0 {
+        any kerned in result.pairs { kerned.pair == pair }
+      }
+    }
+  }
+
   var wanted =
     Set.of(if only is some(text) { text.char_list() } else { spacer.face.letters.keys() })
   wanted.add(' ')
@@ -37,8 +73,28 @@ pub fn Export.new(take spacer: Spacer, only: Str? = none) -> Export {
 }
 
 fn kerned_among(spacer: Spacer, chars: Set<Char>) -> List<Kerned> {
+  claim every kerned in result {
+    chars.has(kerned.pair.left)
+      and chars.has(kerned.pair.right)
+      and kerned.amount != 0
+      and kerned.amount == spacer.adjustment(kerned.pair)
+  }
+
+  claim every pair: Pair {
+    if chars.has(pair.left) and chars.has(pair.right) and spacer.adjustment(pair) != 0 {
+      any kerned in result { kerned.pair == pair }
+    }
+  }
+
   var found = List<Kerned>()
-  for pair in spacer.face.kerning.keys().sorted_by(pair => (pair.left, pair.right)) {
+  ordered = spacer.face.kerning.keys().sorted_by(pair => (pair.left, pair.right))
+  for at, pair in ordered {
+    invariant every done in ordered[..at] {
+      if chars.has(done.left) and chars.has(done.right) and spacer.adjustment(done) != 0 {
+        any kerned in found { kerned.pair == done }
+      }
+    }
+
     if not (chars.has(pair.left) and chars.has(pair.right)) { continue }
     amount = spacer.adjustment(pair)
     if amount != 0 { found.push(Kerned { pair, amount }) }

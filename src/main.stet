@@ -125,6 +125,9 @@ fn refusal(message: Str) -> Failure { Failure { message: system.unquoted_line(me
 
 // Nothing is printed until the whole export is known to fit.
 fn print_export(file: cli.File, format: Format, only: Str?) {
+  // Exporting never changes or creates the font's file, or any other.
+  claim never uses files except [files.read]
+
   (face, opened) = open(file.path())
   if opened.has_no_font() {
     fail Failure { message: "{file.text()} is missing or blank" }

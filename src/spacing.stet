@@ -20,6 +20,8 @@ pub spec fn are_apart(left: Shape, right: Shape, step: Int) -> Bool {
 
 // Whether the letters touch when there's no adjustment between them.
 pub fn touch_unadjusted(left: Shape, right: Shape) -> Bool {
+  claim result == not are_apart(left, right, left.advance)
+
   taken = Set.of(left.ink)
   for point in right.ink {
     for dx in -1..2 {
