@@ -1,7 +1,8 @@
 # Notes
 
 ## Open questions
-None.
+- Should the `?` list show how to export too? I took "the help" to mean `--help`, since `?` lists keys, and
+  on the Draw screen it already fills 24 rows.
 
 ## Rules that must always hold
 1. A suggested adjustment never makes two letters' pixels touch, even after I redraw one of them. That

@@ -68,6 +68,52 @@ suggestion from pulling closer, all four screens say so, and name one that does.
     undo brings it back.
   - `// now N` after a pair's amount is the program's, and isn't kept. Any words after that are.
 
+## Exporting
+    tmp/main my.font --export table > font.inc     # bytes for your firmware
+    tmp/main my.font --export table --only "0123456789:°C" > clock.inc
+    tmp/main my.font --export bdf > my.bdf         # BDF 2.1, for other font tools
+
+An export needs no terminal, and only reads the font's file. It has every letter, with its parts and marks
+in place, or with `--only` just the letters of that text. The space is always included. The table also has
+each pair of those letters whose adjustment in use isn't 0. BDF holds no pairs, and has the comments that
+are saved above `ascent`, such as a licence.
+
+Warnings go to standard error, and the exit code stays 0. They name each letter with ink past the ascent or
+descent, and a backward pair that stops the suggestions. For BDF they count the pairs that are left out,
+and name each whose letters then touch.
+
+A refused export prints nothing on standard output. The exit code is 1 if the file is missing, blank or
+unreadable, if `--only` has letters that aren't drawn, or if a number doesn't fit the table. It's 2 for an
+unknown format, or `--only` without `--export`.
+
+### The table
+Each item is a line such as `0x0A, 0x02, 0x00, 0x04, 0x00, 0x02,`, so the whole can go between the braces
+of a C array. A number takes one byte unless brackets give more, high byte first. Left, bottom and
+adjustment are two's complement, from -128 to 127, and the others are unsigned.
+
+| Item | Starts at byte | What it has |
+|-|-|-|
+| The head | 0 | ascent, descent, count of letters L (2), count of pairs P (2) |
+| Each letter, in code order | 6 + 11 × its index | code (3), advance, width, height, left, bottom, offset (3) |
+| Each pair, by left code, then right | 6 + 11 × L + 7 × its index | left code (3), right code (3), adjustment |
+| Each picture that isn't blank | 6 + 11 × L + 7 × P + its letter's offset | its rows, from the top |
+
+A code is a Unicode code point, and an offset is the count of picture bytes before the letter's own. A
+picture is the smallest box around the letter's ink. Its width, height, left column and bottom row are all 0
+if it's blank. Each row takes (width + 7) / 8 bytes, rounded down, with the leftmost pixel in the highest
+bit and zeros after the last.
+
+To draw a line, start with the pen at column 0, and for each letter:
+1. If the table has a pair of the letter before and this one, add its adjustment to the pen.
+2. Find the letter by its code, and its picture by its offset.
+3. For each bit that's set, in row `r` and column `c` of the picture, both from 0, light the pixel at
+   x = pen + left + c and y = bottom + height - 1 - r. Leave the other pixels as they are, since letters'
+   boxes can overlap. Row y = 0 sits on the baseline and y counts upward, so on a display whose rows count
+   down from the top of the line, that's row ascent - 1 - y.
+4. Add the letter's advance to the pen.
+
+The pen then has the line's width. Ink can lie outside that width, or past the ascent or descent.
+
 ## What's proved
 These hold for every font and every line. They cover the calls that return, and don't rule out a panic.
 
@@ -99,6 +145,14 @@ These hold for every font and every line. They cover the calls that return, and 
 - **A changed suggestion is noticed,** just when it isn't the one for its two letters alone, and is
   reported with that number. A pair that's blamed for stopping all suggestions is a backward one. That a
   cause is real, and that the screen shows any of this, is only tested.
+- **An export has the proof's letters and pairs.** It has just the letters that were asked for and the
+  space, and just the pairs of them that the proof adjusts, each with the whole font's number. Their order
+  is only tested.
+- **No number in the table is wrapped or cut.** Each guide, count, code, advance, box and adjustment reads
+  back from its bytes as it is in the font, and each letter's offset leads to its own picture.
+- **A letter's picture** is the smallest box around its ink, and its rows have a bit set just where there's
+  ink. Joining the rows, printing the table in hex, and all of BDF's text are only tested.
+- **Exporting writes no file.** It only reads, and prints.
 
 ## What's only tested
 On fonts that are drawn by chance, with overhangs, accented forms and both kinds of adjustment:
@@ -110,8 +164,12 @@ On fonts that are drawn by chance, with overhangs, accented forms and both kinds
 - A save has each comment once, in order and in its place, wherever it was typed and after any session.
 - The letter or pair that's named as a cause makes a difference to that side of the pair, with some choice
   of the others. So does the backward pair that's named for the whole font.
+- A line that's drawn from the printed table alone, by the steps above, has the proof's pixels and width.
+  Each letter that's read back from the BDF has the proof's pixels and advance.
+- BDF's warning names a pair just when its letters would be red in the proof without their adjustment.
 - In sessions of 300 actions, undo and redo agree with a list of versions, and each change is marked for
   saving.
 
 Mostly by examples: where lines break, the keys, the rest of the screen, refusing a file that can't be
-read, and saving through crashes, a full disk and outside edits.
+read, saving through crashes, a full disk and outside edits, and an export's other warnings and its
+refusals, at each of the table's limits.

@@ -26,6 +26,8 @@ pub fn Undrawn.message(self) -> Text {
 // Takes every letter, or else those of `only`, and the space whether or not it's drawn.
 pub fn Export.new(take spacer: Spacer, only: Str? = none) -> Export {
   spec face = (old spacer).face.value
+
+  // It has just the letters that were asked for, and is refused only for one that isn't drawn.
   claim succeeds
     == if only is some(text) {
       every char in text.char_list() { char == ' ' or face.letters.has(char) }
