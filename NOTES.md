@@ -1,8 +1,9 @@
 # Notes
 
 ## Open questions
-- Should the `?` list show how to export too? I took "the help" to mean `--help`, since `?` lists keys, and
-  on the Draw screen it already fills 24 rows.
+- With steady digits, what should a pair suggest if 0 would leave letters touching, as when a digit's ink
+  fills its advance? The ticket says 0 for every pair with a digit, and rule 1 says that nothing may touch.
+  I kept rule 1, so such a pair is opened, and the Kern screen says so. Setting it to 0 by hand overrides that.
 
 ## Rules that must always hold
 1. A suggested adjustment never makes two letters' pixels touch, even after I redraw one of them. That
@@ -19,6 +20,8 @@
    width. No number is ever wrapped or cut to fit.
 10. Each letter in the BDF has exactly the proof's pixels and advance.
 11. Exporting never changes or creates my font's file.
+12. Turning steady digits on and then off gives back exactly the spacing that I had.
+13. A pair with no digit has the same suggestion, whether steady digits is on or off.
 
 ## Other rules
 - A suggestion is the tightest adjustment that leaves the font's gap between the facing edges and keeps
@@ -35,6 +38,13 @@
 - If backward pairs can make a line run backward without end, as `a a` can, or the font has one and ink is
   carried over some 16 letters in a row, no suggestion in the font pulls closer, and pairs are opened enough
   for any line with no backward pair. All four screens then say so, and name a backward pair that causes it.
+- While digits are steady, a pair with one of `0` to `9` on either side suggests 0, whatever the gap. If that
+  would break rule 1, it's opened as it would be with a gap of 1. That's in two cases:
+  - Its two letters touch at 0.
+  - One of them hangs as far as the other's middle column, and ink could then meet across the pair. A letter
+    beside the pair is taken to fill its advance, at least. The pair is "widened from +0", by the letter that
+    hangs over, unless another needs more room.
+- Turning steady digits off removes the line `digits steady` with its comments, and undo brings them back.
 - A suggestion applies only once it's accepted.
 - An accented form doesn't share its base's kerning, so setting `T o` leaves `T ô` alone.
 - Positions, advances, guides and hand adjustments stop at 999 pixels either way. Undo has no limit.
