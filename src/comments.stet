@@ -4,7 +4,7 @@ part of font
 
 // What a file gives once, and a comment can belong to. Each kind is a case of its own, since a part
 // may have any name, even that of a guide.
-pub type Subject = sample | guide(Guide) | glyph(Glyph) | pair(Pair)
+pub type Subject = sample | guide(Guide) | steady_digits | glyph(Glyph) | pair(Pair)
 
 // Where in the file a comment is saved.
 pub type Place = top | above(Subject) | end
@@ -12,6 +12,7 @@ pub type Place = top | above(Subject) | end
 pub fn Font.has_place(self, place: Place) -> Bool {
   match place {
     :top | :end | :above(:sample) | :above(:guide(_)) => true
+    :above(:steady_digits) => @has_steady_digits
     :above(:glyph(glyph)) => @has(glyph)
     :above(:pair(pair)) => @kerning.has(pair)
   }

@@ -49,6 +49,7 @@ const first_sample = "AVA To a lazy fox, Ty: pack my café box with five dozen q
 pub type Font {
   pub guides: Guides = Guides {},
   pub sample: Sample = first_sample,
+  pub readonly has_steady_digits: Bool = false,
   // Frozen, so that the versions kept for undo share the letters that didn't change.
   pub readonly letters: Map<Char, Frozen<Letter>> = Map(),
   pub readonly parts: Map<PartName, Frozen<Set<Pixel>>> = Map(),
@@ -69,6 +70,7 @@ pub type Font {
       :above(:glyph(:letter(char))) => @letters.has(char)
       :above(:glyph(:part(name))) => @parts.has(name)
       :above(:pair(pair)) => @kerning.has(pair)
+      :above(:steady_digits) => @has_steady_digits
       else => true
     }
   }

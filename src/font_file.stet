@@ -17,6 +17,11 @@ pub fn write(face: Font) -> Text {
     out.add("{guide.word} {face.guides.get(guide)}\n")
   }
 
+  if face.has_steady_digits {
+    out.add(comments_at(face, :above(:steady_digits)))
+    out.add("digits steady\n")
+  }
+
   out.add(comments_at(face, :above(:sample)))
   out.add("sample {face.sample}\n")
 

@@ -60,6 +60,7 @@ test "a comment is saved in its place" {
     ("part dot\npixels 0 0\n#\n  // mine", "\n  #\n// mine\n"),
     ("part dot\n// mine\ngap 2\npixels 0 0", "\n// mine\npart dot\n"),
     ("part dot\ngap 2 // mine\npixels 0 0", "\n// mine\ngap 2\n"),
+    ("gap 2\ndigits steady // mine", "gap 2\n// mine\ndigits steady\nsample"),
     ("gap 2 // now 1 mine", "\n// now 1 mine\ngap 2\n"),
     ("kern a b 1 // now mine", "\n\n// now mine\nkern a b 1\n"),
     ("kern a b 1 //now  0 // mine", "\n\n// mine\nkern a b 1\n"),
@@ -68,6 +69,14 @@ test "a comment is saved in its place" {
 
   text = write(read("{signature}\n{lines}\n"))
   expect text.contains(saved) and text.count("mine") == 1 and write(read(text)) == text
+}
+
+test "steady digits have a line after the gap, just when they're on" {
+  var face = read("{small}digits steady // for the clock\n")
+  expect face.has_steady_digits and not read(small).has_steady_digits
+  expect write(face) == small.replace("gap 1\n", "gap 1\n// for the clock\ndigits steady\n")
+  face.set_steady_digits(false)
+  expect face == read(small) and write(face) == small
 }
 
 test "a suggestion follows a picture that was edited in the file" {
@@ -93,6 +102,10 @@ test "a mistake is refused, with its line" {
     ("letter a base b\npixels 0 0\n#", 4, "no pixels of its own"),
     ("part gap\ngap 1\npart gap", 4, "gap is given twice"),
     ("sample a\nsample b", 3, "the sample is given twice"),
+    ("digits wobbly", 2, "isn't a line"),
+    ("digits", 2, "isn't a line"),
+    ("digits steady now", 2, "isn't a line"),
+    ("digits steady\ndigits steady", 3, "digits steady is given twice"),
     ("part x", 2, "two or more"),
     ("part dot\nuse dot above 0 0", 3, "can't use another"),
     ("part dot\n#", 3, "a picture begins"),
@@ -129,7 +142,7 @@ fn font_with_part(name: PartName) -> Font {
 }
 
 test "a part may be named by any word that the format uses" {
-  words = Set.of(small.words().filter_map(word => PartName.of(word)))
+  words = Set.of("{small}digits steady".words().filter_map(word => PartName.of(word)))
   expect Guide.all.all(guide => words.has(guide.word))
   for name in words {
     expect read(write(font_with_part(name))) == font_with_part(name)

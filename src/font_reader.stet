@@ -18,6 +18,7 @@ fn words_for(subject: Subject) -> Text {
   match subject {
     :sample => "the sample"
     :guide(guide) => guide.word
+    :steady_digits => "digits steady"
     :glyph(glyph) => glyph.word()
     :pair(pair) => "the pair {pair.words()}"
   }
@@ -107,6 +108,11 @@ fn Reader.read_words(edit self, words: [Str], line_number: Int) -> Subject? {
       @define(:pair(pair), line_number)
       @read_kerning(pair, amount)
       :pair(pair)
+    }
+    ["digits", "steady"] => {
+      @define(:steady_digits, line_number)
+      @face.set_steady_digits(true)
+      :steady_digits
     }
     [word, amount] if Guide.all.first_where(each => each.word == word) is some(guide) => {
       @define(:guide(guide), line_number)

@@ -46,3 +46,8 @@ pub fn Font.accept_suggestions(edit self, pairs: [Pair]) {
     if not @kerning.has(pair) { @kerning[pair] = :suggested }
   }
 }
+
+pub fn Font.set_steady_digits(edit self, is_on: Bool) {
+  if not is_on { @remove_comments(:steady_digits) }
+  @has_steady_digits = is_on
+}

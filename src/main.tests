@@ -91,6 +91,15 @@ test "a file that isn't a font is left alone" with scenarios {
   })
 }
 
+test "so is one with a wrong or repeated line about the digits" with scenarios {
+  scenarios.run(main, autostart: false, () => {
+    expect run_on("fontbench 1\ndigits wobbly\n", "")
+      == refused("line 2: this isn't a line that a font can have")
+    expect run_on("fontbench 1\ndigits steady\ndigits steady\n", "")
+      == refused("line 3: digits steady is given twice")
+  })
+}
+
 test "a file that isn't UTF-8 is left alone" with scenarios {
   scenarios.run(main, autostart: false, () => {
     latin_1 = concat(["fontbench 1\nsample caf", [0xe9]])

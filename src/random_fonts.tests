@@ -69,6 +69,7 @@ pub fn any_part(edit dice: Rng) -> Set<Pixel> {
 pub fn any_font(edit dice: Rng, palette: Palette = Palette {}) -> Font {
   var face = Font.new(), bases = List<Char>(), sample = ""
   face.guides = any_guides(edit dice)
+  face.set_steady_digits(dice.chance(0.5))
   for name in palette.part_names {
     if dice.chance(0.7) { face.set_part(name, any_part(edit dice)) }
   }
