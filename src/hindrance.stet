@@ -7,27 +7,45 @@ pub data Hindrance { alone: Int, cause: Cause? }
 
 // Returns none if nothing changes the pair's suggestion.
 pub fn Spacer.hindrance(self, pair: Pair) -> Hindrance? {
-  spec plain = spacing.suggest(@face.shape(pair.left), @face.shape(pair.right), @face.guides.gap)
-  claim (result is none) == (@suggestion(pair) == plain)
-
-  // A negative suggestion is held back, and a positive one is widened.
-  claim if result is some(found) {
-    found.alone == plain and (plain < @suggestion(pair) <= 0 or 0 < plain < @suggestion(pair))
+  spec left = @face.shape(pair.left)
+  spec right = @face.shape(pair.right)
+  spec plain = if not @face.is_steady(pair) {
+    spacing.suggest(left, right, @face.guides.gap)
+  } else if spacing.are_apart(left, right, left.advance) {
+    0
+  } else {
+    spacing.suggest(left, right, 1)
   }
 
-  (alone, amount) = (@suggestion_alone(pair), @suggestion(pair))
+  claim (result is none) == (@suggestion(pair) == plain)
+
+  // A negative suggestion is held back, and a positive one is widened. So is a steady pair's 0.
+  claim if result is some(found) {
+    found.alone == plain
+      and plain < @suggestion(pair)
+      and (@suggestion(pair) <= 0 or 0 < plain or (plain == 0 and @face.is_steady(pair)))
+  }
+
+  is_steady_alone = @face.is_steady(pair) and not @touches_unadjusted(pair)
+  alone = if is_steady_alone { 0 } else { @suggestion_alone(pair) }
+  amount = @suggestion(pair)
   if amount == alone { return none }
   if alone < 0 and @stopped_by is some(stopper) {
     return Hindrance { alone, cause: :pair(stopper) }
   }
 
   width = @face.advance(pair.left) + amount + @face.advance(pair.right)
-  Hindrance { alone, cause: @cause_of(pair, width) }
+  cause = @cause_of(pair, width)
+  if cause is none and is_steady_alone and @overhanging_letter(pair) is some(char) {
+    return Hindrance { alone, cause: :letter(char) }
+  }
+
+  Hindrance { alone, cause }
 }
 
 // Returns what needs the pair to be this wide.
 fn Spacer.cause_of(self, pair: Pair, width: Int) -> Cause? {
-  gap = @face.guides.gap
+  gap = @gap_for(pair)
   (left, right) = (@own_outline(:left, pair.left), @own_outline(:right, pair.right))
   if outline.least_width(left, right, gap) >= width { return none }
   if @obstacle(pair, width, left, right) is some(tip) { return tip.cause }
@@ -42,8 +60,8 @@ fn Spacer.cause_of(self, pair: Pair, width: Int) -> Cause? {
 // some, the deeper is likelier to be what needs mending.
 fn Spacer.obstacle(self, pair: Pair, width: Int, left: Outline, right: Outline) -> Tip? {
   found = [
-    @before.obstacle_at(pair.left, width, right, @face.guides.gap),
-    @after.obstacle_at(pair.right, width, left, @face.guides.gap),
+    @before.obstacle_at(pair.left, width, right, @gap_for(pair)),
+    @after.obstacle_at(pair.right, width, left, @gap_for(pair)),
   ]
 
   found.filter_map(tip => tip).max_by(tip => tip.depth)

@@ -47,6 +47,11 @@ pub fn Font.accept_suggestions(edit self, pairs: [Pair]) {
   }
 }
 
+// The pair has a digit on either side, and the font's digits are to stay put.
+pub fn Font.is_steady(self, pair: Pair) -> Bool {
+  @has_steady_digits and (pair.left.is_digit() or pair.right.is_digit())
+}
+
 pub fn Font.set_steady_digits(edit self, is_on: Bool) {
   if not is_on { @remove_comments(:steady_digits) }
   @has_steady_digits = is_on

@@ -134,9 +134,21 @@ pub fn Neighbors.outline_at(self, face: Font, char: Char) -> Outline {
   claim every y: Int { @reach_at(char, face.shape(char), y) <= reach(result, y) }
   claim covers_letter(result, @side, face.shape(char), 0)
 
+  var all = @beyond(face, char)
+  all.add_letter(@side, face.shape(char), 0, face.guides.gap, :letter(char))
+  all
+}
+
+// The same, but with no room kept for a letter that a suggestion pulls into this one.
+pub fn Neighbors.ink_at(self, face: Font, char: Char) -> Outline {
+  var all = @beyond(face, char)
+  all.add_ink(@side, face.shape(char), 0, face.guides.gap, :letter(char))
+  all
+}
+
+fn Neighbors.beyond(self, face: Font, char: Char) -> Outline {
   var all = copy @anywhere
   if @by_hand.get(char) is some(ink) { all.add(ink, 0, face.guides.gap) }
-  all.add_letter(@side, face.shape(char), 0, face.guides.gap, :letter(char))
   all
 }
 

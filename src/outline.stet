@@ -68,6 +68,18 @@ pub fn Outline.add_letter(edit self, side: Side, shape: Shape, step: Int, gap: I
   claim covers(self, old self, 0) and covers_letter(self, side, shape, step)
 
   @add_wall(side.depth(shape, spacing.middle(shape)) - step, cause)
+  @add_ink(side, shape, step, gap, cause)
+}
+
+// Adds a letter's pixels, without its wall.
+pub fn Outline.add_ink(edit self, side: Side, shape: Shape, step: Int, gap: Int, cause: Cause) {
+  require gap >= 1
+
+  claim covers(self, old self, 0)
+  claim every point in shape.ink {
+    depth_of(side, shape, point.x) - step <= reach(self, point.y)
+  }
+
   for point in shape.ink {
     @add_pixel(point.y, side.depth(shape, point.x) - step, gap, cause)
   }

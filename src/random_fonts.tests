@@ -8,7 +8,7 @@ import ./names { PartName }
 // What a font is drawn from. Ink may lie up to `overhang` columns outside its letter's advance, and
 // an adjustment by hand is from `-tightest` to 2.
 pub data Palette {
-  chars: List<Char> = ['a', 'b', 'c', 'd', 'é', ' '],
+  chars: List<Char> = ['a', 'b', 'c', 'd', '1', 'é', ' '],
   part_names: List<PartName> = ["stem", "acute"],
   overhang: Int = 1,
   tightest: Int = 2,

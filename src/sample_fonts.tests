@@ -53,7 +53,7 @@ pub fn exported(file: Str, only: Str? = none) -> Export {
 // several bytes wide, and a pair may be backward.
 pub fn any_export(edit dice: Rng) -> Export {
   palette = Palette {
-    chars: ['a', 'b', 'c', 'é', '字', '😀', ' '],
+    chars: ['a', 'b', 'c', '1', 'é', '字', '😀', ' '],
     overhang: random_fonts.pick(edit dice, [1, 12]),
     tightest: random_fonts.pick(edit dice, [2, 9]),
   }

@@ -1,5 +1,5 @@
 // Works out a font's suggestions, and the adjustment that each pair ends up with.
-part hindrance, proofs/spacer
+part hindrance, steady, proofs/spacer
 
 import ./backward
 import ./font { Font, Pair }
@@ -53,17 +53,19 @@ fn Spacer.least_among_neighbors(self, pair: Pair) -> Int {
 
   left = @before.outline_at(@face.value, pair.left)
   right = @after.outline_at(@face.value, pair.right)
-  width = outline.least_width(left, right, @face.guides.gap)
+  width = outline.least_width(left, right, @gap_for(pair))
   width - @face.advance(pair.left) - @face.advance(pair.right)
 }
 
 fn Spacer.suggestion_alone(self, pair: Pair) -> Int {
-  spacing.suggest(@face.shape(pair.left), @face.shape(pair.right), @face.guides.gap)
+  spacing.suggest(@face.shape(pair.left), @face.shape(pair.right), @gap_for(pair))
 }
 
 // An adjustment moves all the letters that follow the pair, so one that isn't 0 has to suit any
 // text that the pair may be in.
 pub fn Spacer.suggestion(self, pair: Pair) -> Int {
+  if @face.is_steady(pair) and @can_stay_put(pair) { return 0 }
+
   alone = @suggestion_alone(pair)
   if alone == 0 { return 0 }
 

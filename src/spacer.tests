@@ -179,17 +179,28 @@ test "letters that touch in a line would touch without its suggestions" (seed: u
 }
 
 // Returns the ink that can be on the pair's left or right, and the column beyond which there may be
-// ink in any row. Both are measured from the origin of that side's own letter.
-fn all_that_side(face: Font, chars: [Char], char: Char, is_left: Bool) -> (List<(Int, Int)>, Int) {
+// ink in any row. Both are measured from the origin of that side's own letter. If nothing
+// `is_pulled` into that letter, such ink stops at its edge.
+fn all_that_side(
+  face: Font,
+  chars: [Char],
+  char: Char,
+  is_left: Bool,
+  is_pulled: Bool = true,
+) -> (List<(Int, Int)>, Int) {
   least = least_distances(face, chars)
   origins = [(char, 0)] + chars.map(
     other => (other, if is_left { -least[(other, char)] } else { least[(char, other)] })
   )
-  walls = origins.map(((other, origin)) => {
+  var walls = origins.map(((other, origin)) => {
     shape = face.shape(other)
     origin
       + if is_left { spacing.middle(shape) } else { min(spacing.middle(shape), shape.advance - 1) }
   })
+
+  if not is_pulled {
+    walls[0] = if is_left { 0 } else { face.shape(char).advance - 1 }
+  }
 
   ink = origins.flat_map(
     ((other, origin)) => face.shape(other).ink.map(point => (origin + point.x, point.y))
@@ -209,16 +220,44 @@ fn as_seen_from(face: Font, chars: [Char], is_left: Bool) -> Font {
   seen
 }
 
+// Returns those of the pair's letters that reach the other's middle column with no adjustment.
+fn hanging_letters(face: Font, pair: Pair) -> List<Char> {
+  (first, second) = (face.shape(pair.left), face.shape(pair.right))
+  var found = List<Char>()
+  if first.ink.any(a => a.x - first.advance >= spacing.middle(second)) { found.push(pair.left) }
+  if second.ink.any(b => first.advance + b.x <= spacing.middle(first)) { found.push(pair.right) }
+  found
+}
+
+// Whether the pair's letters touch with no adjustment, or one hangs over the other's middle and the
+// ink of the two sides can meet.
+fn needs_room(face: Font, chars: [Char], pair: Pair) -> Bool {
+  if not letters_that_touch(face, [pair.left, pair.right], [0]).is_empty() { return true }
+  if hanging_letters(face, pair).is_empty() { return false }
+
+  step = face.shape(pair.left).advance
+  (left, left_wall) =
+    all_that_side(as_seen_from(face, chars, true), chars, pair.left, true, is_pulled: false)
+  (right, right_wall) =
+    all_that_side(as_seen_from(face, chars, false), chars, pair.right, false, is_pulled: false)
+  left.any(a => right.any(b => (a.1 - b.1).abs() <= 1 and step + b.0 - a.0 <= 1))
+    or step + right_wall < left_wall
+    or left.any(a => a.0 >= step + right_wall)
+    or right.any(b => step + b.0 <= left_wall)
+}
+
 fn slid_suggestion(face: Font, chars: [Char], pair: Pair) -> Int {
-  alone = spacing.suggest(face.shape(pair.left), face.shape(pair.right), face.guides.gap)
+  is_steady = face.has_steady_digits and [pair.left, pair.right].any(char => char is '0'..='9')
+  if is_steady and not needs_room(face, chars, pair) { return 0 }
+  gap = if is_steady { 1 } else { face.guides.gap }
+  alone = spacing.suggest(face.shape(pair.left), face.shape(pair.right), gap)
   if alone == 0 or (alone < 0 and can_run_backward(face, chars)) { return 0 }
   (left, left_wall) = all_that_side(as_seen_from(face, chars, true), chars, pair.left, true)
   (right, right_wall) = all_that_side(as_seen_from(face, chars, false), chars, pair.right, false)
   var amount = alone
   while amount != 0 {
     step = face.shape(pair.left).advance + amount
-    is_close =
-      left.any(a => right.any(b => (a.1 - b.1).abs() <= 1 and step + b.0 - a.0 <= face.guides.gap))
+    is_close = left.any(a => right.any(b => (a.1 - b.1).abs() <= 1 and step + b.0 - a.0 <= gap))
     is_past = step + right_wall < left_wall
       or left.any(a => a.0 >= step + right_wall)
       or right.any(b => step + b.0 <= left_wall)
@@ -310,7 +349,7 @@ fn Trial.is_enough(self, spacer: Spacer, kept: [Cause]) -> Bool {
 
   beyond = neighbors.find(less, @side, spacer.before.scope) else panic("less ink has a limit too")
   all = beyond.outline_at(face, if @side is :left { @pair.left } else { @pair.right })
-  outline.least_width(all, @facing, face.guides.gap)
+  outline.least_width(all, @facing, spacer.gap_for(@pair))
     >= face.advance(@pair.left) + spacer.suggestion(@pair) + face.advance(@pair.right)
 }
 
@@ -328,7 +367,7 @@ test "each suggestion that's changed has a cause, which makes a difference to it
   var dice = random.new(seed)
 
   // Five letters, since the choices double with each pair that's set by hand.
-  palette = Palette { ..any_palette(edit dice), chars: ['a', 'b', 'c', 'é', ' '] }
+  palette = Palette { ..any_palette(edit dice), chars: ['a', 'b', '1', 'é', ' '] }
   face = random_fonts.any_font(edit dice, palette)
   spacer = Spacer(face)
   causes = face.letters.keys().map(char => Cause.letter(char))
@@ -342,6 +381,10 @@ test "each suggestion that's changed has a cause, which makes a difference to it
       found = spacer.hindrance(pair) else continue
       if found.alone < 0 and spacer.stopped_by is some(stopper) {
         expect found.cause == :pair(stopper)
+      } else if found.alone == 0
+          and hanging_letters(face, pair).any(char => found.cause == :letter(char)) {
+        // It's this overhang that stops a steady pair from staying at 0.
+        expect face.is_steady(pair) and letters_that_touch(face, [left, right], [0]).is_empty()
       } else if found.cause is some(named) {
         others = causes.filter(cause => cause != named)
         expect trials(spacer, pair).any(trial => trial.needs(spacer, named, [], others))
@@ -349,5 +392,102 @@ test "each suggestion that's changed has a cause, which makes a difference to it
         expect face.advance(right) == 0 and trials(spacer, pair)[0].is_enough(spacer, [])
       }
     }
+  }
+}
+
+fn suggestions(face: Font, pairs: [Str]) -> List<Int> {
+  spacer = Spacer(face)
+  pairs.map(pair => spacer.suggestion(Pair {
+    left: pair.char_list()[0],
+    right: pair.char_list()[1],
+  }))
+}
+
+fn with_steady_digits(take face: Font) -> Font {
+  face.set_steady_digits(true)
+  face
+}
+
+test "steady digits take no notice of the gap" {
+  face = font_file.read(pocket.utf8_lossy().replace("gap 1", "gap 2"))
+  expect suggestions(face, ["00", "oo"]) == [1, 1]
+  expect suggestions(with_steady_digits(face), ["00", "oo"]) == [0, 1]
+}
+
+test "a digit on either side is enough, and only 0 to 9 are digits" {
+  var face = font_file.read(pocket.utf8_lossy())
+  other = each('¹', '١', '１', '/')
+  face.set_letter(other, face.letters['1'].value)
+  pairs: List<Text> = ["{other}{other}", "{other}1", "T1", "7,"]
+  expect suggestions(face, pairs) == [-1, -1, -1, -2]
+  expect suggestions(with_steady_digits(face), pairs) == [-1, 0, 0, 0]
+}
+
+test "no pair of the example's with a digit is adjusted, or said to be held back" {
+  spacer = Spacer(with_steady_digits(font_file.read(pocket.utf8_lossy())))
+  for digit in "0123456789".chars {
+    for other, _ in spacer.face.letters {
+      for pair in [Pair { left: digit, right: other }, Pair { left: other, right: digit }] {
+        expect spacer.suggestion(pair) == 0 and spacer.hindrance(pair) is none
+      }
+    }
+  }
+}
+
+test "a steady pair whose letters would touch is opened by just enough, whatever the gap" {
+  narrow = pocket.utf8_lossy().replace("letter 0 advance 5", "letter 0 advance 4")
+  var face = with_steady_digits(font_file.read(narrow.replace("gap 1", "gap {each(1, 3)}")))
+  face.accept_suggestions([Pair { left: '0', right: '0' }])
+  expect suggestions(face, ["00", "01", "10"]) == [1, 0, 0] and not has_touching(face, "000")
+}
+
+// The bar of the 7 goes on to this column, and so hangs over a full stop that follows it.
+fn font_with_long_seven(last: Coordinate) -> Font {
+  var face = with_steady_digits(font_with_t())
+  face.set_letter('7', Letter.drawn(pixels([(0, 0), (0, 2), (last, 2)]), 3))
+  face.accept_suggestions([Pair { left: '7', right: '.' }])
+  face
+}
+
+test "a digit that hangs over its neighbor stays put, until it could touch a third letter" {
+  expect suggestions(font_with_long_seven(3), ["7."]) == [0]
+  expect not has_touching(font_with_long_seven(each(3, 4)), "7.T")
+
+  spacer = Spacer(font_with_long_seven(4))
+  pair = Pair { left: '7', right: '.' }
+  expect spacer.suggestion(pair) == 2
+  expect spacer.hindrance(pair) == Hindrance { alone: 0, cause: :letter('7') }
+}
+
+test "the switch changes no pair without a digit, and none that's set by hand" (seed: u64) {
+  var dice = random.new(seed)
+  palette = any_palette(edit dice)
+  var face = random_fonts.any_font(edit dice, palette)
+  face.set_steady_digits(false)
+  (off, on) = (Spacer(face), Spacer(with_steady_digits(face)))
+  for left in palette.chars {
+    for right in palette.chars {
+      pair = Pair { left, right }
+      if left != '1' and right != '1' {
+        expect on.suggestion(pair) == off.suggestion(pair)
+        expect on.hindrance(pair) == off.hindrance(pair)
+      }
+
+      if face.kerning.get(pair) != :suggested { expect on.adjustment(pair) == off.adjustment(pair) }
+    }
+  }
+}
+
+test "no letters touch in a line whose pairs have all accepted their suggestions" (seed: u64) {
+  var dice = random.new(seed)
+  palette = Palette { ..any_palette(edit dice), chars: ['a', '1', '7', 'é', ' '] }
+  var face = with_steady_digits(random_fonts.any_font(edit dice, palette))
+  for _ in 0..20 {
+    chars = List.filled_by(6, _ => random_fonts.pick(edit dice, palette.chars))
+    pairs = List.filled_by(5, at => Pair { left: chars[at], right: chars[at + 1] })
+    for pair in pairs { face.clear_kerning(pair) }
+    face.accept_suggestions(pairs)
+    spacer = Spacer(face)
+    expect letters_that_touch(face, chars, pairs.map(pair => spacer.adjustment(pair))).is_empty()
   }
 }

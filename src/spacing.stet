@@ -50,6 +50,15 @@ pub spec fn keeps_sides(left: Shape, right: Shape, step: Int) -> Bool {
     and (every b in right.ink { step + b.x > middle(left) })
 }
 
+// Whether each letter's ink goes as far as the other's middle column, with no adjustment.
+pub fn hangs_over_right(left: Shape, right: Shape) -> Bool {
+  left.ink.any(point => point.x >= left.advance + middle(right))
+}
+
+pub fn hangs_over_left(left: Shape, right: Shape) -> Bool {
+  right.ink.any(point => left.advance + point.x <= middle(left))
+}
+
 // Returns the column of the last pixel in each row that has one.
 fn right_edge(ink: [Point]) -> Map<Int, Int> {
   claim every point in ink { result.get(point.y) is some(x) and point.x <= x }
