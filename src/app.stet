@@ -57,6 +57,7 @@ pub type Action =
   | accept_one
   | accept_all
   | clear_kerning
+  | switch_steady_digits
   | browse_guides(Change)
   | change_guide(Change)
   | show(Screen)
@@ -191,6 +192,7 @@ fn App.apply(edit self, edit draft: Font, action: Action) {
     :accept_one => @accept_one(edit draft)
     :accept_all => @accept_all(edit draft)
     :clear_kerning => draft.clear_kerning(@hold_pair())
+    :switch_steady_digits => draft.set_steady_digits(not draft.has_steady_digits)
     :browse_guides(change) => @guide = neighbor(Guide.all, @guide, change)
     :change_guide(change) => draft.guides = draft.guides.changed(@guide, change.amount)
       else fail Refusal { message: "The {guides.rule}" }

@@ -101,6 +101,21 @@ test "a key moves the open pair by one, or clears it" (seed: u64) {
   })
 }
 
+test "switching steady digits twice gives back every pair's spacing" (seed: u64) {
+  var dice = random.new(seed)
+  face =
+    random_fonts.any_font(edit dice, Palette { overhang: dice.below(5), tightest: dice.below(8) })
+  was = App.new(face)
+  var state = App.new(face)
+  state.perform(:switch_steady_digits)
+  expect state.font.has_steady_digits != face.has_steady_digits
+  state.perform(each(Action.switch_steady_digits, :undo))
+  expect state.font.value == face
+  for pair, _ in face.kerning {
+    expect state.spacer.adjustment(pair) == was.spacer.adjustment(pair)
+  }
+}
+
 test "in a session, no letters touch across a pair that a suggestion pulls closer" (seed: u64) {
   var dice = random.new(seed)
   chars = List.filled_by(12, _ => pick(edit dice, Palette {}.chars))

@@ -147,6 +147,11 @@ const kerning: List<Shortcut> = [
     keys: [(:char('x'), :clear_kerning)],
   },
   Shortcut { label: "g", help: "go to any pair", keys: [(:char('g'), :ask(:pair))] },
+  Shortcut {
+    label: "d",
+    help: "turn steady digits on or off",
+    keys: [(:char('d'), :switch_steady_digits)],
+  },
 ]
 
 const guides: List<Shortcut> = [

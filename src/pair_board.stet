@@ -12,23 +12,35 @@ import ./typeset
 const hindered_mark = "*"
 
 pub fn show(state: App, max_rows: Size) {
-  open = state.open_pair() else return ui.text(
-    "There are no pairs yet. Draw two letters that are neighbors in the sample."
-  )
+  open = state.open_pair() else {
+    ui.text("There are no pairs yet. Draw two letters that are neighbors in the sample.")
+    return steady_note(state)
+  }
 
   // The list takes room from the grid if its marks need that.
   scene = scene_of(state.spacer.value, open)
   board.beside_grid(scene, max_rows, side_width: :fit, () => {
     heading = columns("pair", "suggested", "in use")
     ui.label(heading.pad_end(board.side_columns), style: Style { dim: true })
-    pair_list(state, open, rows: max(board.height(scene, max_rows) - 1, 0))
+    other_rows = if state.font.has_steady_digits { 2 } else { 1 }
+    pair_list(state, open, rows: max(board.height(scene, max_rows) - other_rows, 0))
+    steady_note(state)
   })
+}
+
+// This takes its row from the list, since a short screen has none to spare for it in the proof.
+fn steady_note(state: App) {
+  if state.font.has_steady_digits { ui.label("Digits are steady", style: Style { bold: true }) }
 }
 
 // Says what changes the open pair's suggestion, if anything does.
 pub fn footnote(state: App) -> Text? {
   pair = try state.open_pair()
-  hindrance = try state.spacer.hindrance(pair)
+  hindrance = state.spacer.hindrance(pair) else {
+    if not state.font.is_steady(pair) or state.spacer.suggestion(pair) == 0 { return none }
+    return "{pair.words()} can't be steady, since its letters would touch"
+  }
+
   effect = if hindrance.alone < 0 { "held back" } else { "widened" }
   cause = match hindrance.cause {
     some(:letter(char)) => "{names.of_letter(char)} (ink in the way)"

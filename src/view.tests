@@ -310,8 +310,8 @@ test "the hints fit on the screen" {
 const moves: List<Text> = [
   "1 ", "1p", "1h", "1j", "1k", "1l", "1H", "1J", "1K", "1L", "1-", "1+", "1f", "1.", "1,", "1D",
   "1n", "1m", "1x", "1o", "1gT\r", "1g.\r", "1gé\r", "1gdot\r", "1rdot\r", "1a\x15T dot\r",
-  "1a\x15. acute\r", "2j", "2k", "2h", "2l", "2\r", "2A", "2x", "3j", "3h", "3l", "4", "u", "U",
-  "z", "?",
+  "1a\x15. acute\r", "2j", "2k", "2h", "2l", "2\r", "2A", "2x", "2d", "3j", "3h", "3l", "4", "u",
+  "U", "z", "?",
 ]
 
 fn hand_adjustments(face: Font) -> Map<font.Pair, font.Kerning> {
@@ -482,4 +482,76 @@ test "the longest names and numbers leave room for the marks and both notices" {
   expect screen.contains("{name} {name}        +0  -999 by hand * backward")
   expect screen.contains("held back from -250 by {name} {name} (set by hand)")
   expect screen.contains("{name} {name} stops suggestions from pulling closer")
+}
+
+const steady_note = "Digits are steady"
+
+test "steady digits keep a clock's width, and d or u brings its spacing back" {
+  var state = pocket_with("")
+  tight = press(edit state, "e\x1511:17\r2A")
+  was = copy state.font.value
+  pairs = ["1 1", ": 1", "1 7"]
+  expect pairs.all(pair => tight.contains("{pair}          -1  -1 accepted"))
+  expect tight.contains("19 px") and not tight.contains(steady_note)
+
+  steady = press(edit state, "d")
+  expect pairs.all(pair => steady.contains("{pair}          +0  +0 accepted"))
+  expect steady.contains("22 px") and steady.contains(steady_note)
+  expect marked(steady, "*").is_empty()
+  var later = copy state
+  expect press(edit later, "e\x1520:48\r").contains("22 px")
+
+  undone = press(edit state, each("d", "u"))
+  expect pairs.all(pair => undone.contains("{pair}          -1  -1 accepted"))
+  expect undone.contains("19 px") and not undone.contains(steady_note)
+  expect state.font.value == was and not font_file.write(state.font.value).contains("digits")
+}
+
+test "steady digits leave nothing to accept in a clock" {
+  var state = pocket_with("")
+  screen = press(edit state, "2de\x1511:17\rA")
+  expect ["1 1", "1 :", ": 1", "1 7"].all(pair => screen.contains("{pair}          +0"))
+  expect screen.contains("Accepted 0 suggestions")
+  expect state.font.kerning == pocket_with("").font.kerning
+}
+
+test "a digit's adjustment by hand stays while digits are steady" {
+  var state = pocket_with("kern 1 1 -1")
+  expect press(edit state, "2dg11\r").contains("1 1          +0  -1 by hand")
+}
+
+test "the note on steady digits leaves the proof its room, however long the list is" {
+  var state = pocket_with("")
+  rows = each(10, 24)
+  off = frame_after(edit state, "2e\x15AVA To a lazy\r", (80, rows)).text()
+  on = frame_after(edit state, "d", (80, rows)).text()
+  expect on.contains(steady_note) and on.contains("57 px")
+  expect on.cut_text("──\n").1 == off.cut_text("──\n").1
+}
+
+test "d is a key of the Kern screen alone, and needs no pairs" {
+  expect screen_after("2d").contains(steady_note)
+  expect not screen_after("{each("1", "3", "4")}d2").contains(steady_note)
+  expect screen_after("2?").contains("d        turn steady digits on or off")
+}
+
+test "a steady pair that would touch is opened, and the screen says why" {
+  var state = pocket_with("kern 0 0 suggested")
+  screen = press(edit state, "g0\r-2dg00\r")
+  expect screen.contains("0 0          +1  +1 accepted") and not screen.contains("╳")
+  expect screen.lines().has("0 0 can't be steady, since its letters would touch")
+  expect not press(edit state, each("gAV\r", "g01\r", "d")).contains("can't be steady")
+}
+
+test "a steady pair that's opened for an overhang is marked, and names the letter" {
+  var state = pocket_with("digits steady\nletter ‾ advance 2\npixels 0 9\n#########")
+  expect press(edit state, "2g‾4\r").contains("* ‾ 4 is widened from +0 by ‾ (ink in the way)")
+}
+
+test "undo brings back the comment on steady digits" {
+  var state = pocket_with("digits steady // for the clock")
+  _ = press(edit state, "2d")
+  expect not font_file.write(state.font.value).contains("for the clock")
+  _ = press(edit state, "u")
+  expect font_file.write(state.font.value).contains("// for the clock\ndigits steady\n")
 }
