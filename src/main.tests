@@ -247,6 +247,26 @@ test "a smaller advance can stop suggestions, and the font says so when it's ope
   })
 }
 
+fn steady_pocket() -> Text {
+  pocket.utf8_lossy()
+    .replace("gap 1\nsample", "gap 1\ndigits steady\nsample")
+    .replace("kern 1 ° suggested // now -1", "kern 1 ° suggested // now 0")
+    .replace("kern 2 1 suggested // now -1", "kern 2 1 suggested // now 0")
+}
+
+test "steady digits are saved, and are still on when the font is opened" with scenarios {
+  scenarios.run(main, autostart: false, () => {
+    expect saved_after(pocket.utf8_lossy(), "2d") == steady_pocket()
+
+    program = start()
+    press(program, "2", "Digits are steady")
+    expect screen(program).contains("57 px")
+    press(program, "e\x1521°C\r", "20 px")
+    press(program, "d", "18 px")
+    expect quit(program) == 0 and saved_after(steady_pocket(), "2d") == pocket.utf8_lossy()
+  })
+}
+
 // Runs the program on a file with this text, which has to be the same afterward.
 fn run_on(text: Str, options: Str) -> CommandResult {
   write_file("tiny.font", text)
@@ -271,6 +291,17 @@ test "BDF is named after the file, and has numbers that the table can't" with sc
     file = "{tiny}letter W advance 999\n"
     expect run_on(file, "--export bdf --only W")
       == CommandResult { stdout: bdf.write(exported(file, only: "W"), "tiny") }
+  })
+}
+
+test "both exports follow steady digits" with scenarios {
+  scenarios.run(main, autostart: false, () => {
+    whole = run_on(steady_pocket(), "--export table").stdout
+    expect whole.count("0x") == 1406 and whole.starts_with("0x0A, 0x02, 0x00, 0x4E, 0x00, 0x08,\n")
+    clock = run_on(steady_pocket(), `--export table --only "0123456789°C"`).stdout
+    expect clock.starts_with("0x0A, 0x02, 0x00, 0x0D, 0x00, 0x00,\n")
+    expect run_on(steady_pocket(), "--export bdf").stderr
+      == "fontbench: warning: 8 pairs are left out, since BDF holds none\n"
   })
 }
 

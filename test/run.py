@@ -64,7 +64,21 @@ saved = session("large.font", f"2Ajj1g{chars[0]}\r" + " l" * 5 + "4")
 assert saved.count("\nletter ") == 3000
 assert saved.count("\nkern ") == 2000 + 1999 and saved.count("suggested") == 1999
 
-# The same with a comment on each letter's lines, and 1,500 backward pairs, of which one does harm.
+# The same with steady digits, each of which has accepted a pair with 1,000 letters on either side.
+# The 7 hangs over whatever follows it, so its pairs take the longest way to their suggestions.
+digits = ["letter 7 advance 5", "pixels 0 18", "#" * 30]
+for digit in "012345689":
+    digits += [f"letter {digit} advance 5", "pixels 0 6"] + ["####"] * 7
+for digit in "0123456789":
+    digits += [f"kern {digit} {char} suggested" for char in chars[:1000]]
+    digits += [f"kern {char} {digit} suggested" for char in chars[:1000]]
+write("large.font", lines + digits)
+saved = session("large.font", "2djjdd")
+assert "\ndigits steady\n" in saved and saved.count("suggested") == 20000
+opened = [line for line in saved.splitlines() if "suggested" in line and not line.endswith("now 0")]
+assert len(opened) == 1000 and all(line.startswith("kern 7 ") for line in opened)
+
+# The large font with a comment on each letter's lines, and 1,500 backward pairs, of which one does harm.
 lines = lines[:2] + [f"{line} // note {at}" for at, line in enumerate(lines[2:])]
 notes = [line[line.index("//"):] for line in lines[2:]]
 lines += [f"kern {chars[at]} {chars[at + 1500]} -19" for at in range(1499)]
