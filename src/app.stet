@@ -125,6 +125,9 @@ pub fn App.perform(edit self, action: Action) {
   // Nor does an action touch a comment, unless it removes what that belongs to.
   claim if action is not :undo | :redo { font.keeps_comments(old @font.value, @font.value) }
 
+  // Switching steady digits changes nothing else that the spacing comes from.
+  claim if action is :switch_steady_digits { font.is_switched(old @font.value, @font.value) }
+
   @notice = ""
   var draft = copy @font.value
   @apply(edit draft, action) catch e {
@@ -163,6 +166,7 @@ fn App.apply(edit self, edit draft: Font, action: Action) {
   claim font.keeps_hand_adjustments(old draft, draft, pair_set_by(action, @pair))
   claim if action is :kern(_) | :clear_kerning { @pair == (old self).open_pair() }
   claim font.keeps_comments(old draft, draft)
+  claim if action is :switch_steady_digits { succeeds and font.is_switched(old draft, draft) }
   claim action is :undo | :redo or identical(@font, old @font)
 
   match action {

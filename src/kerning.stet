@@ -52,6 +52,16 @@ pub fn Font.is_steady(self, pair: Pair) -> Bool {
   @has_steady_digits and (pair.left.is_digit() or pair.right.is_digit())
 }
 
+// Steady digits have been turned on or off, and the rest is as it was, apart from any comments.
+pub spec fn is_switched(was: Font, now: Font) -> Bool {
+  now.has_steady_digits != was.has_steady_digits
+    and now.guides == was.guides
+    and now.sample == was.sample
+    and identical(now.letters, was.letters)
+    and identical(now.parts, was.parts)
+    and identical(now.kerning, was.kerning)
+}
+
 pub fn Font.set_steady_digits(edit self, is_on: Bool) {
   if not is_on { @remove_comments(:steady_digits) }
   @has_steady_digits = is_on

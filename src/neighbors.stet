@@ -141,6 +141,11 @@ pub fn Neighbors.outline_at(self, face: Font, char: Char) -> Outline {
 
 // The same, but with no room kept for a letter that a suggestion pulls into this one.
 pub fn Neighbors.ink_at(self, face: Font, char: Char) -> Outline {
+  claim every y: Int { @usual_reach(y) <= reach(result, y) }
+  claim every point in face.shape(char).ink {
+    depth_of(@side, face.shape(char), point.x) <= reach(result, point.y)
+  }
+
   var all = @beyond(face, char)
   all.add_ink(@side, face.shape(char), 0, face.guides.gap, :letter(char))
   all

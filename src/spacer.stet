@@ -86,11 +86,18 @@ pub fn Spacer.adjustment(self, pair: Pair) -> Int {
   claim if @face.kerning.get(pair) == :suggested { result == @suggestion(pair) }
   claim if @face.kerning.get(pair) == :suggested {
     spacing.are_apart(left, right, left.advance + result)
-      and spacing.keeps_sides(left, right, left.advance + result)
+      and @shields(pair, left, right, left.advance + result)
   }
 
   claim if @face.shape(pair.left) returns first and @face.shape(pair.right) returns second {
     @is_safe(pair, first, second, first.advance + result)
+  }
+
+  claim if @face.shape(pair.left) returns first and @face.shape(pair.right) returns second {
+    if @face.kerning.get(pair) == :suggested
+        or (not @face.kerning.has(pair) and spacing.keeps_sides(first, second, first.advance)) {
+      @is_settled(pair, first, second, first.advance + result)
+    }
   }
 
   amount = match @face.kerning.get(pair) {
@@ -100,6 +107,8 @@ pub fn Spacer.adjustment(self, pair: Pair) -> Int {
   }
 
   proof if @face.shape(pair.left) returns first and @face.shape(pair.right) returns second {
+    has_room_for_any_letter(self, pair.left, first)
+    has_room_for_any_letter(self, pair.right, second)
     if @allows_for(pair) and (amount >= 0 or @face.kerning.get(pair) != :suggested) {
       passes_unless_pulled(self, pair, first, second, amount)
     }

@@ -96,7 +96,9 @@ pub fn set_line(spacer: Spacer, chars: [Char]) -> Line {
     }
 
     invariant every done in 1..at {
-      if is_automatic_at(face, chars, shapes, done) { keeps_sides_at(shapes, origins, done) }
+      if is_automatic_at(face, chars, shapes, done) {
+        is_settled_at(spacer, chars, shapes, origins, done)
+      }
     }
 
     if at > 0 {
@@ -107,17 +109,25 @@ pub fn set_line(spacer: Spacer, chars: [Char]) -> Line {
     origins.push(pen)
     pen += shape.advance
     shapes.push(shape)
+
+    prove if at > 0 and is_within_advance(shapes[at - 1]) and is_within_advance(shapes[at]) {
+      spacing.keeps_sides(shapes[at - 1], shapes[at], shapes[at - 1].advance)
+    }
+
+    prove if at > 0 { face.shape(chars[at - 1]) returns _ }
+    prove if at > 0 and is_automatic_at(face, chars, shapes, at) {
+      is_settled_at(spacer, chars, shapes, origins, at)
+    }
   }
 
-  // The middle columns keep automatic letters apart.
   prove every first in 0..chars.size {
     every last in first + 2..chars.size {
-      if every at in first + 1..last + 1 { keeps_sides_at(shapes, origins, at) } {
+      if every at in first + 1..last + 1 { is_settled_at(spacer, chars, shapes, origins, at) } {
         are_apart(shapes, origins, first, last)
       }
     }
   } by {
-    apart_if_sides_are_kept(shapes, origins, first, last)
+    apart_if_settled(spacer, chars, shapes, origins, first, last)
   }
 
   Line { chars, shapes, origins, width: pen }

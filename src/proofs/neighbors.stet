@@ -74,6 +74,9 @@ spec fn Neighbors.has_link(self, face: Font, far: Char, near: Char, step: Int) -
     and covers_letter(outline, @side, face.shape(far), step)
 }
 
+// The deepest that the next letter's ink can be in row `y`, if it isn't pulled closer.
+pub spec fn Neighbors.usual_reach(self, y: Int) -> Int { reach(@anywhere, y) }
+
 // The deepest that the ink of the letters beyond this one can be in row `y`.
 pub spec fn Neighbors.reach_at(self, char: Char, shape: Shape, y: Int) -> Int {
   usual = max(reach(@anywhere, y), wall_of(@side, shape) - 1)

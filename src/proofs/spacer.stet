@@ -47,6 +47,37 @@ pub spec fn Spacer.is_clear(self, pair: Pair, left: Shape, right: Shape, step: I
     }
 }
 
+// This letter's ink is allowed for beyond the letters on either side of it.
+pub spec fn Spacer.has_room_for(self, shape: Shape) -> Bool {
+  every point in shape.ink {
+    point.x - shape.advance <= @before.usual_reach(point.y)
+      and -1 - point.x <= @after.usual_reach(point.y)
+  }
+}
+
+// Like `is_clear`, for a stretch of a line in which no pair is adjusted.
+pub spec fn Spacer.is_clear_at_rest(self, left: Shape, right: Shape) -> Bool {
+  width = left.advance + right.advance
+  (every y: Int {
+    every near in y - 1..y + 2 {
+      @before.usual_reach(y) + @after.usual_reach(near) + 3 <= width
+    }
+  })
+    and (every a in left.ink {
+      every near in a.y - 1..a.y + 2 { a.x + @after.usual_reach(near) + 3 <= width }
+    })
+    and every b in right.ink {
+      every near in b.y - 1..b.y + 2 { @before.usual_reach(near) + 1 < left.advance + b.x }
+    }
+}
+
+// Neither letter can touch one beyond the other. Each keeps to its own side, or else the pair is
+// steady and nothing is there to touch.
+pub spec fn Spacer.shields(self, pair: Pair, left: Shape, right: Shape, step: Int) -> Bool {
+  spacing.keeps_sides(left, right, step)
+    or (@face.is_steady(pair) and step == left.advance and @is_clear_at_rest(left, right))
+}
+
 // Every pair that's allowed for keeps the reaches true, and one that a suggestion has moved is
 // clear as well. It's pulled closer only if all pairs are allowed for.
 pub spec fn Spacer.is_safe(self, pair: Pair, left: Shape, right: Shape, step: Int) -> Bool {
@@ -61,6 +92,24 @@ pub spec fn Spacer.is_safe(self, pair: Pair, left: Shape, right: Shape, step: In
         and @is_clear(pair, left, right, step)
         and (step > left.advance or @before.scope is :any_line)
     }
+}
+
+// If every pair between two letters is like this, they don't touch.
+pub spec fn Spacer.is_settled(self, pair: Pair, left: Shape, right: Shape, step: Int) -> Bool {
+  opaque
+
+  @allows_for(pair)
+    and @is_safe(pair, left, right, step)
+    and @shields(pair, left, right, step)
+    and (step == left.advance or @face.kerning.get(pair) == :suggested)
+    and @has_room_for(left)
+    and @has_room_for(right)
+}
+
+proof fn has_room_for_any_letter(spacer: Spacer, char: Char, shape: Shape) {
+  require spacer.face.shape(char) == shape
+
+  claim spacer.has_room_for(shape)
 }
 
 proof fn passes_unless_pulled(spacer: Spacer, pair: Pair, left: Shape, right: Shape, amount: Int) {

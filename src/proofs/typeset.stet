@@ -11,10 +11,19 @@ spec fn passes_at(spacer: Spacer, chars: [Char], shapes: [Shape], origins: [Int]
     )
 }
 
-spec fn passes_all_along(spacer: Spacer, chars: [Char], shapes: [Shape], origins: [Int]) -> Bool {
+spec fn passes_between(
+  spacer: Spacer,
+  chars: [Char],
+  shapes: [Shape],
+  origins: [Int],
+  first: Int,
+  last: Int,
+) -> Bool {
   shapes.size == chars.size
     and origins.size == chars.size
-    and every at in 1..chars.size { passes_at(spacer, chars, shapes, origins, at) }
+    and 0 <= first
+    and last < chars.size
+    and every at in first + 1..last + 1 { passes_at(spacer, chars, shapes, origins, at) }
 }
 
 // By induction from the first letter rightward, and in the next lemma from the last one leftward.
@@ -26,7 +35,7 @@ proof fn earlier_ink_is_within_reach(
   first: Int,
   at: Int,
 ) {
-  require passes_all_along(spacer, chars, shapes, origins) and 0 <= first < at < chars.size
+  require passes_between(spacer, chars, shapes, origins, first, at) and first < at
 
   claim every a in shapes[first].ink {
     origins[first] + a.x <= origins[at] + spacer.left_reach(chars[at], shapes[at], a.y)
@@ -45,7 +54,7 @@ proof fn later_ink_is_within_reach(
   at: Int,
   last: Int,
 ) {
-  require passes_all_along(spacer, chars, shapes, origins) and 0 <= at < last < chars.size
+  require passes_between(spacer, chars, shapes, origins, at, last) and at < last
   decreases last - at
 
   claim every b in shapes[last].ink {
@@ -66,7 +75,7 @@ proof fn apart_across_clear_pair(
   at: Int,
   last: Int,
 ) {
-  require passes_all_along(spacer, chars, shapes, origins) and 0 <= first < at <= last < chars.size
+  require passes_between(spacer, chars, shapes, origins, first, last) and first < at <= last
   require spacer.is_clear(
     pair_before(chars, at),
     shapes[at - 1],
@@ -131,4 +140,81 @@ proof fn apart_if_sides_are_kept(shapes: [Shape], origins: [Int], first: Int, la
   claim are_apart(shapes, origins, first, last)
 
   if first + 2 < last { apart_if_sides_are_kept(shapes, origins, first, last - 1) }
+}
+
+spec fn is_settled_at(
+  spacer: Spacer,
+  chars: [Char],
+  shapes: [Shape],
+  origins: [Int],
+  at: Int,
+) -> Bool {
+  spacer.is_settled(pair_before(chars, at), shapes[at - 1], shapes[at], step_before(origins, at))
+}
+
+spec fn is_at_rest(shapes: [Shape], origins: [Int], at: Int) -> Bool {
+  step_before(origins, at) == shapes[at - 1].advance
+}
+
+proof fn follows_if_at_rest(shapes: [Shape], origins: [Int], first: Int, last: Int) {
+  require 0 <= first < last < shapes.size and origins.size == shapes.size
+  require every at in first + 1..last + 1 { is_at_rest(shapes, origins, at) }
+
+  claim origins[first] + shapes[first].advance <= origins[last]
+
+  if first + 1 < last { follows_if_at_rest(shapes, origins, first, last - 1) }
+}
+
+proof fn apart_across_pair_at_rest(
+  spacer: Spacer,
+  shapes: [Shape],
+  origins: [Int],
+  first: Int,
+  at: Int,
+  last: Int,
+) {
+  require 0 <= first < at <= last < shapes.size
+    and first + 2 <= last
+    and origins.size == shapes.size
+  require every each in first + 1..last + 1 { is_at_rest(shapes, origins, each) }
+  require spacer.has_room_for(shapes[first]) and spacer.has_room_for(shapes[last])
+  require spacer.is_clear_at_rest(shapes[at - 1], shapes[at])
+
+  claim are_apart(shapes, origins, first, last)
+
+  if first < at - 1 { follows_if_at_rest(shapes, origins, first, at - 1) }
+  if at < last { follows_if_at_rest(shapes, origins, at, last) }
+}
+
+// Nothing touches across a pair that's moved. If none is, then either a steady pair is clear as it
+// stands, or the middle columns keep the letters apart.
+proof fn apart_if_settled(
+  spacer: Spacer,
+  chars: [Char],
+  shapes: [Shape],
+  origins: [Int],
+  first: Int,
+  last: Int,
+) {
+  require 0 <= first and first + 2 <= last < chars.size
+  require shapes.size == chars.size and origins.size == chars.size
+  require every at in first + 1..last + 1 { is_settled_at(spacer, chars, shapes, origins, at) }
+
+  claim are_apart(shapes, origins, first, last)
+
+  if every at in first + 1..last + 1 { keeps_sides_at(shapes, origins, at) } {
+    apart_if_sides_are_kept(shapes, origins, first, last)
+  } else if every at in first + 1..last + 1 { is_at_rest(shapes, origins, at) } {
+    prove every at in first + 1..last + 1 {
+      if not keeps_sides_at(shapes, origins, at) { are_apart(shapes, origins, first, last) }
+    } by {
+      apart_across_pair_at_rest(spacer, shapes, origins, first, at, last)
+    }
+  } else {
+    prove every at in first + 1..last + 1 {
+      if not is_at_rest(shapes, origins, at) { are_apart(shapes, origins, first, last) }
+    } by {
+      apart_across_clear_pair(spacer, chars, shapes, origins, first, at, last)
+    }
+  }
 }
