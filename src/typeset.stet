@@ -110,14 +110,12 @@ pub fn set_line(spacer: Spacer, chars: [Char]) -> Line {
     pen += shape.advance
     shapes.push(shape)
 
+    // These let the claims of `adjustment` show that the new pair is settled.
     prove if at > 0 and is_within_advance(shapes[at - 1]) and is_within_advance(shapes[at]) {
       spacing.keeps_sides(shapes[at - 1], shapes[at], shapes[at - 1].advance)
     }
 
     prove if at > 0 { face.shape(chars[at - 1]) returns _ }
-    prove if at > 0 and is_automatic_at(face, chars, shapes, at) {
-      is_settled_at(spacer, chars, shapes, origins, at)
-    }
   }
 
   prove every first in 0..chars.size {

@@ -182,6 +182,7 @@ proof fn apart_across_pair_at_rest(
 
   claim are_apart(shapes, origins, first, last)
 
+  // Each of the two letters is either one of the pair, or else a whole advance beyond it.
   if first < at - 1 { follows_if_at_rest(shapes, origins, first, at - 1) }
   if at < last { follows_if_at_rest(shapes, origins, at, last) }
 }
@@ -203,6 +204,7 @@ proof fn apart_if_settled(
   claim are_apart(shapes, origins, first, last)
 
   if every at in first + 1..last + 1 { keeps_sides_at(shapes, origins, at) } {
+    // The prover can find this induction itself, but it's the reason for the middle columns.
     apart_if_sides_are_kept(shapes, origins, first, last)
   } else if every at in first + 1..last + 1 { is_at_rest(shapes, origins, at) } {
     prove every at in first + 1..last + 1 {
