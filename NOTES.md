@@ -3,7 +3,7 @@
 ## Open questions
 - With steady digits, what should a pair suggest if 0 would leave letters touching, as when a digit's ink
   fills its advance? The ticket says 0 for every pair with a digit, and rule 1 says that nothing may touch.
-  I kept rule 1, so such a pair is opened, and the Kern screen says so. Setting it to 0 by hand overrides that.
+  I kept rule 1, so such a pair is opened, and the Kern screen says so. An adjustment by hand still wins.
 
 ## Rules that must always hold
 1. A suggested adjustment never makes two letters' pixels touch, even after I redraw one of them. That

@@ -12,7 +12,7 @@ It needs a UTF-8 terminal, best at 80 by 24 or more. `?` lists the keys, `u` und
 | Screen | What you do there |
 |-|-|
 | `1` Draw | Arrows move, Space flips a pixel, and `p` draws as you move. `-`, `+` and `f` set the advance. `g` goes to a letter, or to a part by a name such as `stem`. `r` uses a part at the cursor. `a` builds an accented form. |
-| `2` Kern | ↑ and ↓ choose a pair. Enter accepts its suggestion, and `A` accepts all. ← and → set it by hand, and `x` clears it. |
+| `2` Kern | ↑ and ↓ choose a pair. Enter accepts its suggestion, and `A` accepts all. ← and → set it by hand, and `x` clears it. `d` turns steady digits on or off. |
 | `3` Guides | Set the heights, and the gap that a suggestion leaves. |
 | `4` Proof | Read the whole sample. On any screen, `e` edits it and `z` zooms it. Pixels of two letters that touch are red. |
 
@@ -23,6 +23,21 @@ Other letters can hold a suggestion back, or widen it. The Kern screen marks eac
 says why while it's open, as in `* r , is held back from -2 by _ (ink in the way)`. A pair that's pulled
 closer by hand by more than one of its letters' advances is marked `backward`. If such pairs stop every
 suggestion from pulling closer, all four screens say so, and name one that does.
+
+## A steady clock
+Suggestions tuck a narrow `1` into its neighbors, so a clock's width changes with the time. To stop that:
+1. On the Draw screen, give `0` to `9` the same advance, with `-` and `+`. Leave a blank column at the right
+   of the widest.
+2. On the Kern screen, press `d`. It says "Digits are steady", and a pair with a digit on either side now
+   suggests 0, whatever the gap. Those that you had accepted follow at once, and other pairs are as they were.
+3. An adjustment by hand stays, so clear any that has a digit with `x`.
+
+In the example, `11:17` and `20:48` are then both 22 pixels wide, in the proof and in an export. Press `d`
+again to get your old spacing back.
+
+A suggestion still never makes letters touch. So if ink fills or overhangs an advance, and would touch at 0,
+that pair's suggestion opens it, and the Kern screen says why while it's open. Trim the ink or widen the
+advances, and it goes back to 0.
 
 ## The file
     fontbench 1
@@ -54,6 +69,7 @@ suggestion from pulling closer, all four screens say so, and name one that does.
     kern o T -1
 
 - The guides are `ascent`, `cap-height`, `x-height`, `descent` and `gap`.
+- `digits steady` turns steady digits on. It's saved after `gap`, just when they are.
 - `pixels X Y` places a picture's top left corner. Row 0 sits on the baseline, and rows count upward.
 - `use PART PLACE X Y` adds a part at the `origin`, or centered `above` or `below` the ink so far, and
   moves it by X and Y.
@@ -61,8 +77,8 @@ suggestion from pulling closer, all four screens say so, and name one that does.
   current value. To fix a value, replace the word.
 - A letter that can't be seen is written as a code, such as `U+0020`.
 - `//` begins a comment, except on the sample's line, and a save keeps it.
-  - Comments before the first guide, sample, part, letter or pair stay at the top, under `fontbench 1`.
-    Those after the last stay at the end.
+  - Comments before the first guide, `digits` line, sample, part, letter or pair stay at the top, under
+    `fontbench 1`. Those after the last stay at the end.
   - Any other belongs to the one whose lines it's on or among, or else to the next one below it, and is
     saved on a line of its own just above that. Deleting its owner, or clearing its pair, removes it, and
     undo brings it back.
@@ -129,6 +145,12 @@ These hold for every font and every line. They cover the calls that return, and 
     adjustment and keeps its ink within advances of 1 or more.
   - The suggestions that the app holds are always those of its current font, and a pair that has
     accepted one uses exactly that number.
+- **Steady digits stay put.** A pair with a digit is never suggested closer. It suggests 0 whatever the
+  gap, if its letters don't touch there and neither hangs as far as the other's middle column. Which of the
+  remaining pairs are opened, and how far, is only tested. All of the above holds for them too.
+  - A pair with no digit has the same suggestion, whether it's on or off.
+  - Switching it changes no letter, advance or guide, nor which pairs are accepted or set by hand. Switching
+    twice gives every pair the suggestion and the adjustment that it had.
 - **An adjustment by hand stays,** and a line uses that number. No action changes, clears or adds one,
   except setting or clearing the open pair's. Undo, redo and Ctrl-R bring back a whole font, and are only
   tested, as is which key does which action.
@@ -156,7 +178,8 @@ These hold for every font and every line. They cover the calls that return, and 
 
 ## What's only tested
 On fonts that are drawn by chance, with overhangs, accented forms and both kinds of adjustment:
-- A suggestion is as tight as it can be, compared with sliding the letters by a slow model.
+- A suggestion is as tight as it can be, compared with sliding the letters by a slow model. So is a
+  steady pair's.
 - The proof on each screen, at both zooms, has exactly the line's pixels, red cells and width. The grid
   shows an accented form's pixels after its base is redrawn.
 - A screen that's too short for the font shows its baseline, and its ink if there's room for that.
