@@ -186,7 +186,8 @@ On fonts that are drawn by chance, with overhangs, accented forms and both kinds
 - A saved font opens as the same font with the same suggestions, whatever its letters and parts are called.
 - A save has each comment once, in order and in its place, wherever it was typed and after any session.
 - The letter or pair that's named as a cause makes a difference to that side of the pair, with some choice
-  of the others. So does the backward pair that's named for the whole font.
+  of the others. So does the backward pair that's named for the whole font. A steady pair may instead name
+  one of its own letters, which hangs as far as the other's middle column.
 - A line that's drawn from the printed table alone, by the steps above, has the proof's pixels and width.
   Each letter that's read back from the BDF has the proof's pixels and advance.
 - BDF's warning names a pair just when its letters would be red in the proof without their adjustment.
