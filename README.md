@@ -37,7 +37,8 @@ again to get your old spacing back.
 
 A suggestion still never makes letters touch. So if ink fills or overhangs an advance, and would touch at 0,
 that pair's suggestion opens it, and the Kern screen says why while it's open. Trim the ink or widen the
-advances, and it goes back to 0.
+advances, and it goes back to 0. A pair can also be opened where nothing would touch, as when a digit follows
+a decimal point with no advance. Clear that pair with `x` to keep it at 0.
 
 ## The file
     fontbench 1
@@ -131,45 +132,45 @@ To draw a line, start with the pen at column 0, and for each letter:
 The pen then has the line's width. Ink can lie outside that width, or past the ascent or descent.
 
 ## What's proved
-These hold for every font and every line. They cover the calls that return, and don't rule out a panic.
+These hold for every font and every line, with the exceptions given. They don't rule out a panic. They're about
+the font and the lines that the program works out. Reading and saving the file, which key does which action,
+undo, redo, Ctrl-R and what the screen shows are only tested.
 
-- **A suggestion makes no letters touch,** even at a corner.
-  - The two letters of a pair that takes its suggestion don't touch.
-  - Where a suggestion pulls a pair closer, no letter on one side of it touches any on the other,
+- **An accepted suggestion makes no letters touch,** even at a corner, apart from the exception below.
+  - The pair's own two letters don't touch.
+  - If it pulls the pair closer or opens it, no letter on one side of the pair touches any on the other,
     whatever their overhangs and hand adjustments.
-  - The same holds where it opens a pair, in any line with no backward pair, which is one that's pulled
-    closer by hand by more than the advance of one of its letters.
-  - In a line with a backward pair it holds if the program has found a limit to how far the font's ink can
-    be carried. When it finds one (see NOTES.md) is only tested.
-  - Nor do letters touch across others, where each pair between them takes its suggestion, or has no
-    adjustment and keeps its ink within advances of 1 or more.
-  - The suggestions that the app holds are always those of its current font, and a pair that has
-    accepted one uses exactly that number.
-- **Steady digits stay put.** A pair with a digit is never suggested closer. It suggests 0 whatever the
-  gap, if its letters don't touch there and neither hangs as far as the other's middle column. Which of the
-  remaining pairs are opened, and how far, is only tested. All of the above holds for them too.
-  - A pair with no digit has the same suggestion, whether it's on or off.
+  - Letters further apart don't touch if every pair between them has accepted its suggestion. A pair with no
+    adjustment will do too, if both its letters have advances of 1 or more and keep their ink within them.
+  - Suggestions are always those of the font as it is now, and a pair that has accepted one uses that number.
+  - The exception: while a backward pair stops the font's suggestions from pulling closer, one that opens a
+    pair can make other letters touch, in a line that has a backward pair. Deciding whether the suggestions are
+    stopped (see NOTES.md) is only tested.
+- **With steady digits, a pair with a digit is never suggested closer.** It suggests 0 whatever the gap, if its
+  letters don't touch there and neither has ink as far as the other's middle column. Any other pair with a digit
+  may be opened, even where nothing would touch. Which ones are, and how far, is only tested.
+  - A pair with no digit has the same suggestion, whether steady digits is on or off.
   - Switching it changes no letter, advance or guide, nor which pairs are accepted or set by hand. Switching
     twice gives every pair the suggestion and the adjustment that it had.
 - **An adjustment by hand stays,** and a line uses that number. No action changes, clears or adds one,
-  except setting or clearing the open pair's. Undo, redo and Ctrl-R bring back a whole font, and are only
-  tested, as is which key does which action.
+  except setting or clearing the open pair's, or bringing back a whole font by undo, redo or Ctrl-R.
 - **An accented form follows its base.** It has the base's current advance and pixels, then each mark
   whole, and nothing else. Apart from its offset, a mark above or below is centered on the ink before it,
   with one blank row between them if it's above and none if it's below. With no ink before it, it goes at
   the origin. A drawn letter is its own pixels, then its parts placed in the same way. Choosing the usual
   base and marks for a letter, and their sides, is only tested.
 - **A line's width** is exactly its letters' advances plus its pair adjustments, and each letter is
-  placed by the same sum. The proof stops at the line as it's set, before it's drawn.
+  placed by the same sum.
 - **Every base and part** that a letter refers to is in the font.
 - **An action leaves comments alone,** unless it removes what they belong to, and each one belongs to
-  something that's in the font. Reading and saving them, undo and Ctrl-R are only tested.
-- **A changed suggestion is noticed,** just when it isn't the one for its two letters alone, and is
-  reported with that number. A pair that's blamed for stopping all suggestions is a backward one. That a
-  cause is real, and that the screen shows any of this, is only tested.
+  something that's in the font.
+- **A suggestion counts as held back or widened** just when it isn't the one that its two letters would get
+  alone, and that number is reported. A pair that's blamed for stopping all suggestions is a backward one. That
+  the named cause is to blame is only tested.
 - **An export has the proof's letters and pairs.** It has just the letters that were asked for and the
   space, and just the pairs of them that the proof adjusts, each with the whole font's number. Their order
-  is only tested.
+  is only tested. So is composing the text of `--only` first, which turns e and a combining acute into é, and
+  the ohm sign into the Greek Ω.
 - **No number in the table is wrapped or cut.** Each guide, count, code, advance, box and adjustment reads
   back from its bytes as it is in the font, and each letter's offset leads to its own picture.
 - **A letter's picture** is the smallest box around its ink, and its rows have a bit set just where there's
