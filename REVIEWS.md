@@ -52,3 +52,53 @@ Each was seen, and each is deliberate or follows from a stated rule.
    drawn, it has the Greek one and no warning.
 5. **Two ways to lose a comment's words with no notice.** Pressing `d` twice drops a comment above
    `digits steady`. `kern L T -2 // now 2 px tighter` is saved with the comment `// px tighter`.
+
+## 2027-01-07, second review, at d154c1a
+Two more bugs, and four more things for the owner to decide. The code is as it was, so all of the above stands.
+
+### What I tried
+All of it was on the built program, where the first review didn't look. Apart from what's below, it found nothing.
+- In a real terminal: suspending, then resuming, killing or closing it. Pastes, Tab and Alt at a prompt, Ctrl-S
+  at a prompt, scrolling the proof, and several notices at once on screens as small as 60 by 8.
+- 2,000 random fonts with shuffled entries, letters such as `/`, `#`, U+000A and U+FEFF, a part called `sample`,
+  and comments that look like the file's own lines. I opened every pair on the Kern screen, and 1,340 fonts named
+  a cause. None panicked, each comment was saved once, a save changed no table, and a second save changed nothing.
+- `--only` with a leading dash, a line break, bad UTF-8 or nothing. The example's BDF, which fontconfig reads.
+- A file's mode, a hard link, a dangling link, a folder and a name of 255 bytes.
+- 11,172 letters built from shared parts or one base, 16 marks with no advance kerned by hand to 300 letters,
+  and a session of 20,000 changes. None was slow.
+
+### Bug 1: Ctrl-Z leaves the last changes unsaved, so an export is silently out of date
+**Input.** Open a copy of the example from a shell. Press `2` and `d`, and within a second Ctrl-Z. Wait five
+seconds, and run `tmp/main FILE --export table`.
+
+**The right answer.** The first line ends in `0x00, 0x08,`, as in the ticket's case 5. README.md says that the font
+is saved "within a second of each change", and with one terminal, Ctrl-Z is the usual way to get to an export.
+
+**What it did.** The file was unchanged, and the line ended in `0x00, 0x0A,`, with no warning. So the display
+would get the digits that jitter. A flipped pixel was likewise still unsaved after 30 seconds. The save comes
+only at `fg`, or when the job is ended. If the file is edited meanwhile, `fg` leads to "Not saved", and either
+the drawing or the edit has to go.
+
+### Bug 2: Latvian ģ is built with its mark underneath
+**Input.** In the example, type `g`, `ģ`, Enter, `a` and Enter.
+
+**The right answer.** The mark starts above the g. Unicode calls it a cedilla, but on the small ģ it's written
+above, as a turned comma, and only the capital Ģ has it below. NOTES.md says "A mark starts below its letter if
+it's written there. Any other starts above".
+
+**What it did.** It saved `use cedilla below 0 0`, which hangs the mark under the g's tail, in rows -3 and -4. An
+export then warns of ink past the descent. The maker can see this, and move the mark with `m`.
+
+### For the owner to decide
+Each was seen.
+1. **Alt with a letter, at a prompt, drops what was typed and can change the font.** Many terminals send Alt-F
+   and Alt-B to move by a word. On the example's A, press `+` twice and `e`, type some words, and press Alt-F. The
+   words are gone for good, and the advance goes from 8 to 6 and is saved, with no notice. On the Kern screen,
+   Alt-D switches steady digits. Alt is read as Esc and a key, on purpose. Should a prompt be an exception?
+2. **On the Proof screen, Tab makes a prompt deaf.** Press `4` and `e`, type ` one`, press Tab, type ` two` and
+   press Enter. The prompt stays, ` two` is dropped, and Enter does nothing until Tab is pressed again.
+3. **Undo's memory grows with the whole font at each change.** With 300 letters and 5,000 pairs, flipping one
+   pixel 5,000 times took 1.4 GB. In the example, 20,000 flips took 137 MB. NOTES.md says that undo has no limit.
+4. **A save breaks a hard link,** whose other name keeps the old font. And a new font's file can be read by its
+   owner alone (mode 600, with a umask of 022), though an existing file keeps its mode.
