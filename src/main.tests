@@ -247,6 +247,44 @@ test "a smaller advance can stop suggestions, and the font says so when it's ope
   })
 }
 
+fn edited_pocket() -> Text { "{pocket.utf8_lossy()}// outside\n" }
+
+// The example after Space, which flips the first pixel in the bottom row of its A.
+fn flipped_pocket() -> Text {
+  pocket.utf8_lossy().replace("  #...#\n\nletter B", "  ....#\n\nletter B")
+}
+
+// Opens the example, and then changes its file as an editor would.
+fn start_and_edit_outside() -> HostProcess {
+  write_file("tiny.font", pocket)
+  program = start()
+  write_file("tiny.font", edited_pocket())
+  program
+}
+
+fn close_terminal(program: HostProcess) {
+  program.close_input()
+  program.signal(:hup)
+}
+
+test "a drawing that can't be saved is kept beside the file, under a free name" with scenarios {
+  scenarios.run(main, autostart: false, () => {
+    first = start_and_edit_outside()
+    press(first, " ", "Not saved")
+    close_terminal(first)
+    expect first.wait_for_exit(3s) == 129 and saved() == edited_pocket()
+    expect read_file("tiny.font.unsaved") == flipped_pocket()
+    expect run_command("tiny.font.unsaved --export table").exit_code == 0
+
+    second = start_and_edit_outside()
+    press(second, " ", "Not saved")
+    expect quit(second) == 1 and read_file("tiny.font.unsaved-2") == flipped_pocket()
+    expect second.stderr().contains("tiny.font.unsaved-2")
+    expect not second.terminal_output().contains("letter A advance")
+    expect saved() == edited_pocket() and read_file("tiny.font.unsaved") == flipped_pocket()
+  })
+}
+
 fn steady_pocket() -> Text {
   pocket.utf8_lossy()
     .replace("gap 1\nsample", "gap 1\ndigits steady\nsample")
