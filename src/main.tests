@@ -1,9 +1,10 @@
 // These tests run the real main on a simulated machine and terminal.
 import extra/tui
 import server/scenarios {
-  CommandResult, HostProcess, becomes_true, read_file, run_command, set_disk_fault, start_command,
-  wait, write_file,
+  CommandResult, HostProcess, becomes_true, main_host, read_file, run_command, set_disk_fault,
+  start_command, wait, write_file,
 }
+import unix { SignalKind }
 import ./sample_fonts { exported, low_line, tiny }
 
 const one_pixel = "letter A advance 5\n  pixels 0 0\n  #\n"
@@ -282,6 +283,92 @@ test "a drawing that can't be saved is kept beside the file, under a free name" 
     expect second.stderr().contains("tiny.font.unsaved-2")
     expect not second.terminal_output().contains("letter A advance")
     expect saved() == edited_pocket() and read_file("tiny.font.unsaved") == flipped_pocket()
+  })
+}
+
+// A way for the program to end.
+type Exit = key(Text) | signal(SignalKind) | end_of_input | closed_terminal
+
+const exits: List<Exit> = [
+  :key("q"),
+  :key("\x03"),
+  :end_of_input,
+  :closed_terminal,
+  :signal(:term),
+  :signal(:int),
+  :signal(:hup),
+  :signal(:quit),
+  :signal(:usr1),
+  :signal(:alrm),
+  :signal(:xcpu),
+]
+
+fn Exit.start(self, program: HostProcess) {
+  match self {
+    :key(typed) => program.type_text(typed)
+    :signal(kind) => program.signal(kind)
+    :end_of_input => program.close_input()
+    :closed_terminal => close_terminal(program)
+  }
+}
+
+fn Exit.code(self, is_saved: Bool) -> Int {
+  match self {
+    :signal(kind) => kind.exit_code()
+    :closed_terminal => 129
+    _ if not is_saved => 1
+    :key("q") => 0
+    else => 130
+  }
+}
+
+fn all_files() -> Map<Text, List<u8>> { main_host().edit_disk(disk => copy disk.files) }
+
+fn one_pixel_font() -> List<u8> {
+  font_file.write(font_file.read("fontbench 1\n{one_pixel}")).into_bytes()
+}
+
+test "however the program ends, the drawing reaches one file, and no other changes" with scenarios {
+  set_time_limit(120s)
+  exit = each(exits)
+
+  // What others do to the folder while the font is open, and where the drawing then belongs.
+  (others, home): (List<Text>, Text) = each(
+    ([], "tiny.font"),
+    (["tiny.font.unsaved"], "tiny.font"),
+    (["tiny.font"], "tiny.font.unsaved"),
+    (["tiny.font", "tiny.font.unsaved", "tiny.font.unsaved-3"], "tiny.font.unsaved-2"),
+    (["tiny.font", "tiny.font.unsaved/inside", "tiny.font.unsaved-2"], "tiny.font.unsaved-3"),
+  )
+
+  pause = each(0s, 2s)
+  scenarios.run(main, autostart: false, () => {
+    program = start()
+    for name in others { write_file(name, "not the program's") }
+    var expected = all_files()
+    expected[home] = one_pixel_font()
+
+    press(program, " l", "██[]")
+    wait(pause)
+    exit.start(program)
+    expect program.wait_for_exit(3s) == exit.code(is_saved: home == "tiny.font")
+    expect all_files() == expected and not program.terminal_output().contains("fontbench 1")
+    expect home == "tiny.font" or program.stderr().contains(home)
+  })
+}
+
+test "a signal that comes during the last save doesn't cut it short" with scenarios {
+  (is_edited, kind) = (each(false, true), each(SignalKind.int, :hup, :term))
+  scenarios.run(main, autostart: false, () => {
+    program = start()
+    if is_edited { write_file("tiny.font", "not the program's") }
+    set_disk_fault(:slow(500ms))
+    program.type_text(" q")
+    wait(100ms)
+    program.signal(kind)
+    expect program.wait_for_exit(5s) == kind.exit_code()
+    expect all_files().get(if is_edited { "tiny.font.unsaved" } else { "tiny.font" })
+      == one_pixel_font()
   })
 }
 
