@@ -22,6 +22,7 @@
 11. Exporting never changes or creates my font's file.
 12. Turning steady digits on and then off gives back exactly the spacing that I had.
 13. A pair with no digit has the same suggestion, whether steady digits is on or off.
+14. However the program ends, what I drew reaches a file if one can be written. An `.unsaved` file replaces nothing.
 
 ## Other rules
 - A suggestion is the tightest adjustment that leaves the font's gap between the facing edges and keeps
@@ -77,7 +78,8 @@
   replace the whole font with its comments, and so does undoing Ctrl-R.
 - A comment is saved without the spaces at its end. `fontbench 1` has to be alone on the first line, so a
   file with a comment before it or on it is refused.
-- If the last save fails at exit, the font is printed and the exit code is 1. Ctrl-C saves too.
+- If the last save fails, the exit code is 1, wherever the font then goes. After a signal, the program ends by
+  that signal instead. If the font's file is a link, the `.unsaved` file goes beside the link.
 - An export has the space even if it isn't drawn, with its pairs. Any other undrawn letter in `--only` is
   refused, even another kind of space. An empty `--only` keeps just the space.
 - An exported pair has the number that it has in the whole font, whatever `--only` leaves out. The warning

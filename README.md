@@ -24,6 +24,13 @@ says why while it's open, as in `* r , is held back from -2 by _ (ink in the way
 closer by hand by more than one of its letters' advances is marked `backward`. If such pairs stop every
 suggestion from pulling closer, all four screens say so, and name one that does.
 
+## If it says "Not saved"
+Something else has changed the file, or the disk won't take it. You can go on drawing, and the save is tried
+again. If it still fails when the program ends, by `q`, Ctrl-C, a signal or a closed terminal, **look beside your
+file for `my.font.unsaved`.** It has the whole font, and opens like any other. If that name is taken, it's the
+first free one of `my.font.unsaved-2`, `my.font.unsaved-3` and so on. The last message names it, and the font is
+printed only if that file can't be written either. `kill -9` or a power cut gives the program no time for this.
+
 ## A steady clock
 Suggestions tuck a narrow `1` into its neighbors, so a clock's width changes with the time. To stop that:
 1. On the Draw screen, give `0` to `9` the same advance, with `-` and `+`. Leave a blank column at the right
@@ -176,6 +183,8 @@ undo, redo, Ctrl-R and what the screen shows are only tested.
 - **A letter's picture** is the smallest box around its ink, and its rows have a bit set just where there's
   ink. Joining the rows, printing the table in hex, and all of BDF's text are only tested.
 - **Exporting writes no file.** It only reads, and prints.
+- **An `.unsaved` file replaces nothing.** It's written only by a call that needs a free name. That it's written
+  whenever the last save fails is only tested.
 
 ## What's only tested
 On fonts that are drawn by chance, with overhangs, accented forms and both kinds of adjustment:
@@ -196,5 +205,5 @@ On fonts that are drawn by chance, with overhangs, accented forms and both kinds
   saving.
 
 Mostly by examples: where lines break, the keys, the rest of the screen, refusing a file that can't be
-read, saving through crashes, a full disk and outside edits, and an export's other warnings and its
-refusals, at each of the table's limits.
+read, saving through crashes, a full disk, outside edits and each way of ending, and an export's other
+warnings and its refusals, at each of the table's limits.

@@ -4,9 +4,12 @@
 import cli
 import io
 import screen_io { ScreenIo }
+import sockets
 import system
+import tasks
 import terminal
 import unicode
+import unix { SignalKind }
 import extra/term_ui as ui
 import extra/tui { Style }
 import ./app { App }
@@ -41,6 +44,9 @@ type Failure { message: LogLine }
 
 // Why the last save didn't work.
 type Trouble = changed_elsewhere | other(Text)
+
+// Where the font was written when the program ended, and why that wasn't its own file.
+type LastSave = saved | beside(name: Text, problem: io.Error) | nowhere(io.Error)
 
 // `saved_revision` is the app's revision that the file holds.
 type State { app: App, storage: Storage, saved_revision: Int = 0, trouble: Trouble? = none }
@@ -94,30 +100,64 @@ fn run(file: cli.File) -> ui.Ending {
   path = file.path()
   name = Text(file.text())
   (face, opened) = open(path)
-  var state = State { app: App.new(face), storage: opened }
+  var state = State { app: App.new(face), storage: opened }, last_save = LastSave.saved
   options = ui.Options { uses_mouse: false, uses_alt: false }
-  (ending, received) = terminal.full_screen(time_to_stop, screen => with ScreenIo = screen.io() {
-    ui.run(edit state, options, (edit draft, edit provider) => with ui.View = edit provider {
-      view.show(edit draft.app, title: if draft.is_saved() { name } else { "* {name}" })
-      keep_saved(path, edit draft)
-    })
-  }) catch e {
+  (ending, received) = terminal.full_screen(time_to_stop, screen => until_other_signal(() => {
+    ended = with ScreenIo = screen.io() {
+      ui.run(edit state, options, (edit draft, edit provider) => with ui.View = edit provider {
+        view.show(edit draft.app, title: if draft.is_saved() { name } else { "* {name}" })
+        keep_saved(path, edit draft)
+      })
+    }
+
+    // Signals are still caught here, so one that comes now doesn't cut the save short.
+    last_save = as_cleanup(() => state.save_at_exit(path))
+    ended
+  })) catch e {
     // The terminal may have failed after the maker had drawn something.
-    save_at_exit(path, edit state)
+    report(last_save, state.app.font.value)
     fail Failure { message: "can't use the terminal: {e}" }
   }
 
   // If a signal stopped the program, it exits by that signal once main has returned.
   if received is some(signal) { Signals.exit_with_signal(signal) }
-  save_at_exit(path, edit state)
+  report(last_save, state.app.font.value)
   ending
 }
 
-fn save_at_exit(path: Path, edit state: State) {
-  if state.is_saved() { return }
-  state.storage.save(path, state.app.font.value) catch e {
-    Console.print(font_file.write(state.app.font.value))
-    fail Failure { message: "can't save the font, so it's printed above: {e}" }
+// The screen stops at SIGTERM, SIGINT, SIGHUP and SIGQUIT. This does the same for the other signals
+// that would end the program.
+fn until_other_signal(f: fn() -> ui.Ending) -> ui.Ending {
+  others = SignalKind.all.filter(
+    kind => kind.can_be_received
+      and kind is not :term | :int | :hup | :quit | :tstp | :cont | :winch | :chld | :urg
+  )
+  sockets.receive_signals(others, signals => tasks.cancel_when(f, () => {
+    if signals.next() is some(signal) { Signals.exit_with_signal(signal) }
+  }))
+}
+
+fn State.save_at_exit(edit self, path: Path) -> LastSave {
+  if @is_saved() { return :saved }
+  @storage.save(path, @app.font.value) catch problem {
+    spare = storage.save_beside(path, @app.font.value) catch _ { return :nowhere(problem) }
+    return :beside(spare, problem)
+  }
+
+  :saved
+}
+
+// Fails unless the font is in its own file.
+fn report(last_save: LastSave, face: Font) {
+  match last_save {
+    :saved => {}
+    :beside(spare, problem) => fail Failure {
+      message: "can't save the font ({problem}), so it's in {spare}",
+    }
+    :nowhere(problem) => {
+      Console.print(font_file.write(face))
+      fail Failure { message: "can't save the font, so it's printed above: {problem}" }
+    }
   }
 }
 

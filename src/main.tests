@@ -4,7 +4,6 @@ import server/scenarios {
   CommandResult, HostProcess, becomes_true, main_host, read_file, run_command, set_disk_fault,
   start_command, wait, write_file,
 }
-import unix { SignalKind }
 import ./sample_fonts { exported, low_line, tiny }
 
 const one_pixel = "letter A advance 5\n  pixels 0 0\n  #\n"

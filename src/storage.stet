@@ -36,3 +36,21 @@ pub fn Storage.save(edit self, path: Path, face: Font, overwrites: Bool = false)
   found.replace_if_unchanged(path, contents)
   (@known, @attempted) = (contents, none)
 }
+
+// Writes the font to a new file beside its own, and returns that file's name.
+pub fn save_beside(path: Path, face: Font) -> Text {
+  // It replaces nothing.
+  claim never uses files except [io.save_new]
+
+  contents = font_file.write(face)
+  var number = 1
+  loop {
+    spare: Path = if number == 1 { "{path}.unsaved" } else { "{path}.unsaved-{number}" }
+    io.save_new(spare, contents) catch io.Error { reason: :exists, .. } {
+      number += 1
+      continue
+    }
+
+    return spare.display()
+  }
+}
