@@ -1,11 +1,12 @@
 #!/usr/bin/env python3
-"""Runs the built program, $PROGRAM, as a shell's job on a pseudo-terminal, and ends it."""
+"""Runs the built program, $PROGRAM, as a shell's job on a pseudo-terminal, and suspends or ends it."""
 import fcntl
 import os
 import pty
 import select
 import signal
 import struct
+import subprocess
 import tempfile
 import termios
 import time
@@ -17,7 +18,7 @@ FLIPPED = EXAMPLE.replace("  #...#\n\nletter B", "  ....#\n\nletter B")
 
 
 def shell(font, reports):
-    """Runs the program in the foreground, and reports its id and how it ends."""
+    """Runs the program in the foreground, and reports its id, each stop and how it ends."""
     signal.signal(signal.SIGTTOU, signal.SIG_IGN)
     fcntl.ioctl(0, termios.TIOCSWINSZ, struct.pack("4H", 24, 80, 0, 0))
     job = os.fork()
@@ -29,9 +30,14 @@ def shell(font, reports):
         signal.alarm(120)  # It ends by itself if this script fails.
         os.execv(os.environ["PROGRAM"], ["fontbench", font])
 
-    signal.signal(signal.SIGHUP, lambda *_: os.killpg(job, signal.SIGHUP))
+    def hang_up(*_):
+        os.killpg(job, signal.SIGHUP)
+        os.killpg(job, signal.SIGCONT)
+
+    signal.signal(signal.SIGHUP, hang_up)
     os.write(reports, f"{job}\n".encode())
-    _, status = os.waitpid(job, 0)
+    while os.WIFSTOPPED(status := os.waitpid(job, os.WUNTRACED)[1]):
+        os.write(reports, b"stopped\n")
     os.write(reports, f"exit {os.waitstatus_to_exitcode(status)}\n".encode())
 
 
@@ -81,6 +87,15 @@ class Job:
         self.wait_until(lambda: select.select([self.reports], [], [], 0)[0])
         return os.read(self.reports, 100).decode().strip()
 
+    def suspend(self, keys=""):
+        self.press(keys + "\x1a")
+        assert self.next_report() == "stopped"
+
+    def resume(self, expected):
+        self.screen = b""
+        os.kill(self.pid, signal.SIGCONT)
+        self.press("", expected)
+
     def edit_outside(self):
         self.font.write_text(EDITED, encoding="utf-8")
 
@@ -114,3 +129,23 @@ job.edit_outside()
 job.press(" q", "printed above")
 assert job.next_report() == "exit 1" and job.files() == {"f" * 250: EDITED}
 assert FLIPPED in job.screen.decode().replace("\r\n", "\n")
+
+# As soon as the shell is back, an export has steady digits.
+for keys, shown, last in ("2d", "are steady", "q"), ("2dex", "°C!x", "\x03"), ("2d?", "Keys", "qq"):
+    job = Job()
+    job.suspend(keys)
+    table = subprocess.check_output([os.environ["PROGRAM"], job.font, "--export", "table"])
+    job.resume(shown)
+    job.press(last)
+    assert job.next_report() == ("exit 130" if last == "\x03" else "exit 0")
+    assert table.startswith(b"0x0A, 0x02, 0x00, 0x4E, 0x00, 0x08,\n"), table[:36]
+    assert "it's 21°C!\n" in job.files()["my.font"]
+
+# If the save fails, it takes a second Ctrl-Z to suspend. Closing the terminal then loses nothing.
+job = Job()
+job.edit_outside()
+job.press(" \x1a", "Not saved")
+job.suspend()
+assert job.files() == {"my.font": EDITED}
+job.close_terminal()
+assert job.next_report() == f"exit {-signal.SIGHUP}" and job.files() == KEPT_BESIDE
