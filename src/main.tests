@@ -9,11 +9,13 @@ import ./sample_fonts { exported, low_line, tiny }
 const one_pixel = "letter A advance 5\n  pixels 0 0\n  #\n"
 const two_pixels = "letter A advance 5\n  pixels 0 0\n  ##\n"
 
-fn screen(program: HostProcess) -> Text {
+fn shown_by(output: Str) -> Text {
   var pane = tui.Pane.new(80, 24, 0)
-  _ = pane.push(program.terminal_output().bytes)
+  _ = pane.push(output.bytes)
   pane.frame(0).text()
 }
+
+fn screen(program: HostProcess) -> Text { shown_by(program.terminal_output()) }
 
 // Types the keys, and waits for the screen to show the text.
 fn press(program: HostProcess, keys: Str, expected: Str) {
@@ -368,6 +370,60 @@ test "a signal that comes during the last save doesn't cut it short" with scenar
     expect program.wait_for_exit(5s) == kind.exit_code()
     expect all_files().get(if is_edited { "tiny.font.unsaved" } else { "tiny.font" })
       == one_pixel_font()
+  })
+}
+
+// Returns what was on the screen when the program gave the terminal back, if it has.
+fn screen_when_suspended(program: HostProcess) -> Text? {
+  (earlier, later) = program.terminal_output().cut_text("\x1b[?1049l")
+  if later is none { none } else { shown_by(earlier) }
+}
+
+test "it never suspends with a change unsaved, unless it has shown Not saved" with scenarios {
+  set_time_limit(120s)
+  place = "{each("1", "2", "3", "4")}{each("", "ex", "?")}"
+  (obstacle, columns) = (each("none", "edit", "full disk"), each(80, 40))
+
+  // Each is what's typed along with the change, and then after a pause.
+  (at_once, later) = each(("\x1a", ""), ("\x1a\x1a", ""), ("\x1a", "\x1a"), ("", "\x1a"))
+  scenarios.run(main, autostart: false, () => {
+    program = start()
+    program.resize(columns, 24)
+    if obstacle == "edit" { write_file("tiny.font", "not the program's") }
+    if obstacle == "full disk" { set_disk_fault(:full) }
+    before = saved()
+
+    program.type_text(" {place}{at_once}")
+    wait(if at_once.is_empty() { 2s } else { 100ms })
+    program.type_text(later)
+    wait(100ms)
+    if obstacle == "none" {
+      expect screen_when_suspended(program) is not none and saved().bytes == one_pixel_font()
+    } else {
+      expect saved() == before
+      expect (screen_when_suspended(program) is none) == later.is_empty()
+      expect (screen_when_suspended(program) else screen(program)).contains("Not saved")
+    }
+  })
+}
+
+test "Ctrl-Z tries the save again while Not saved is showing, and warns of each new failure"
+    with scenarios {
+  scenarios.run(main, autostart: false, () => {
+    program = start()
+    set_disk_fault(:full)
+    press(program, " \x1a", "Not saved")
+    set_disk_fault(:ok)
+    if each(false, true) {
+      program.type_text("\x1a")
+      wait(100ms)
+      expect screen_when_suspended(program) is not none and saved().ends_with(one_pixel)
+    } else {
+      wait(2s)
+      set_disk_fault(:full)
+      press(program, "l \x1a", "Not saved")
+      expect screen_when_suspended(program) is none
+    }
   })
 }
 
