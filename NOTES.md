@@ -23,6 +23,7 @@
 12. Turning steady digits on and then off gives back exactly the spacing that I had.
 13. A pair with no digit has the same suggestion, whether steady digits is on or off.
 14. However the program ends, what I drew reaches a file if one can be written. An `.unsaved` file replaces nothing.
+15. The program never suspends with a change unsaved, unless "Not saved" is showing.
 
 ## Other rules
 - A suggestion is the tightest adjustment that leaves the font's gap between the facing edges and keeps
@@ -80,6 +81,8 @@
   file with a comment before it or on it is refused.
 - If the last save fails, the exit code is 1, wherever the font then goes. After a signal, the program ends by
   that signal instead. If the font's file is a link, the `.unsaved` file goes beside the link.
+- Ctrl-Z tries the save even while "Not saved" is showing. A second Ctrl-Z that comes before the warning has been
+  drawn doesn't suspend. A stop that's sent by `kill` isn't Ctrl-Z, and doesn't save first.
 - An export has the space even if it isn't drawn, with its pairs. Any other undrawn letter in `--only` is
   refused, even another kind of space. An empty `--only` keeps just the space.
 - An exported pair has the number that it has in the whole font, whatever `--only` leaves out. The warning

@@ -31,6 +31,9 @@ file for `my.font.unsaved`.** It has the whole font, and opens like any other. I
 first free one of `my.font.unsaved-2`, `my.font.unsaved-3` and so on. The last message names it, and the font is
 printed only if that file can't be written either. `kill -9` or a power cut gives the program no time for this.
 
+Ctrl-Z saves before it suspends, so an export from that shell is up to date. If that save fails, the program
+stays and says "Not saved". Ctrl-Z then suspends it, with the file as it was.
+
 ## A steady clock
 Suggestions tuck a narrow `1` into its neighbors, so a clock's width changes with the time. To stop that:
 1. On the Draw screen, give `0` to `9` the same advance, with `-` and `+`. Leave a blank column at the right
@@ -205,5 +208,5 @@ On fonts that are drawn by chance, with overhangs, accented forms and both kinds
   saving.
 
 Mostly by examples: where lines break, the keys, the rest of the screen, refusing a file that can't be
-read, saving through crashes, a full disk, outside edits and each way of ending, and an export's other
-warnings and its refusals, at each of the table's limits.
+read, saving through crashes, a full disk, outside edits, Ctrl-Z and each way of ending, and an export's
+other warnings and its refusals, at each of the table's limits.

@@ -48,10 +48,21 @@ type Trouble = changed_elsewhere | other(Text)
 // Where the font was written when the program ended, and why that wasn't its own file.
 type LastSave = saved | beside(name: Text, problem: io.Error) | nowhere(io.Error)
 
-// `saved_revision` is the app's revision that the file holds.
-type State { app: App, storage: Storage, saved_revision: Int = 0, trouble: Trouble? = none }
+type State {
+  app: App,
+  storage: Storage,
+  // The app's revision that the file holds.
+  saved_revision: Int = 0,
+  trouble: Trouble? = none,
+  // "Not saved" has reached the terminal.
+  is_warned: Bool = false,
+}
 
 fn State.is_saved(self) -> Bool { @app.revision == @saved_revision }
+
+fn State.mark_saved(edit self) {
+  (@saved_revision, @trouble, @is_warned) = (@app.revision, none, false)
+}
 
 fn open(path: Path) -> (Font, Storage) {
   storage.open(path) catch e {
@@ -72,24 +83,39 @@ fn State.save(edit self, path: Path, overwrites: Bool = false) {
     return
   }
 
-  (@saved_revision, @trouble) = (@app.revision, none)
+  @mark_saved()
 }
 
 fn State.reload(edit self, path: Path) {
   (face, reopened) = open(path) catch failure { return @app.tell("{failure.message}") }
   @app.replace_font(face)
-  (@storage, @saved_revision, @trouble) = (reopened, @app.revision, none)
+  @storage = reopened
+  @mark_saved()
 }
 
 fn keep_saved(path: Path, edit state: State) {
   if not state.is_saved() and ui.every("save", save_interval) { state.save(path) }
+
+  // Ctrl-Z suspends the program unless it's taken here.
+  ui.intercept_keys(event => {
+    if event is not :key(:char('z'), :ctrl) or state.is_saved() { return false }
+    state.save(path)
+    not (state.is_saved() or state.is_warned)
+  })
+
   trouble = state.trouble else return
   warning = match trouble {
     :changed_elsewhere => "the file was changed. Ctrl-S overwrites it, Ctrl-R loads it"
     :other(reason) => reason
   }
 
-  ui.label("Not saved: {warning}", style: Style { color: :red, bold: true })
+  // The warning has a row kept for it, but floats, so that the list of keys can't cover it.
+  ui.label("")
+  ui.overlay(:bottom_left, () => {
+    ui.label("Not saved: {warning}", style: Style { color: :red, bold: true })
+  })
+
+  if ui.after("warned", view.next_frame) { state.is_warned = true }
   if trouble is :changed_elsewhere {
     if ui.is_pressed(:char('s'), mods: :ctrl) { state.save(path, overwrites: true) }
     if ui.is_pressed(:char('r'), mods: :ctrl) { state.reload(path) }

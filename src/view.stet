@@ -11,6 +11,10 @@ import ./paragraph { Look }
 const scrollbar_columns = 1
 const notice_style = Style { color: :yellow }
 
+// Keys that arrive together are handled at one instant, and then a frame is drawn. So a timer this
+// short fires after all of them, and after that frame.
+pub const next_frame = 1ms
+
 // This runs again after every key or timer, so it changes the state only inside a handler.
 pub fn show(edit state: App, title: Str) {
   ui.row(gap: 1, () => {
