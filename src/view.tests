@@ -555,3 +555,11 @@ test "undo brings back the comment on steady digits" {
   _ = press(edit state, "u")
   expect font_file.write(state.font.value).contains("// for the clock\ndigits steady\n")
 }
+
+test "Alt-F at a prompt keeps the words, and Alt-D doesn't switch steady digits" {
+  var state = pocket_with("")
+  _ = press(edit state, "++e one two\x1bf\r")
+  expect state.font.sample.ends_with("21°C! one two") and state.font.advance('A') == 8
+  expect press(edit state, "2gT\x1bd").contains("Go to pair: T")
+  expect not state.font.has_steady_digits
+}
