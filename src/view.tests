@@ -563,3 +563,50 @@ test "Alt-F at a prompt keeps the words, and Alt-D doesn't switch steady digits"
   expect press(edit state, "2gT\x1bd").contains("Go to pair: T")
   expect not state.font.has_steady_digits
 }
+
+// The keys that open each prompt, on each screen that has it. In the last, Tab then takes the focus
+// away from it.
+const prompts: List<Text> = ["1g", "1r", "1a", "1e", "2g", "2e", "3e", "4e", "4e\t"]
+
+// Every ASCII key but Esc, and some that take several bytes.
+fn all_keys() -> List<Text> {
+  List.filled_by(128, code => "{Char(u8(code))}").filter(key => key != "\x1b")
+    + ["é", "\x1b[A", "\x1b[D", "\x1b[3~", "\x1bOP", "\x1b[13;3u", "\x1b[27;3u"]
+}
+
+// Types the keys together, and then pauses. Returns the screen as it is after that.
+fn type_and_pause(edit session: ui.Session, edit state: App, typed: Str) -> Text {
+  session.send_keys(typed, uses_alt: false)
+  _ = session.render((edit provider) => with ui.View = edit provider { show(edit state, "") })
+  session.advance(10ms)
+  session.render((edit provider) => with ui.View = edit provider { show(edit state, "") }).text()
+}
+
+test "at any prompt, no key but Enter changes the font, and none with Alt closes the prompt" {
+  set_time_limit(120s)
+  var state = App.new(kerning_t("T.").font.value), session = ui.Session.new((40, 10))
+  _ = type_and_pause(edit session, edit state, each(prompts))
+  (question, revision) = (state.question, state.revision)
+  expect question is not none
+
+  // Ctrl-C quits and Ctrl-Z suspends, and main.tests has those.
+  plain = all_keys().filter(key => key is not "\r" | "\x03" | "\x1a")
+  for typed in all_keys().map(key => "\x1b{key}") + plain {
+    _ = type_and_pause(edit session, edit state, typed)
+    expect state.question == question and state.revision == revision and not session.has_quit()
+  }
+
+  _ = type_and_pause(edit session, edit state, "\x1b")
+  expect state.question is none and state.revision == revision
+}
+
+test "outside a prompt, Esc and a quick second key are two keys" {
+  (opening, key) = (each("p", "?", "2"), each("l", "d", "e", "q", "\t", "\x1b[C"))
+  outcomes = [["{opening}\x1b{key}", ""], ["{opening}\x1b", key]].map(bursts => {
+    var state = App.new(kerning_t("T.").font.value), session = ui.Session.new((80, 24))
+    screens = bursts.map(typed => type_and_pause(edit session, edit state, typed))
+    (font_file.write(state.font.value), session.has_quit(), copy screens[1])
+  })
+
+  expect outcomes[0] == outcomes[1]
+}
