@@ -24,6 +24,7 @@
 13. A pair with no digit has the same suggestion, whether steady digits is on or off.
 14. However the program ends, what I drew reaches a file if one can be written. An `.unsaved` file replaces nothing.
 15. The program never suspends with a change unsaved, unless "Not saved" is showing.
+16. While a prompt is open, no key changes my font until I press Enter, apart from Ctrl-R's loading an outside change.
 
 ## Other rules
 - A suggestion is the tightest adjustment that leaves the font's gap between the facing edges and keeps
@@ -72,6 +73,8 @@
   bottom up. The Proof screen scrolls through all of it.
 - Proof lines break to fit the screen, with any ink that hangs over their ends. A letter that's too
   wide by itself is cut off. The space at a break, and its adjustments, count in neither line.
+- At a prompt, Alt with a letter does nothing. Nor do Esc and a key within 50 ms of it, which a terminal sends in
+  the same way. Alt-Esc is Esc twice, so it cancels. Outside a prompt, Esc and a quick second key are two keys.
 - What's typed at a prompt is composed (NFC), so e and a combining acute mean é.
 - A missing or blank file is a new font, except to an export, which refuses it. Nothing is written until the
   font changes.

@@ -7,7 +7,8 @@ paragraph changes as you draw. The font is saved as readable text within a secon
     tmp/main my.font                  # starts a new font
     cp examples/pocket.font tmp/ && tmp/main tmp/pocket.font
 
-It needs a UTF-8 terminal, best at 80 by 24 or more. `?` lists the keys, `u` undoes and `q` quits.
+It needs a UTF-8 terminal, best at 80 by 24 or more. `?` lists the keys, `u` undoes and `q` quits. At a prompt,
+Enter answers and Esc cancels, and Alt with a letter does nothing.
 
 | Screen | What you do there |
 |-|-|

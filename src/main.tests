@@ -427,6 +427,17 @@ test "Ctrl-Z tries the save again while Not saved is showing, and warns of each 
   })
 }
 
+test "at a prompt Alt runs nothing, even with Ctrl, and Esc alone cancels" with scenarios {
+  scenarios.run(main, autostart: false, () => {
+    program = start_and_edit_outside()
+    press(program, "++e one two", "Not saved")
+    press(program, "\x1b{each("f", "\r", "\x03", "\x1a", "\x12", "\x13")} three", "one two three")
+    expect screen(program).contains("advance 8") and screen_when_suspended(program) is none
+    press(program, "\x1b", "q quit")
+    expect saved() == edited_pocket()
+  })
+}
+
 fn steady_pocket() -> Text {
   pocket.utf8_lossy()
     .replace("gap 1\nsample", "gap 1\ndigits steady\nsample")

@@ -6,10 +6,17 @@ import ./typeset
 import ./random_fonts
 import ./spacer
 
+// Types the keys together, and then pauses. Returns the screen as it is after that.
+fn type_and_pause(edit session: ui.Session, edit state: App, typed: Str) -> tui.Frame {
+  session.send_keys(typed, uses_alt: false)
+  _ = session.render((edit provider) => with ui.View = edit provider { show(edit state, "") })
+  session.advance(10ms)
+  session.render((edit provider) => with ui.View = edit provider { show(edit state, "tiny.font") })
+}
+
 fn frame_after(edit state: App, typed: Str, size: (Int, Int)) -> tui.Frame {
   var session = ui.Session.new(size)
-  session.send_keys(typed, uses_alt: false)
-  session.render((edit provider) => with ui.View = edit provider { show(edit state, "tiny.font") })
+  type_and_pause(edit session, edit state, typed)
 }
 
 // Returns the text on an 80 by 24 screen after these keys are typed.
@@ -331,9 +338,10 @@ test "the rules hold through any session, on a screen of any size" (
     by_hand = hand_adjustments(state.font.value)
 
     // A refused answer leaves its question open, and the help stays open too.
-    session.send_keys(typed)
-    _ = session.render((edit provider) => with ui.View = edit provider { show(edit state, "") })
-    if state.question is not none or state.shows_help { session.send_keys("\x1b") }
+    _ = type_and_pause(edit session, edit state, typed)
+    if state.question is not none or state.shows_help {
+      _ = type_and_pause(edit session, edit state, "\x1b")
+    }
 
     face = state.font.value
     expect font_file.read(font_file.write(face)) == face
@@ -574,14 +582,6 @@ fn all_keys() -> List<Text> {
     + ["é", "\x1b[A", "\x1b[D", "\x1b[3~", "\x1bOP", "\x1b[13;3u", "\x1b[27;3u"]
 }
 
-// Types the keys together, and then pauses. Returns the screen as it is after that.
-fn type_and_pause(edit session: ui.Session, edit state: App, typed: Str) -> Text {
-  session.send_keys(typed, uses_alt: false)
-  _ = session.render((edit provider) => with ui.View = edit provider { show(edit state, "") })
-  session.advance(10ms)
-  session.render((edit provider) => with ui.View = edit provider { show(edit state, "") }).text()
-}
-
 test "at any prompt, no key but Enter changes the font, and none with Alt closes the prompt" {
   set_time_limit(120s)
   var state = App.new(kerning_t("T.").font.value), session = ui.Session.new((40, 10))
@@ -604,7 +604,7 @@ test "outside a prompt, Esc and a quick second key are two keys" {
   (opening, key) = (each("p", "?", "2"), each("l", "d", "e", "q", "\t", "\x1b[C"))
   outcomes = [["{opening}\x1b{key}", ""], ["{opening}\x1b", key]].map(bursts => {
     var state = App.new(kerning_t("T.").font.value), session = ui.Session.new((80, 24))
-    screens = bursts.map(typed => type_and_pause(edit session, edit state, typed))
+    screens = bursts.map(typed => type_and_pause(edit session, edit state, typed).text())
     (font_file.write(state.font.value), session.has_quit(), copy screens[1])
   })
 
