@@ -172,6 +172,12 @@ test "the example's lines are drawn from the table as the proof has them" {
   }
 }
 
+test "a clock's readings are each as wide from the table, with every suggestion accepted" {
+  pairs = "kern 1 . suggested\nkern . {each(0..10)} suggested"
+  bytes = bytes_of(table_of("{sample_fonts.clock()}{pairs}"))
+  for digit in 0..10 { expect drawn_from(bytes, "21.{digit}".char_list()).1 == 15 }
+}
+
 test "any line that's drawn from the table has the proof's pixels and width" (seed: u64) {
   var dice = random.new(seed)
   chosen = sample_fonts.any_export(edit dice)

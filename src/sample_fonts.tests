@@ -9,6 +9,12 @@ const pocket_bytes: [u8] = embed "../examples/pocket.font"
 
 pub fn pocket() -> Text { pocket_bytes.utf8_lossy() }
 
+// The example with steady digits, and a point that has no advance and sits below the digits.
+pub fn clock() -> Text {
+  point = "letter . advance 0\n  pixels -1 -2\n"
+  "{pocket().replace("letter . advance 2\n  pixels 0 0\n", point)}digits steady\n"
+}
+
 // The font that README.md shows.
 pub const tiny = """
   fontbench 1

@@ -4,6 +4,7 @@ import ./font { Font }
 import ./font_file
 import ./typeset
 import ./random_fonts
+import ./sample_fonts
 import ./spacer
 
 // Types the keys together, and then pauses. Returns the screen as it is after that.
@@ -554,6 +555,38 @@ test "a steady pair that would touch is opened, and the screen says why" {
 test "a steady pair that's opened for an overhang is marked, and names the letter" {
   var state = pocket_with("digits steady\nletter ‾ advance 2\npixels 0 9\n#########")
   expect press(edit state, "2g‾4\r").contains("* ‾ 4 is widened from +0 by ‾ (ink in the way)")
+}
+
+fn clock_with(lines: Str) -> App { App.new(font_file.read("{sample_fonts.clock()}{lines}")) }
+
+test "a point with no advance leaves each temperature the same width" {
+  var state = clock_with("")
+  readings = List.filled_by(10, digit => "21.{digit}")
+  _ = press(edit state, "e\x15{readings.join(" ")}\r2A")
+  for digit, reading in readings {
+    expect press(edit state, "g.{digit}\r").contains(". {digit}          +0")
+    expect typeset.set_line(state.spacer.value, reading.char_list()).width == 15
+  }
+
+  expect all_marked(edit state, "*").is_empty()
+    and state.font.kerning == clock_with("").font.kerning
+}
+
+test "a steady pair that's opened for a third letter's ink names it, or the pair that carries it" {
+  (lines, text, cause) = each(
+    ("letter = advance 3\npixels 0 4\n###\n...\n###", "=.5", "= (ink in the way)"),
+    ("kern x . -1", "x.5", "x . (set by hand)"),
+  )
+
+  var state = clock_with(lines)
+  screen = press(edit state, "2g.5\r")
+  expect screen.contains(". 5          +1")
+  expect screen.lines().has("* . 5 is widened from +0 by {cause}")
+  for (typed, is_red) in [("", true), ("\r", false)] {
+    _ = press(edit state, typed)
+    line = typeset.set_line(state.spacer.value, text.char_list())
+    expect typeset.touching(line.ink()).is_empty() != is_red
+  }
 }
 
 test "undo brings back the comment on steady digits" {
