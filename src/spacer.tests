@@ -179,28 +179,17 @@ test "letters that touch in a line would touch without its suggestions" (seed: u
 }
 
 // Returns the ink that can be on the pair's left or right, and the column beyond which there may be
-// ink in any row. Both are measured from the origin of that side's own letter. If nothing
-// `is_pulled` into that letter, such ink stops at its edge.
-fn all_that_side(
-  face: Font,
-  chars: [Char],
-  char: Char,
-  is_left: Bool,
-  is_pulled: Bool = true,
-) -> (List<(Int, Int)>, Int) {
+// ink in any row. Both are measured from the origin of that side's own letter.
+fn all_that_side(face: Font, chars: [Char], char: Char, is_left: Bool) -> (List<(Int, Int)>, Int) {
   least = least_distances(face, chars)
   origins = [(char, 0)] + chars.map(
     other => (other, if is_left { -least[(other, char)] } else { least[(char, other)] })
   )
-  var walls = origins.map(((other, origin)) => {
+  walls = origins.map(((other, origin)) => {
     shape = face.shape(other)
     origin
       + if is_left { spacing.middle(shape) } else { min(spacing.middle(shape), shape.advance - 1) }
   })
-
-  if not is_pulled {
-    walls[0] = if is_left { 0 } else { face.shape(char).advance - 1 }
-  }
 
   ink = origins.flat_map(
     ((other, origin)) => face.shape(other).ink.map(point => (origin + point.x, point.y))
@@ -220,30 +209,54 @@ fn as_seen_from(face: Font, chars: [Char], is_left: Bool) -> Font {
   seen
 }
 
-// Returns those of the pair's letters that reach the other's middle column with no adjustment.
-fn hanging_letters(face: Font, pair: Pair) -> List<Char> {
+// Whether either of the pair's letters reaches the other's middle column with no adjustment.
+fn hangs_over(face: Font, pair: Pair) -> Bool {
   (first, second) = (face.shape(pair.left), face.shape(pair.right))
-  var found = List<Char>()
-  if first.ink.any(a => a.x - first.advance >= spacing.middle(second)) { found.push(pair.left) }
-  if second.ink.any(b => first.advance + b.x <= spacing.middle(first)) { found.push(pair.right) }
-  found
+  first.ink.any(a => a.x - first.advance >= spacing.middle(second))
+    or second.ink.any(b => first.advance + b.x <= spacing.middle(first))
 }
 
-// Whether the pair's letters touch with no adjustment, or one hangs over the other's middle and the
-// ink of the two sides can meet.
+// Returns the pixels of an unadjusted pair's left or right letter, from the right one's origin.
+fn own_ink(face: Font, pair: Pair, is_left: Bool) -> List<(Int, Int)> {
+  (char, origin) = if is_left { (pair.left, -face.advance(pair.left)) } else { (pair.right, 0) }
+  face.shape(char).ink.map(point => (origin + point.x, point.y))
+}
+
+// The same for each letter that's drawn, as near as any text can bring it on that side.
+fn third_ink(face: Font, chars: [Char], pair: Pair, is_left: Bool) -> List<(Int, Int)> {
+  least = least_distances(face, chars)
+  chars.flat_map(char => {
+    origin: Int = if is_left {
+      -face.advance(pair.left) - least[(char, pair.left)]
+    } else {
+      least[(pair.right, char)]
+    }
+
+    face.drawn_ink(char).map(point => (origin + point.x, point.y))
+  })
+}
+
+// Whether some of `ink`, from one side, touches the `other` side's or has gone past it.
+fn meets(ink: [(Int, Int)], is_left: Bool, other: [(Int, Int)]) -> Bool {
+  ink.any(
+    a => other.any(
+      b => (a.1 - b.1).abs() <= 1 and (if is_left { b.0 - a.0 } else { a.0 - b.0 }) <= 1
+    )
+  )
+}
+
+fn whole_side(face: Font, chars: [Char], pair: Pair, is_left: Bool) -> List<(Int, Int)> {
+  own_ink(face, pair, is_left) + third_ink(as_seen_from(face, chars, is_left), chars, pair, is_left)
+}
+
+// Whether the pair's letters touch with no adjustment, or one hangs over the other's middle and a
+// third letter's ink can meet the other side.
 fn needs_room(face: Font, chars: [Char], pair: Pair) -> Bool {
   if not letters_that_touch(face, [pair.left, pair.right], [0]).is_empty() { return true }
-  if hanging_letters(face, pair).is_empty() { return false }
-
-  step = face.shape(pair.left).advance
-  (left, left_wall) =
-    all_that_side(as_seen_from(face, chars, true), chars, pair.left, true, is_pulled: false)
-  (right, right_wall) =
-    all_that_side(as_seen_from(face, chars, false), chars, pair.right, false, is_pulled: false)
-  left.any(a => right.any(b => (a.1 - b.1).abs() <= 1 and step + b.0 - a.0 <= 1))
-    or step + right_wall < left_wall
-    or left.any(a => a.0 >= step + right_wall)
-    or right.any(b => step + b.0 <= left_wall)
+  hangs_over(face, pair) and [true, false].any(is_left => {
+    ink = third_ink(as_seen_from(face, chars, is_left), chars, pair, is_left)
+    meets(ink, is_left, whole_side(face, chars, pair, not is_left))
+  })
 }
 
 fn slid_suggestion(face: Font, chars: [Char], pair: Pair) -> Int {
@@ -333,10 +346,15 @@ fn trials(spacer: Spacer, pair: Pair) -> List<Trial> {
   ]
 }
 
-// Whether the pair still needs all of its suggestion if only the `kept` letters have ink as its
-// neighbors, and only the `kept` pairs are set by hand.
-fn Trial.is_enough(self, spacer: Spacer, kept: [Cause]) -> Bool {
-  face = spacer.face.value
+fn all_causes(face: Font) -> List<Cause> {
+  face.letters.keys().map(char => Cause.letter(char))
+    + face.kerning.keys()
+      .filter(pair => face.kerning[pair] is :by_hand(_))
+      .map(pair => Cause.pair(pair))
+}
+
+// Returns the font in which only the `kept` letters have ink, and only the `kept` pairs are set.
+fn with_only(face: Font, kept: [Cause]) -> Font {
   var less = face.without_ink()
   for pair in face.kerning.keys().filter(pair => not kept.has(:pair(pair))) {
     less.clear_kerning(pair)
@@ -347,7 +365,14 @@ fn Trial.is_enough(self, spacer: Spacer, kept: [Cause]) -> Bool {
     less.set_letter(char, Letter.drawn(drawn, face.advance(char)))
   }
 
-  beyond = neighbors.find(less, @side, spacer.before.scope) else panic("less ink has a limit too")
+  less
+}
+
+// Whether the pair still needs all of its suggestion if its neighbors are only what's `kept`.
+fn Trial.is_enough(self, spacer: Spacer, kept: [Cause]) -> Bool {
+  face = spacer.face.value
+  beyond = neighbors.find(with_only(face, kept), @side, spacer.before.scope)
+    else panic("less ink has a limit too")
   all = beyond.outline_at(face, if @side is :left { @pair.left } else { @pair.right })
   outline.least_width(all, @facing, spacer.gap_for(@pair))
     >= face.advance(@pair.left) + spacer.suggestion(@pair) + face.advance(@pair.right)
@@ -355,11 +380,11 @@ fn Trial.is_enough(self, spacer: Spacer, kept: [Cause]) -> Bool {
 
 // Whether `kept` and some choice of the others is enough with the named cause, and isn't without
 // it.
-fn Trial.needs(self, spacer: Spacer, named: Cause, kept: [Cause], others: [Cause]) -> Bool {
-  if not @is_enough(spacer, kept + others + [named]) or @is_enough(spacer, kept) { return false }
+fn is_needed(named: Cause, kept: [Cause], others: [Cause], is_enough: fn([Cause]) -> Bool) -> Bool {
+  if not is_enough(kept + others + [named]) or is_enough(kept) { return false }
   others.is_empty()
-    or @needs(spacer, named, kept, others[1..])
-    or @needs(spacer, named, kept + others[..1], others[1..])
+    or is_needed(named, kept, others[1..], is_enough)
+    or is_needed(named, kept + others[..1], others[1..], is_enough)
 }
 
 test "each suggestion that's changed has a cause, which makes a difference to it" (seed: u64) {
@@ -370,26 +395,53 @@ test "each suggestion that's changed has a cause, which makes a difference to it
   palette = Palette { ..any_palette(edit dice), chars: ['a', 'b', '1', 'é', ' '] }
   face = random_fonts.any_font(edit dice, palette)
   spacer = Spacer(face)
-  causes = face.letters.keys().map(char => Cause.letter(char))
-    + face.kerning.keys()
-      .filter(pair => face.kerning[pair] is :by_hand(_))
-      .map(pair => Cause.pair(pair))
-
   for left in palette.chars {
     for right in palette.chars {
       pair = Pair { left, right }
       found = spacer.hindrance(pair) else continue
       if found.alone < 0 and spacer.stopped_by is some(stopper) {
         expect found.cause == :pair(stopper)
-      } else if found.alone == 0
-          and hanging_letters(face, pair).any(char => found.cause == :letter(char)) {
-        // It's this overhang that stops a steady pair from staying at 0.
+      } else if found.alone == 0 {
+        // The next test has its cause.
         expect face.is_steady(pair) and letters_that_touch(face, [left, right], [0]).is_empty()
       } else if found.cause is some(named) {
-        others = causes.filter(cause => cause != named)
-        expect trials(spacer, pair).any(trial => trial.needs(spacer, named, [], others))
+        others = all_causes(face).filter(cause => cause != named)
+        expect trials(spacer, pair)
+          .any(trial => is_needed(named, [], others, kept => trial.is_enough(spacer, kept)))
       } else {
         expect face.advance(right) == 0 and trials(spacer, pair)[0].is_enough(spacer, [])
+      }
+    }
+  }
+}
+
+// Whether the cause makes a difference to whether a third letter's ink meets the pair's other side.
+fn brings_ink(face: Font, chars: [Char], pair: Pair, named: Cause) -> Bool {
+  others = all_causes(face).filter(cause => cause != named)
+  [true, false].any(is_left => {
+    seen = as_seen_from(face, chars, is_left)
+    [own_ink(face, pair, not is_left), whole_side(face, chars, pair, not is_left)].any(
+      facing => is_needed(named, [], others, kept => {
+        meets(third_ink(with_only(seen, kept), chars, pair, is_left), is_left, facing)
+      })
+    )
+  })
+}
+
+test "a steady pair is opened only for ink that's drawn, and names what brings it" (seed: u64) {
+  set_time_limit(120s)
+  var dice = random.new(seed)
+  palette = Palette { ..any_palette(edit dice), chars: ['a', '1', '7', 'é', ' '] }
+  face = with_steady_digits(random_fonts.any_font(edit dice, palette))
+  spacer = Spacer(face)
+  for left in palette.chars {
+    for right in palette.chars {
+      pair = Pair { left, right }
+      if not face.is_steady(pair) { continue }
+      expect (spacer.suggestion(pair) != 0) == needs_room(face, palette.chars, pair)
+      if spacer.suggestion(pair) != 0 and letters_that_touch(face, [left, right], [0]).is_empty() {
+        named = spacer.hindrance(pair)?.cause
+        expect named is some(cause) and brings_ink(face, palette.chars, pair, cause)
       }
     }
   }
@@ -456,7 +508,16 @@ test "a digit that hangs over its neighbor stays put, until it could touch a thi
   spacer = Spacer(font_with_long_seven(4))
   pair = Pair { left: '7', right: '.' }
   expect spacer.suggestion(pair) == 2
-  expect spacer.hindrance(pair) == Hindrance { alone: 0, cause: :letter('7') }
+  expect spacer.hindrance(pair) == Hindrance { alone: 0, cause: :letter('T') }
+}
+
+test "the box that stands in for a missing letter opens no steady pair" {
+  var face = with_steady_digits(Font.new())
+  face.set_letter('1', Letter.drawn(pixels([(2, 0), (2, 1)]), 2))
+  face.set_letter('.', Letter.drawn(pixels([(0, -2)]), 1))
+  expect suggestions(face, ["1."]) == [0] and has_touching(face, "1.C")
+  face.set_letter('C', Letter.drawn(pixels([(0, 0)]), 2))
+  expect suggestions(face, ["1."]) == [1]
 }
 
 test "the switch changes no pair without a digit, and none that's set by hand" (seed: u64) {
