@@ -1,9 +1,9 @@
 # Notes
 
 ## Open questions
-- With steady digits, what should a pair suggest if 0 would leave letters touching, as when a digit's ink
-  fills its advance? The ticket says 0 for every pair with a digit, and rule 1 says that nothing may touch.
-  I kept rule 1, so such a pair is opened, and the Kern screen says so. An adjustment by hand still wins.
+- Should a steady pair be opened for the empty box that stands in for a letter that isn't drawn? The ticket says
+  "only for ink that my font has", and a box isn't exported, so I took it that it shouldn't. A box can then be red
+  in the proof, where a letter hangs over a steady pair. Once that letter is drawn, its ink counts.
 
 ## Rules that must always hold
 1. A suggested adjustment never makes two letters' pixels touch, even after I redraw one of them. That
@@ -25,6 +25,7 @@
 14. However the program ends, what I drew reaches a file if one can be written. An `.unsaved` file replaces nothing.
 15. The program never suspends with a change unsaved, unless "Not saved" is showing.
 16. While a prompt is open, no key changes my font until I press Enter, apart from Ctrl-R's loading an outside change.
+17. A steady pair is opened only for ink that my font has.
 
 ## Other rules
 - A suggestion is the tightest adjustment that leaves the font's gap between the facing edges and keeps
@@ -41,12 +42,10 @@
 - If backward pairs can make a line run backward without end, as `a a` can, or the font has one and ink is
   carried over some 16 letters in a row, no suggestion in the font pulls closer, and pairs are opened enough
   for any line with no backward pair. All four screens then say so, and name a backward pair that causes it.
-- While digits are steady, a pair with one of `0` to `9` on either side suggests 0, whatever the gap. If that
-  would break rule 1, it's opened as it would be with a gap of 1. That's in two cases:
-  - Its two letters touch at 0.
-  - One of them hangs as far as the other's middle column, and ink could then meet across the pair. A letter
-    beside the pair is taken to fill its advance, at least. The pair is "widened from +0", by the letter that
-    hangs over, unless another needs more room.
+- While digits are steady, a pair with one of `0` to `9` on either side suggests 0, whatever the gap. Rule 1
+  outranks that, and README.md says when such a pair is opened.
+- One that's opened for a third letter's ink is "widened from +0" by that letter, or by the pair set by hand that
+  carries it there. If letters from both sides meet, the one that sticks out further is named.
 - Turning steady digits off removes the line `digits steady` with its comments, and undo brings them back.
 - A suggestion applies only once it's accepted.
 - An accented form doesn't share its base's kerning, so setting `T o` leaves `T ô` alone.

@@ -46,10 +46,20 @@ Suggestions tuck a narrow `1` into its neighbors, so a clock's width changes wit
 In the example, `11:17` and `20:48` are then both 22 pixels wide, in the proof and in an export. Press `d`
 again to get your old spacing back.
 
-A suggestion still never makes letters touch. So if ink fills or overhangs an advance, and would touch at 0,
-that pair's suggestion opens it, and the Kern screen says why while it's open. Trim the ink or widen the
-advances, and it goes back to 0. A pair can also be opened where nothing would touch, as when a digit follows
-a decimal point with no advance. Clear that pair with `x` to keep it at 0.
+A suggestion still never makes letters touch. So a pair with a digit is opened in two cases, both for ink that your
+font has, and the Kern screen says why while it's open:
+- Its own two letters touch at 0.
+- One of them has ink as far as the other's middle column, as a digit has after a point with no advance, and a third
+  letter could then meet ink across the pair. If `=` fills its advance, it would touch the 5 of `=.5`, so the screen
+  says `* . 5 is widened from +0 by = (ink in the way)`. If a pair that's set by hand carries the ink there, that
+  pair is named. With no such ink, the pair stays at 0.
+
+Trim that ink or widen the advances, and it goes back to 0. Or clear the pair with `x` to keep it at 0.
+
+The rule is cautious, so it can open a pair where nothing in your text would touch:
+- Every letter that's drawn counts as a neighbor, even one that you never put there, or that its own pair moves away.
+- Ink counts if it meets other ink or goes past it, in the same row or the next.
+- A pair that's opened gets the room that any other would with a gap of 1, which may be more than that ink needs.
 
 ## The file
     fontbench 1
@@ -152,14 +162,15 @@ undo, redo, Ctrl-R and what the screen shows are only tested.
   - If it pulls the pair closer or opens it, no letter on one side of the pair touches any on the other,
     whatever their overhangs and hand adjustments.
   - Letters further apart don't touch if every pair between them has accepted its suggestion. A pair with no
-    adjustment will do too, if both its letters have advances of 1 or more and keep their ink within them.
+    adjustment will do too, if both its letters have advances of 1 or more and keep their ink within them. Across
+    a steady pair this is for letters that are drawn, and not for the box that stands in for a missing one.
   - Suggestions are always those of the font as it is now, and a pair that has accepted one uses that number.
   - The exception: while a backward pair stops the font's suggestions from pulling closer, one that opens a
     pair can make other letters touch, in a line that has a backward pair. Deciding whether the suggestions are
     stopped (see NOTES.md) is only tested.
 - **With steady digits, a pair with a digit is never suggested closer.** It suggests 0 whatever the gap, if its
   letters don't touch there and neither has ink as far as the other's middle column. Any other pair with a digit
-  may be opened, even where nothing would touch. Which ones are, and how far, is only tested.
+  may be opened. That it's opened only for ink that the font has, and how far, is only tested.
   - A pair with no digit has the same suggestion, whether steady digits is on or off.
   - Switching it changes no letter, advance or guide, nor which pairs are accepted or set by hand. Switching
     twice gives every pair the suggestion and the adjustment that it had.
@@ -200,8 +211,8 @@ On fonts that are drawn by chance, with overhangs, accented forms and both kinds
 - A saved font opens as the same font with the same suggestions, whatever its letters and parts are called.
 - A save has each comment once, in order and in its place, wherever it was typed and after any session.
 - The letter or pair that's named as a cause makes a difference to that side of the pair, with some choice
-  of the others. So does the backward pair that's named for the whole font. A steady pair may instead name
-  one of its own letters, which hangs as far as the other's middle column.
+  of the others. So does the backward pair that's named for the whole font.
+- A steady pair is opened just when the rule above says so, compared with placing the font's letters around it.
 - A line that's drawn from the printed table alone, by the steps above, has the proof's pixels and width.
   Each letter that's read back from the BDF has the proof's pixels and advance.
 - BDF's warning names a pair just when its letters would be red in the proof without their adjustment.

@@ -34,13 +34,12 @@ pub fn Spacer.hindrance(self, pair: Pair) -> Hindrance? {
     return Hindrance { alone, cause: :pair(stopper) }
   }
 
-  width = @face.advance(pair.left) + amount + @face.advance(pair.right)
-  cause = @cause_of(pair, width)
-  if cause is none and is_steady_alone and @overhanging_letter(pair) is some(char) {
-    return Hindrance { alone, cause: :letter(char) }
+  if is_steady_alone and @nearby is some(nearby) {
+    return Hindrance { alone, cause: nearby.cause(@face.value, pair) }
   }
 
-  Hindrance { alone, cause }
+  width = @face.advance(pair.left) + amount + @face.advance(pair.right)
+  Hindrance { alone, cause: @cause_of(pair, width) }
 }
 
 // Returns what needs the pair to be this wide.

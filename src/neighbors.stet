@@ -2,7 +2,7 @@
 //
 // Ink gets there by hanging over its own letter's advance, or by an adjustment that was set by
 // hand, and it may pass over several narrow letters on the way.
-part proofs/neighbors
+part nearby_ink, proofs/neighbors
 
 import ./font { Font, Pair }
 import ./ink { Shape }
@@ -136,18 +136,6 @@ pub fn Neighbors.outline_at(self, face: Font, char: Char) -> Outline {
 
   var all = @beyond(face, char)
   all.add_letter(@side, face.shape(char), 0, face.guides.gap, :letter(char))
-  all
-}
-
-// The same, but with no room kept for a letter that a suggestion pulls into this one.
-pub fn Neighbors.ink_at(self, face: Font, char: Char) -> Outline {
-  claim every y: Int { @usual_reach(y) <= reach(result, y) }
-  claim every point in face.shape(char).ink {
-    depth_of(@side, face.shape(char), point.x) <= reach(result, point.y)
-  }
-
-  var all = @beyond(face, char)
-  all.add_ink(@side, face.shape(char), 0, face.guides.gap, :letter(char))
   all
 }
 

@@ -4,7 +4,7 @@ part hindrance, steady, proofs/spacer
 import ./backward
 import ./font { Font, Pair }
 import ./ink { Shape }
-import ./neighbors { Neighbors, Scope }
+import ./neighbors { NearbyInk, Neighbors, Scope }
 import ./outline { Cause, Outline, Side, Tip }
 import ./spacing
 
@@ -15,12 +15,16 @@ pub type Spacer {
   pub readonly stopped_by: Pair?,
   before: Neighbors,
   after: Neighbors,
+  // Only steady pairs need this.
+  nearby: NearbyInk?,
 }
   claim @before.is_complete(@face.value, :left)
   claim @after.is_complete(@face.value, :right)
   claim @before.scope == @after.scope
   claim (@stopped_by is not none) == (@before.scope is :forward_lines)
   claim if @stopped_by is some(pair) { @face.is_backward(pair) }
+  claim (@nearby is not none) == @face.has_steady_digits
+  claim every char, _ in @face.letters { @has_room_for(char, @face.shape(char)) }
 
 // Lines with this pair are allowed for. That's so of any pair that isn't backward, and of the rest
 // too if there's a limit to how far they can carry ink.
@@ -32,7 +36,8 @@ pub fn Spacer.new(take face: Font) -> Spacer {
     before = neighbors.find(face, :left, scope) else continue
     after = neighbors.find(face, :right, scope) else continue
     stopped_by = if scope is :forward_lines { backward.culprit(face) } else { none }
-    return Spacer { face: Frozen.of(face), stopped_by, before, after }
+    nearby = if face.has_steady_digits { NearbyInk(face, scope) } else { none }
+    return Spacer { face: Frozen.of(face), stopped_by, before, after, nearby }
   }
 
   panic("there's always a limit to the ink in forward lines")

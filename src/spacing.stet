@@ -50,13 +50,10 @@ pub spec fn keeps_sides(left: Shape, right: Shape, step: Int) -> Bool {
     and (every b in right.ink { step + b.x > middle(left) })
 }
 
-// Whether each letter's ink goes as far as the other's middle column, with no adjustment.
-pub fn hangs_over_right(left: Shape, right: Shape) -> Bool {
+// Whether either letter's ink goes as far as the other's middle column, with no adjustment.
+pub fn hangs_over(left: Shape, right: Shape) -> Bool {
   left.ink.any(point => point.x >= left.advance + middle(right))
-}
-
-pub fn hangs_over_left(left: Shape, right: Shape) -> Bool {
-  right.ink.any(point => left.advance + point.x <= middle(left))
+    or right.ink.any(point => left.advance + point.x <= middle(left))
 }
 
 // Returns the column of the last pixel in each row that has one.

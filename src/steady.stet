@@ -8,7 +8,7 @@ fn Spacer.gap_for(self, pair: Pair) -> Int {
 }
 
 // Whether the pair can do without an adjustment. Its own letters have to be apart, and one that
-// hangs over the other mustn't be able to meet a third.
+// hangs over the other mustn't let a third letter's ink meet the other side.
 fn Spacer.can_stay_put(self, pair: Pair) -> Bool {
   spec first = @face.shape(pair.left)
   spec second = @face.shape(pair.right)
@@ -18,22 +18,12 @@ fn Spacer.can_stay_put(self, pair: Pair) -> Bool {
   }
 
   if @touches_unadjusted(pair) { return false }
-  if @overhanging_letter(pair) is none { return true }
-
-  left = @before.ink_at(@face.value, pair.left)
-  right = @after.ink_at(@face.value, pair.right)
-  outline.least_width(left, right, 1) <= @face.advance(pair.left) + @face.advance(pair.right)
+  not spacing.hangs_over(@face.shape(pair.left), @face.shape(pair.right))
+    or (@nearby is some(nearby) and nearby.is_clear(@face.value, pair))
 }
 
 fn Spacer.touches_unadjusted(self, pair: Pair) -> Bool {
   spacing.touch_unadjusted(@face.shape(pair.left), @face.shape(pair.right))
-}
-
-// Returns a letter of the pair whose ink goes as far as the other's middle column.
-fn Spacer.overhanging_letter(self, pair: Pair) -> Char? {
-  (left, right) = (@face.shape(pair.left), @face.shape(pair.right))
-  if spacing.hangs_over_right(left, right) { return pair.left }
-  if spacing.hangs_over_left(left, right) { pair.right } else { none }
 }
 
 // While digits are steady, a pair with one suggests 0 whatever the gap, so long as its letters

@@ -48,6 +48,13 @@ spec fn is_automatic_at(face: Font, chars: [Char], shapes: [Shape], at: Int) -> 
   is_within_advance(shapes[at - 1]) and is_within_advance(shapes[at])
 }
 
+// A steady pair isn't opened for the box that stands in for a missing letter. So both letters have
+// to be drawn, unless no pair between them is steady.
+spec fn is_guarded(face: Font, chars: [Char], first: Int, last: Int) -> Bool {
+  (face.letters.has(chars[first]) and face.letters.has(chars[last]))
+    or every at in first + 1..last + 1 { not face.is_steady(pair_before(chars, at)) }
+}
+
 pub fn set_line(spacer: Spacer, chars: [Char]) -> Line {
   spec face = spacer.face.value
   claim result.chars == chars
@@ -76,7 +83,8 @@ pub fn set_line(spacer: Spacer, chars: [Char]) -> Line {
   // Nor do two letters touch across others, if every pair between them is automatic.
   claim every first in 0..chars.size {
     every last in first + 2..chars.size {
-      if every at in first + 1..last + 1 { is_automatic_at(face, chars, result.shapes, at) } {
+      if is_guarded(face, chars, first, last)
+          and every at in first + 1..last + 1 { is_automatic_at(face, chars, result.shapes, at) } {
         are_apart(result.shapes, result.origins, first, last)
       }
     }
@@ -120,7 +128,9 @@ pub fn set_line(spacer: Spacer, chars: [Char]) -> Line {
 
   prove every first in 0..chars.size {
     every last in first + 2..chars.size {
-      if every at in first + 1..last + 1 { is_settled_at(spacer, chars, shapes, origins, at) } {
+      if is_guarded(face, chars, first, last) and every at in first + 1..last + 1 {
+        is_settled_at(spacer, chars, shapes, origins, at)
+      } {
         are_apart(shapes, origins, first, last)
       }
     }

@@ -74,9 +74,6 @@ spec fn Neighbors.has_link(self, face: Font, far: Char, near: Char, step: Int) -
     and covers_letter(outline, @side, face.shape(far), step)
 }
 
-// The deepest that the next letter's ink can be in row `y`, if it isn't pulled closer.
-pub spec fn Neighbors.usual_reach(self, y: Int) -> Int { reach(@anywhere, y) }
-
 // The deepest that the ink of the letters beyond this one can be in row `y`.
 pub spec fn Neighbors.reach_at(self, char: Char, shape: Shape, y: Int) -> Int {
   usual = max(reach(@anywhere, y), wall_of(@side, shape) - 1)
@@ -121,4 +118,44 @@ pub proof fn passes_on_unless_pulled(
     face.shape(near),
     face.shape(far).advance + amount,
   )
+}
+
+// Each letter's own ink is allowed for, with its head start, at any letter that stands next to it.
+spec fn has_all_ink(found: Neighbors, face: Font, side: Side) -> Bool {
+  every char, _ in face.letters {
+    every point in face.shape(char).ink {
+      depth_of(side, face.shape(char), point.x) - face.shape(char).advance + head_start
+        <= reach(found.anywhere, point.y)
+    }
+  }
+}
+
+// The deepest that the next letter's ink can be in row `y`, if it's drawn and isn't adjusted.
+pub spec fn NearbyInk.reach_at_rest(self, side: Side, y: Int) -> Int {
+  (if side is :left { reach(@before.anywhere, y) } else { reach(@after.anywhere, y) }) - head_start
+}
+
+// This letter's ink is allowed for beyond the letters on either side of it.
+pub spec fn NearbyInk.has_room_for(self, shape: Shape) -> Bool {
+  every point in shape.ink {
+    point.x - shape.advance <= @reach_at_rest(:left, point.y)
+      and -1 - point.x <= @reach_at_rest(:right, point.y)
+  }
+}
+
+// In a stretch of a line in which no pair is adjusted, earlier ink can't meet later ink, the left
+// letter can't meet later ink, and the right letter can't meet earlier ink.
+pub spec fn NearbyInk.is_clear_at_rest(self, left: Shape, right: Shape) -> Bool {
+  width = left.advance + right.advance
+  (every y: Int {
+    every near in y - 1..y + 2 {
+      @reach_at_rest(:left, y) + @reach_at_rest(:right, near) + 3 <= width
+    }
+  })
+    and (every a in left.ink {
+      every near in a.y - 1..a.y + 2 { a.x + @reach_at_rest(:right, near) + 3 <= width }
+    })
+    and every b in right.ink {
+      every near in b.y - 1..b.y + 2 { @reach_at_rest(:left, near) + 1 < left.advance + b.x }
+    }
 }

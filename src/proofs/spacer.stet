@@ -47,28 +47,14 @@ pub spec fn Spacer.is_clear(self, pair: Pair, left: Shape, right: Shape, step: I
     }
 }
 
-// This letter's ink is allowed for beyond the letters on either side of it.
-pub spec fn Spacer.has_room_for(self, shape: Shape) -> Bool {
-  every point in shape.ink {
-    point.x - shape.advance <= @before.usual_reach(point.y)
-      and -1 - point.x <= @after.usual_reach(point.y)
-  }
+// A steady pair allows for this letter's ink, if it's drawn.
+pub spec fn Spacer.has_room_for(self, char: Char, shape: Shape) -> Bool {
+  if @nearby is some(nearby) and @face.letters.has(char) { nearby.has_room_for(shape) }
 }
 
-// Like `is_clear`, for a stretch of a line in which no pair is adjusted.
+// Like `is_clear`, for the drawn letters in a stretch of a line in which no pair is adjusted.
 pub spec fn Spacer.is_clear_at_rest(self, left: Shape, right: Shape) -> Bool {
-  width = left.advance + right.advance
-  (every y: Int {
-    every near in y - 1..y + 2 {
-      @before.usual_reach(y) + @after.usual_reach(near) + 3 <= width
-    }
-  })
-    and (every a in left.ink {
-      every near in a.y - 1..a.y + 2 { a.x + @after.usual_reach(near) + 3 <= width }
-    })
-    and every b in right.ink {
-      every near in b.y - 1..b.y + 2 { @before.usual_reach(near) + 1 < left.advance + b.x }
-    }
+  @nearby is some(nearby) and nearby.is_clear_at_rest(left, right)
 }
 
 // Neither letter can touch one beyond the other. Each keeps to its own side, or else the pair is
@@ -102,14 +88,14 @@ pub spec fn Spacer.is_settled(self, pair: Pair, left: Shape, right: Shape, step:
     and @is_safe(pair, left, right, step)
     and @shields(pair, left, right, step)
     and (step == left.advance or @face.kerning.get(pair) == :suggested)
-    and @has_room_for(left)
-    and @has_room_for(right)
+    and @has_room_for(pair.left, left)
+    and @has_room_for(pair.right, right)
 }
 
 proof fn has_room_for_any_letter(spacer: Spacer, char: Char, shape: Shape) {
   require spacer.face.shape(char) == shape
 
-  claim spacer.has_room_for(shape)
+  claim spacer.has_room_for(char, shape)
 }
 
 proof fn passes_unless_pulled(spacer: Spacer, pair: Pair, left: Shape, right: Shape, amount: Int) {

@@ -167,6 +167,7 @@ proof fn follows_if_at_rest(shapes: [Shape], origins: [Int], first: Int, last: I
 
 proof fn apart_across_pair_at_rest(
   spacer: Spacer,
+  chars: [Char],
   shapes: [Shape],
   origins: [Int],
   first: Int,
@@ -176,8 +177,10 @@ proof fn apart_across_pair_at_rest(
   require 0 <= first < at <= last < shapes.size
     and first + 2 <= last
     and origins.size == shapes.size
+    and chars.size == shapes.size
   require every each in first + 1..last + 1 { is_at_rest(shapes, origins, each) }
-  require spacer.has_room_for(shapes[first]) and spacer.has_room_for(shapes[last])
+  require spacer.face.letters.has(chars[first]) and spacer.has_room_for(chars[first], shapes[first])
+  require spacer.face.letters.has(chars[last]) and spacer.has_room_for(chars[last], shapes[last])
   require spacer.is_clear_at_rest(shapes[at - 1], shapes[at])
 
   claim are_apart(shapes, origins, first, last)
@@ -200,6 +203,7 @@ proof fn apart_if_settled(
   require 0 <= first and first + 2 <= last < chars.size
   require shapes.size == chars.size and origins.size == chars.size
   require every at in first + 1..last + 1 { is_settled_at(spacer, chars, shapes, origins, at) }
+  require is_guarded(spacer.face.value, chars, first, last)
 
   claim are_apart(shapes, origins, first, last)
 
@@ -210,7 +214,7 @@ proof fn apart_if_settled(
     prove every at in first + 1..last + 1 {
       if not keeps_sides_at(shapes, origins, at) { are_apart(shapes, origins, first, last) }
     } by {
-      apart_across_pair_at_rest(spacer, shapes, origins, first, at, last)
+      apart_across_pair_at_rest(spacer, chars, shapes, origins, first, at, last)
     }
   } else {
     prove every at in first + 1..last + 1 {
