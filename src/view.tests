@@ -152,6 +152,27 @@ test "a Romanian ș has its comma below" {
   expect screen_after("gs\r gmark-0326\r gș\ra\r").contains("mark-0326 below +0 +0")
 }
 
+test "a Latvian ģ has its mark above, and the other letters with a cedilla have it below" {
+  var state = pocket_with("")
+  _ = press(edit state, "gģ\ra\r")
+  expect font_file.write(state.font.value).contains("letter ģ base g\n  use cedilla above 0 0\n")
+  expect Set.of(state.font.reference_ink('ģ', 0).map(point => point.y)) == Set.of([6, 7])
+  expect sample_fonts.exported(font_file.write(state.font.value)).warnings().is_empty()
+
+  for (char, base) in [('Ģ', 'G'), ('ķ', 'k'), ('ļ', 'l'), ('ņ', 'n')] {
+    _ = press(edit state, "g{char}\ra\r")
+    expect font_file.write(state.font.value)
+      .contains("letter {char} base {base}\n  use cedilla below 0 0\n")
+  }
+}
+
+test "a ģ that was saved with its mark below stays as it is" {
+  saved = "letter ģ base g\n  use cedilla below 0 0\n"
+  var state = pocket_with(saved)
+  _ = press(edit state, "gg\r ")
+  expect font_file.write(state.font.value).contains(saved)
+}
+
 test "a Lithuanian į keeps its dot" {
   var state = App.new(font_file.read(pocket.utf8_lossy()))
   plain = grid_pixels(edit state, "gi\r")
