@@ -37,6 +37,20 @@ fn side_in_unicode(mark: Char) -> Anchor? {
   none
 }
 
+// Unicode goes by the mark, but a few letters are written otherwise. A caron on d, l, L and t is
+// written at the top right, which still counts as above. The small ģ has no room under its tail.
+const written_sides = [
+  ('ď', Anchor.above),
+  ('ľ', :above),
+  ('Ľ', :above),
+  ('ť', :above),
+  ('ģ', :above),
+]
+
+fn side_as_written(char: Char, mark: Char) -> Anchor? {
+  written_sides.first_where(written => written.0 == char)?.1 else side_in_unicode(mark)
+}
+
 // Draws any part that the recipe names, and then builds the letter.
 fn build_as_offered(edit face: Font, char: Char) {
   words = usual_recipe(face, char).words().map(word => Text(word))
@@ -45,7 +59,7 @@ fn build_as_offered(edit face: Font, char: Char) {
   build(edit face, char, names.to_letter(words[0]) else panic("a recipe has a base"), marks)
 }
 
-test "each mark is on the side of its letter that Unicode gives it" {
+test "each mark is on the side of its letter where it's written" {
   letters = accented_letters()
   var misplaced = ""
   for (char, pieces) in letters {
@@ -55,7 +69,7 @@ test "each mark is on the side of its letter that Unicode gives it" {
     references = face.letters[char].references
     expect references.size == pieces.size - 1
     for at, mark in pieces[1..] {
-      if side_in_unicode(mark) is some(side) and side != references[at].anchor {
+      if side_as_written(char, mark) is some(side) and side != references[at].anchor {
         misplaced.push_char(char)
       }
     }
