@@ -63,7 +63,7 @@
 - Twelve common marks get a first drawing when an accented form names one that the font lacks. Any other
   is offered by its code, as `mark-0326` is for ș, and has to be drawn first.
 - A mark starts below its letter if it's written there. Any other starts above, even one such as the horn
-  of ơ, which the maker then moves to the side.
+  of ơ, which the maker then moves to the side. The cedilla of the small ģ is written above, so it starts there.
 - An i or a j with a mark above is offered ı or ȷ as its base, if the font has it. So is Ukrainian ї.
 - If the usual base is itself an accented form, its own base and marks are offered, without their offsets,
   as in `ı dot ogonek` for į.

@@ -37,6 +37,11 @@ fn usual_anchor(name: Str) -> font.Anchor {
   if marks_below.any(combining => mark_name(combining) == name) { :below } else { :above }
 }
 
+// The small Latvian ģ has its cedilla written above, clear of the tail.
+fn anchor_on(char: Char, name: Str) -> font.Anchor {
+  if char == 'ģ' and name == "cedilla" { :above } else { usual_anchor(name) }
+}
+
 fn Mark.pixels(self) -> Set<Pixel> {
   var pixels = Set<Pixel>()
   for y, row in @picture.split('/').list().reversed() {
@@ -83,7 +88,7 @@ pub fn build(edit face: Font, char: Char, base: Char, marks: [PartName]) {
   for name in marks {
     known = Mark.from_name(name)
     if known is some(mark) and not face.parts.has(name) { face.set_part(name, mark.pixels()) }
-    references.push(Reference { part: name, anchor: usual_anchor(name) })
+    references.push(Reference { part: name, anchor: anchor_on(char, name) })
   }
 
   face.set_letter(char, Letter { body: :based_on(base), references })
