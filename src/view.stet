@@ -1,5 +1,5 @@
 // What the screen shows.
-import bytes { Bytes, encode_to, try_decode }
+import bytes { encode_to, try_decode }
 import extra/term_ui as ui
 import extra/tui { Run, Style }
 import ./app { App, Question, Screen }
@@ -124,22 +124,17 @@ fn prompt(edit state: App, question: Question) {
   if is_escape_alone() { state.perform(:cancel) }
 }
 
-type Escape { is_waiting: Bool = false }
-Escape is Bytes
-
 // Alt with a key arrives as Esc and that key together. This drops both, and is true just after an
 // Esc that came by itself.
 fn is_escape_alone() -> Bool {
   var is_alone = false
-  ui.with_state("escape", "", Escape {}, try_decode<Escape>, encode_to<Escape>, (edit escape) => {
+  ui.with_state("escape", "", false, try_decode<Bool>, encode_to<Bool>, (edit is_waiting) => {
     ui.intercept_keys(event => {
-      has_alt = replace(edit escape.is_waiting, event is :key(:escape, :plain))
-      has_alt or escape.is_waiting
+      has_alt = replace(edit is_waiting, event is :key(:escape, :plain))
+      has_alt or is_waiting
     })
 
-    if escape.is_waiting and ui.after("alone", next_frame) {
-      (escape.is_waiting, is_alone) = (false, true)
-    }
+    if is_waiting and ui.after("alone", next_frame) { (is_waiting, is_alone) = (false, true) }
   })
 
   is_alone
