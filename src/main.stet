@@ -115,7 +115,7 @@ fn keep_saved(path: Path, edit state: State) {
     ui.label("Not saved: {warning}", style: Style { color: :red, bold: true })
   })
 
-  if ui.after("warned", view.next_frame) { state.is_warned = true }
+  if not state.is_warned and ui.after("warned", view.next_frame) { state.is_warned = true }
   if trouble is :changed_elsewhere {
     if ui.is_pressed(:char('s'), mods: :ctrl) { state.save(path, overwrites: true) }
     if ui.is_pressed(:char('r'), mods: :ctrl) { state.reload(path) }
