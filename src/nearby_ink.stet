@@ -35,6 +35,7 @@ fn find_ink(face: Font, side: Side, scope: Scope) -> Neighbors {
 
   var history = found.changes_since(Neighbors { side, scope })
   loop {
+    // Carrying only adds ink, so what the letters bring by themselves is never lost.
     invariant has_all_ink(found, face, side)
 
     next = found.carried(face, links)

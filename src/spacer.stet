@@ -112,6 +112,7 @@ pub fn Spacer.adjustment(self, pair: Pair) -> Int {
   }
 
   proof if @face.shape(pair.left) returns first and @face.shape(pair.right) returns second {
+    // Either letter may be the first or the last of a stretch that crosses a steady pair.
     has_room_for_any_letter(self, pair.left, first)
     has_room_for_any_letter(self, pair.right, second)
     if @allows_for(pair) and (amount >= 0 or @face.kerning.get(pair) != :suggested) {
