@@ -539,7 +539,9 @@ test "the switch changes no pair without a digit, and none that's set by hand" (
   }
 }
 
-test "no letters touch in a line whose pairs have all accepted their suggestions" (seed: u64) {
+test "no drawn letters touch in a line whose pairs have all accepted their suggestions" (
+  seed: u64,
+) {
   var dice = random.new(seed)
   palette = Palette { ..any_palette(edit dice), chars: ['a', '1', '7', 'é', ' '] }
   var face = with_steady_digits(random_fonts.any_font(edit dice, palette))
@@ -549,6 +551,14 @@ test "no letters touch in a line whose pairs have all accepted their suggestions
     for pair in pairs { face.clear_kerning(pair) }
     face.accept_suggestions(pairs)
     spacer = Spacer(face)
-    expect letters_that_touch(face, chars, pairs.map(pair => spacer.adjustment(pair))).is_empty()
+    in_use = pairs.map(pair => spacer.adjustment(pair))
+
+    // Only a missing letter's box may touch, and only across a steady pair, with nothing adjusted.
+    expect letters_that_touch(face, chars, in_use).all(
+      ((first, last)) => not (face.letters.has(chars[first]) and face.letters.has(chars[last]))
+        and last > first + 1
+        and pairs[first..last].any(pair => face.is_steady(pair))
+        and in_use[first..last].all(amount => amount == 0)
+    )
   }
 }
