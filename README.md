@@ -32,6 +32,12 @@ file for `my.font.unsaved`.** It has the whole font, and opens like any other. I
 first free one of `my.font.unsaved-2`, `my.font.unsaved-3` and so on. The last message names it, and the font is
 printed only if that file can't be written either. `kill -9` or a power cut gives the program no time for this.
 
+If something else has changed or deleted the file, the program doesn't save over it until you choose a version:
+- **Ctrl-S** keeps the font that's on your screen, and overwrites the file with it.
+- **Ctrl-R** loads the file in place of the font that's on your screen. `u` brings yours back.
+
+Each of them replaces the whole font, with its comments. They work only while the warning offers them.
+
 Ctrl-Z saves before it suspends, so an export from that shell is up to date. If that save fails, the program
 stays and says "Not saved". Ctrl-Z then suspends it, with the file as it was.
 
@@ -151,6 +157,12 @@ To draw a line, start with the pen at column 0, and for each letter:
 4. Add the letter's advance to the pen.
 
 The pen then has the line's width. Ink can lie outside that width, or past the ascent or descent.
+
+## Limits
+- An outside change or deletion of the file is noticed only at the next save.
+- Undo's memory grows with each change, and faster in a large font.
+- A save breaks a hard link, and a new file can be read by its owner alone.
+- At a prompt on the Proof screen, Tab stops typing until the next Tab.
 
 ## What's proved
 These hold for every font and every line, with the exceptions given. They don't rule out a panic. They're about
