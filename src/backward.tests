@@ -3,12 +3,11 @@ import ./font { Letter }
 import ./font_file
 import ./ink { Pixel }
 import ./random_fonts { Palette }
+import ./sample_fonts { pocket }
 import ./spacer { Spacer }
 
-const pocket: [u8] = embed "../examples/pocket.font"
-
 fn blamed(kerning: Str) -> Text? {
-  Spacer(font_file.read("{pocket.utf8_lossy()}{kerning}")).stopped_by.map(pair => pair.words())
+  Spacer(font_file.read(pocket(kerning))).stopped_by.map(pair => pair.words())
 }
 
 test "a harmless backward pair isn't blamed, wherever it is in the order" {

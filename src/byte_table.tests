@@ -2,7 +2,7 @@ import random
 import ./font { Font, Letter }
 import ./font_file
 import ./ink { Pixel, Point }
-import ./sample_fonts { exported, low_line, pocket, tiny }
+import ./sample_fonts { clock, exported, low_line, pocket, tiny }
 import ./spacer { Spacer }
 import ./typeset
 
@@ -55,7 +55,7 @@ test "the example's table has only the pairs that are in use" {
   expect not whole.contains("\n0x00, 0x00, 0x54, 0x00, 0x00, 0x61,")
   expect table_of(pocket(), only: "r,").lines()[4] == "0x00, 0x00, 0x72, 0x00, 0x00, 0x2C, 0xFE,"
 
-  var face = font_file.read("{pocket()}kern l a 0")
+  var face = font_file.read(pocket("kern l a 0"))
   face.remove_letter('V')
   expect write(Export(Spacer(face))).starts_with("0x0A, 0x02, 0x00, 0x4D, 0x00, 0x08,\n")
 }
@@ -174,7 +174,7 @@ test "the example's lines are drawn from the table as the proof has them" {
 
 test "a clock's readings are each as wide from the table, with every suggestion accepted" {
   pairs = "kern 1 . suggested\nkern . {each(0..10)} suggested"
-  bytes = bytes_of(table_of("{sample_fonts.clock()}{pairs}"))
+  bytes = bytes_of(table_of(clock(pairs)))
   for digit in 0..10 { expect drawn_from(bytes, "21.{digit}".char_list()).1 == 15 }
 }
 

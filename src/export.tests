@@ -24,7 +24,7 @@ test "pairs are in order, without those of 0 or of a letter that's left out" {
 test "a letter that's left out still holds a suggestion back" {
   expect exported(pocket(), only: "r,").listed() == ["r , -2"]
 
-  held_back = "{pocket()}letter _ advance 4\npixels 0 -1\n########\n"
+  held_back = pocket("letter _ advance 4\npixels 0 -1\n########\n")
   expect exported(held_back, only: "r,").chars == [' ', ',', 'r']
   expect exported(held_back, only: "r,").listed().is_empty()
 }
@@ -49,5 +49,5 @@ test "a mark can take its letter past the ascent" {
 }
 
 test "a backward pair that stops no suggestion isn't warned of" {
-  expect exported("{pocket()}kern T . -7").warnings().is_empty()
+  expect exported(pocket("kern T . -7")).warnings().is_empty()
 }

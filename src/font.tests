@@ -1,9 +1,6 @@
 import random
 import ./random_fonts { Palette }
-
-fn pixels(places: [(Coordinate, Coordinate)]) -> Set<Pixel> {
-  Set.of(places.map(((x, y)) => Pixel { x, y }))
-}
+import ./sample_fonts { pixels }
 
 fn ink_of(face: Font, char: Char) -> List<(Int, Int)> {
   face.shape(char).ink.map(point => (point.x, point.y)).sorted()

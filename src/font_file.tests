@@ -1,5 +1,6 @@
 import random { Rng }
 import ./random_fonts { Palette }
+import ./sample_fonts { pocket }
 import ./typeset
 
 const small = """
@@ -196,11 +197,9 @@ test "a damaged font is refused, or else survives another save" (moves: List<(u8
   expect read(write(face)) == face
 }
 
-const pocket: [u8] = embed "../examples/pocket.font"
-
 test "the example is as the program would save it, and no letters touch in its sample" {
-  face = read(pocket.utf8_lossy())
-  expect write(face).bytes == pocket
+  face = read(pocket())
+  expect write(face) == pocket()
   expect face.sample.char_list().all(char => face.letters.has(char))
   expect typeset.touching(typeset.set_line(Spacer(face), face.sample.char_list()).ink()).is_empty()
 }

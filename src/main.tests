@@ -4,7 +4,7 @@ import server/scenarios {
   CommandResult, HostProcess, becomes_true, main_host, read_file, run_command, set_disk_fault,
   start_command, wait, write_file,
 }
-import ./sample_fonts { exported, low_line, tiny }
+import ./sample_fonts { exported, low_line, pocket, tiny }
 
 const one_pixel = "letter A advance 5\n  pixels 0 0\n  #\n"
 const two_pixels = "letter A advance 5\n  pixels 0 0\n  ##\n"
@@ -183,8 +183,6 @@ test "whatever fails during a save, the file is the old font or the new one" wit
   })
 }
 
-const pocket: [u8] = embed "../examples/pocket.font"
-
 // Opens a file with this text, types the keys and quits. Returns what the file then holds.
 fn saved_after(text: Str, keys: Str) -> Text {
   write_file("tiny.font", text)
@@ -198,7 +196,7 @@ test "comments at the top, at the end and in a letter outlast a save" with scena
   scenarios.run(main, autostart: false, () => {
     top = "fontbench 1\n// Copyright 2027. Licence: OFL\n"
     first_row = "letter A advance 6\n  pixels 0 6\n  ..#.."
-    commented = pocket.utf8_lossy()
+    commented = pocket()
       .replace("fontbench 1\n", top)
       .replace(first_row, "// wide on purpose\n{first_row} // apex")
 
@@ -212,12 +210,12 @@ test "comments at the top, at the end and in a letter outlast a save" with scena
 test "a pair's `now` is the program's, and the words after it are kept" with scenarios {
   scenarios.run(main, autostart: false, () => {
     t_o = "kern T o suggested // now -2"
-    edited = pocket.utf8_lossy()
+    edited = pocket()
       .replace("kern A V suggested", "kern A V -2")
       .replace(t_o, "{t_o} check on the display")
 
     expect saved_after(edited, "  ")
-      == pocket.utf8_lossy()
+      == pocket()
         .replace("kern A V suggested // now -1", "kern A V -2")
         .replace(t_o, "// check on the display\n{t_o}")
   })
@@ -226,7 +224,7 @@ test "a pair's `now` is the program's, and the words after it are kept" with sce
 test "a comment goes with its letter, and undo brings it back" with scenarios {
   scenarios.run(main, autostart: false, () => {
     above_z = "\n// from the old sign\nletter z "
-    commented = pocket.utf8_lossy().replace("\nletter z ", above_z)
+    commented = pocket().replace("\nletter z ", above_z)
     expect not saved_after(commented, "gz\rD").contains("old sign")
 
     text = saved_after(commented, "gz\rDugA\r ")
@@ -238,7 +236,7 @@ test "a smaller advance can stop suggestions, and the font says so when it's ope
     with scenarios {
   scenarios.run(main, autostart: false, () => {
     notice = ". . stops suggestions from pulling closer"
-    write_file("tiny.font", "{pocket.utf8_lossy()}kern . . -2\n")
+    write_file("tiny.font", pocket("kern . . -2\n"))
     first = start()
     expect not screen(first).contains(notice)
     press(first, "g.\r-", notice)
@@ -249,16 +247,16 @@ test "a smaller advance can stop suggestions, and the font says so when it's ope
   })
 }
 
-fn edited_pocket() -> Text { "{pocket.utf8_lossy()}// outside\n" }
+fn edited_pocket() -> Text { pocket("// outside\n") }
 
 // The example after Space, which flips the first pixel in the bottom row of its A.
 fn flipped_pocket() -> Text {
-  pocket.utf8_lossy().replace("  #...#\n\nletter B", "  ....#\n\nletter B")
+  pocket().replace("  #...#\n\nletter B", "  ....#\n\nletter B")
 }
 
 // Opens the example, and then changes its file as an editor would.
 fn start_and_edit_outside() -> HostProcess {
-  write_file("tiny.font", pocket)
+  write_file("tiny.font", pocket())
   program = start()
   write_file("tiny.font", edited_pocket())
   program
@@ -439,7 +437,7 @@ test "at a prompt Alt runs nothing, even with Ctrl, and Esc alone cancels" with 
 }
 
 fn steady_pocket() -> Text {
-  pocket.utf8_lossy()
+  pocket()
     .replace("gap 1\nsample", "gap 1\ndigits steady\nsample")
     .replace("kern 1 ° suggested // now -1", "kern 1 ° suggested // now 0")
     .replace("kern 2 1 suggested // now -1", "kern 2 1 suggested // now 0")
@@ -447,14 +445,14 @@ fn steady_pocket() -> Text {
 
 test "steady digits are saved, and are still on when the font is opened" with scenarios {
   scenarios.run(main, autostart: false, () => {
-    expect saved_after(pocket.utf8_lossy(), "2d") == steady_pocket()
+    expect saved_after(pocket(), "2d") == steady_pocket()
 
     program = start()
     press(program, "2", "Digits are steady")
     expect screen(program).contains("57 px")
     press(program, "e\x1521°C\r", "20 px")
     press(program, "d", "18 px")
-    expect quit(program) == 0 and saved_after(steady_pocket(), "2d") == pocket.utf8_lossy()
+    expect quit(program) == 0 and saved_after(steady_pocket(), "2d") == pocket()
   })
 }
 
@@ -508,8 +506,7 @@ test "the text of --only is composed" with scenarios {
       0x20, 0x40, 0x00, 0x60, 0x90, 0xF0, 0x80, 0x70,
 
       """
-    expect run_on(pocket.utf8_lossy(), "--export table --only e\u{301}ff")
-      == CommandResult { stdout }
+    expect run_on(pocket(), "--export table --only e\u{301}ff") == CommandResult { stdout }
   })
 }
 

@@ -1,18 +1,20 @@
-// Fonts' files, for the tests of exporting.
+// Fonts that the tests of several modules share, and ways to make more.
 import random { Rng }
 import ./export { Export }
 import ./font_file
+import ./ink { Coordinate, Pixel }
 import ./random_fonts { Palette }
 import ./spacer { Spacer }
 
 const pocket_bytes: [u8] = embed "../examples/pocket.font"
 
-pub fn pocket() -> Text { pocket_bytes.utf8_lossy() }
+// The example's file, with any more lines at its end.
+pub fn pocket(lines: Str = "") -> Text { "{pocket_bytes.utf8_lossy()}{lines}" }
 
 // The example with steady digits, and a point that has no advance and sits below the digits.
-pub fn clock() -> Text {
-  point = "letter . advance 0\n  pixels -1 -2\n"
-  "{pocket().replace("letter . advance 2\n  pixels 0 0\n", point)}digits steady\n"
+pub fn clock(lines: Str = "") -> Text {
+  pocket("digits steady\n{lines}")
+    .replace("letter . advance 2\n  pixels 0 0\n", "letter . advance 0\n  pixels -1 -2\n")
 }
 
 // The font that README.md shows.
@@ -50,6 +52,10 @@ pub const tiny = """
 // Its one letter hangs below the descent, and over both ends of its advance.
 pub const low_line =
   "fontbench 1\nletter _ advance 8\npixels -1 -3\n#########\nkern _ _ suggested\n"
+
+pub fn pixels(places: [(Coordinate, Coordinate)]) -> Set<Pixel> {
+  Set.of(places.map(((x, y)) => Pixel { x, y }))
+}
 
 pub fn exported(file: Str, only: Str? = none) -> Export {
   Export(Spacer(font_file.read(file)), only)

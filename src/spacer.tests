@@ -4,11 +4,8 @@ import ./font { Letter }
 import ./font_file
 import ./ink { Coordinate, Pixel }
 import ./random_fonts { Palette }
+import ./sample_fonts { pixels, pocket }
 import ./typeset
-
-fn pixels(places: [(Coordinate, Coordinate)]) -> Set<Pixel> {
-  Set.of(places.map(((x, y)) => Pixel { x, y }))
-}
 
 const t_stop = Pair { left: 'T', right: '.' }
 
@@ -53,11 +50,9 @@ fn has_touching(face: Font, text: Str) -> Bool {
   not typeset.touching(typeset.set_line(Spacer(face), text.char_list()).ink()).is_empty()
 }
 
-const pocket: [u8] = embed "../examples/pocket.font"
-
 test "a T isn't pulled into a tilde that hangs over the full stop between them" {
   pair = Pair { left: '.', right: 'T' }
-  var face = font_file.read(pocket.utf8_lossy())
+  var face = font_file.read(pocket())
   face.accept_suggestions([pair])
   expect Spacer(face).adjustment(pair) == -1
   accents.build(edit face, 'ĩ', 'ı', ["tilde"])
@@ -66,11 +61,11 @@ test "a T isn't pulled into a tilde that hangs over the full stop between them" 
   // The tilde is in the way of no pair that the example has kerned.
   face.clear_kerning(pair)
   kerning = font_file.write(face).cut_text("\nkern").1
-  expect kerning == pocket.utf8_lossy().cut_text("\nkern").1
+  expect kerning == pocket().cut_text("\nkern").1
 }
 
 test "a suggestion gives way to two adjustments by hand in a row" {
-  var face = font_file.read(pocket.utf8_lossy())
+  var face = font_file.read(pocket())
   face.set_by_hand(Pair { left: 'T', right: ' ' }, -1)
   face.set_by_hand(Pair { left: ' ', right: '.' }, -4)
   face.accept_suggestions([Pair { left: '.', right: 'T' }])
@@ -301,7 +296,7 @@ test "a suggestion gives way no further than sliding the two sides apart does" (
 }
 
 fn pocket_hindrance(lines: Str, left: Char, right: Char) -> Hindrance? {
-  Spacer(font_file.read("{pocket.utf8_lossy()}{lines}")).hindrance(Pair { left, right })
+  Spacer(font_file.read(pocket(lines))).hindrance(Pair { left, right })
 }
 
 test "a pair isn't blamed for ink that was in the way without it" {
@@ -461,13 +456,13 @@ fn with_steady_digits(take face: Font) -> Font {
 }
 
 test "steady digits take no notice of the gap" {
-  face = font_file.read(pocket.utf8_lossy().replace("gap 1", "gap 2"))
+  face = font_file.read(pocket().replace("gap 1", "gap 2"))
   expect suggestions(face, ["00", "oo"]) == [1, 1]
   expect suggestions(with_steady_digits(face), ["00", "oo"]) == [0, 1]
 }
 
 test "a digit on either side is enough, and only 0 to 9 are digits" {
-  var face = font_file.read(pocket.utf8_lossy())
+  var face = font_file.read(pocket())
   other = each('¹', '١', '１', '/')
   face.set_letter(other, face.letters['1'].value)
   pairs: List<Text> = ["{other}{other}", "{other}1", "T1", "7,"]
@@ -476,7 +471,7 @@ test "a digit on either side is enough, and only 0 to 9 are digits" {
 }
 
 test "no pair of the example's with a digit is adjusted, or said to be held back" {
-  spacer = Spacer(with_steady_digits(font_file.read(pocket.utf8_lossy())))
+  spacer = Spacer(with_steady_digits(font_file.read(pocket())))
   for digit in "0123456789".chars {
     for other, _ in spacer.face.letters {
       for pair in [Pair { left: digit, right: other }, Pair { left: other, right: digit }] {
@@ -487,7 +482,7 @@ test "no pair of the example's with a digit is adjusted, or said to be held back
 }
 
 test "a steady pair whose letters would touch is opened by just enough, whatever the gap" {
-  narrow = pocket.utf8_lossy().replace("letter 0 advance 5", "letter 0 advance 4")
+  narrow = pocket().replace("letter 0 advance 5", "letter 0 advance 4")
   var face = with_steady_digits(font_file.read(narrow.replace("gap 1", "gap {each(1, 3)}")))
   face.accept_suggestions([Pair { left: '0', right: '0' }])
   expect suggestions(face, ["00", "01", "10"]) == [1, 0, 0] and not has_touching(face, "000")

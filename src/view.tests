@@ -4,7 +4,7 @@ import ./font { Font }
 import ./font_file
 import ./typeset
 import ./random_fonts
-import ./sample_fonts
+import ./sample_fonts { clock, pocket }
 import ./spacer
 
 // Types the keys together, and then pauses. Returns the screen as it is after that.
@@ -22,6 +22,8 @@ fn frame_after(edit state: App, typed: Str, size: (Int, Int)) -> tui.Frame {
 
 // Returns the text on an 80 by 24 screen after these keys are typed.
 fn press(edit state: App, typed: Str) -> Text { frame_after(edit state, typed, (80, 24)).text() }
+
+fn opened(file: Str) -> App { App.new(font_file.read(file)) }
 
 fn screen_after(typed: Str) -> Text {
   var state = App.new(Font.new())
@@ -153,7 +155,7 @@ test "a Romanian ș has its comma below" {
 }
 
 test "a Latvian ģ has its mark above, and the other letters with a cedilla have it below" {
-  var state = pocket_with("")
+  var state = opened(pocket())
   _ = press(edit state, "gģ\ra\r")
   expect font_file.write(state.font.value).contains("letter ģ base g\n  use cedilla above 0 0\n")
   expect Set.of(state.font.reference_ink('ģ', 0).map(point => point.y)) == Set.of([6, 7])
@@ -168,13 +170,13 @@ test "a Latvian ģ has its mark above, and the other letters with a cedilla have
 
 test "a ģ that was saved with its mark below stays as it is" {
   saved = "letter ģ base g\n  use cedilla below 0 0\n"
-  var state = pocket_with(saved)
+  var state = opened(pocket(saved))
   _ = press(edit state, "gg\r ")
   expect font_file.write(state.font.value).contains(saved)
 }
 
 test "a Lithuanian į keeps its dot" {
-  var state = App.new(font_file.read(pocket.utf8_lossy()))
+  var state = opened(pocket())
   plain = grid_pixels(edit state, "gi\r")
   expect grid_pixels(edit state, "gį\ra\r").has_all(plain)
 }
@@ -272,10 +274,8 @@ test "a suggestion is listed, and moves the letters once it's accepted" {
   expect press(edit state, "x").contains("6 px")
 }
 
-const pocket: [u8] = embed "../examples/pocket.font"
-
 test "an accented form that overhangs a full stop holds back the suggestion after it" {
-  var state = App.new(font_file.read(pocket.utf8_lossy()))
+  var state = opened(pocket())
   expect press(edit state, "2g.T\r").contains(". T          -1")
   screen = press(edit state, "1gĩ\ra\re\x15ĩ.T\r2\r")
   expect screen.contains(". T          +0  +0 accepted") and screen.contains(" 10 px")
@@ -397,12 +397,10 @@ test "a font that's taller than the screen has room for still shows its pixels" 
   expect press(edit state, "2").contains("baseline ▁▁ ▕██▁▁▁▁▁▁▁▁▒▒")
 }
 
-fn pocket_with(lines: Str) -> App { App.new(font_file.read("{pocket.utf8_lossy()}{lines}")) }
-
 const stop_notice = "The backward pair . . stops suggestions from pulling closer"
 
 test "each screen names the pair that stops suggestions, until that's undone" {
-  var state = pocket_with("")
+  var state = opened(pocket())
   expect not press(edit state, "2g..\rhh").contains("backward")
   for typed in ["h", "3", "4", "1", "g", "\x1b", "D"] {
     expect press(edit state, typed).contains(stop_notice)
@@ -442,13 +440,13 @@ fn all_marked(edit state: App, mark: Str) -> List<Text> {
 }
 
 test "nothing is marked or explained while no suggestion is changed" {
-  var state = pocket_with("")
+  var state = opened(pocket())
   expect press(edit state, each("2", "2g..\rhhgAV\r")).contains("A V          -1  -1 accepted")
   expect all_marked(edit state, each("*", "backward")).is_empty()
 }
 
 test "a backward pair is marked, and so is each pair that it holds back" {
-  var state = pocket_with("")
+  var state = opened(pocket())
   expect press(edit state, "2g..\rhhh").contains(". .          +0  -3 by hand backward")
   screen = press(edit state, "gAV\r")
   expect screen.contains("A V          +0  +0 accepted *") and screen.contains(stop_notice)
@@ -460,7 +458,7 @@ test "a backward pair is marked, and so is each pair that it holds back" {
 }
 
 test "an underscore that overhangs is named by the two pairs that it holds back" {
-  var state = pocket_with("letter _ advance 4\npixels 0 -1\n########")
+  var state = opened(pocket("letter _ advance 4\npixels 0 -1\n########"))
   expect all_marked(edit state, "*") == ["' s", "r ,"]
   for (pair, alone) in [("r ,", -2), ("' s", -1)] {
     screen = press(edit state, "g{pair}\r")
@@ -472,7 +470,7 @@ test "an underscore that overhangs is named by the two pairs that it holds back"
 }
 
 test "the pair that carries ink there is named, and not a tighter one" {
-  var state = pocket_with("kern T . -2\nkern T a -3")
+  var state = opened(pocket("kern T . -2\nkern T a -3"))
   screen = press(edit state, "2g.V\r")
   expect screen.contains(". V          +0")
   expect screen.lines().has("* . V is held back from -1 by T . (set by hand)")
@@ -480,7 +478,7 @@ test "the pair that carries ink there is named, and not a tighter one" {
 }
 
 test "a pair that's widened names the letter that hangs over it" {
-  var state = App.new(font_file.read("""
+  var state = opened("""
     fontbench 1
     letter f advance 1
       pixels 4 5
@@ -493,7 +491,7 @@ test "a pair that's widened names the letter that hangs over it" {
       #
       pixels 0 5
       #
-    """))
+    """)
 
   screen = press(edit state, "2g.!\r")
   expect screen.contains(". !          +4") and screen.contains("widened from +1 by f ")
@@ -501,13 +499,13 @@ test "a pair that's widened names the letter that hangs over it" {
 }
 
 test "a pair that's held back only by a letter's lack of an advance says so" {
-  var state = pocket_with("")
+  var state = opened(pocket())
   expect press(edit state, "g.\r--2gT.\r").contains("held back from -1 by . (no advance)")
 }
 
 test "the longest names and numbers leave room for the marks and both notices" {
   name = "U+10FFFF"
-  var state = pocket_with("letter {name} advance 500\npixels 0 30\n#\nkern {name} {name} -999")
+  var state = opened(pocket("letter {name} advance 500\npixels 0 30\n#\nkern {name} {name} -999"))
   screen = press(edit state, "2g{name} {name}\r")
   expect screen.contains("{name} {name}        +0  -999 by hand * backward")
   expect screen.contains("held back from -250 by {name} {name} (set by hand)")
@@ -517,7 +515,7 @@ test "the longest names and numbers leave room for the marks and both notices" {
 const steady_note = "Digits are steady"
 
 test "steady digits keep a clock's width, and d or u brings its spacing back" {
-  var state = pocket_with("")
+  var state = opened(pocket())
   tight = press(edit state, "e\x1511:17\r2A")
   was = copy state.font.value
   pairs = ["1 1", ": 1", "1 7"]
@@ -538,20 +536,20 @@ test "steady digits keep a clock's width, and d or u brings its spacing back" {
 }
 
 test "steady digits leave nothing to accept in a clock" {
-  var state = pocket_with("")
+  var state = opened(pocket())
   screen = press(edit state, "2de\x1511:17\rA")
   expect ["1 1", "1 :", ": 1", "1 7"].all(pair => screen.contains("{pair}          +0"))
   expect screen.contains("Accepted 0 suggestions")
-  expect state.font.kerning == pocket_with("").font.kerning
+  expect state.font.kerning == opened(pocket()).font.kerning
 }
 
 test "a digit's adjustment by hand stays while digits are steady" {
-  var state = pocket_with("kern 1 1 -1")
+  var state = opened(pocket("kern 1 1 -1"))
   expect press(edit state, "2dg11\r").contains("1 1          +0  -1 by hand")
 }
 
 test "the note on steady digits leaves the proof its room, however long the list is" {
-  var state = pocket_with("")
+  var state = opened(pocket())
   rows = each(10, 24)
   off = frame_after(edit state, "2e\x15AVA To a lazy\r", (80, rows)).text()
   on = frame_after(edit state, "d", (80, rows)).text()
@@ -566,7 +564,7 @@ test "d is a key of the Kern screen alone, and needs no pairs" {
 }
 
 test "a steady pair that would touch is opened, and the screen says why" {
-  var state = pocket_with("kern 0 0 suggested")
+  var state = opened(pocket("kern 0 0 suggested"))
   screen = press(edit state, "g0\r-2dg00\r")
   expect screen.contains("0 0          +1  +1 accepted") and not screen.contains("╳")
   expect screen.lines().has("0 0 can't be steady, since its letters would touch")
@@ -574,14 +572,12 @@ test "a steady pair that would touch is opened, and the screen says why" {
 }
 
 test "a steady pair that's opened for an overhang is marked, and names the letter" {
-  var state = pocket_with("digits steady\nletter ‾ advance 2\npixels 0 9\n#########")
+  var state = opened(pocket("digits steady\nletter ‾ advance 2\npixels 0 9\n#########"))
   expect press(edit state, "2g‾4\r").contains("* ‾ 4 is widened from +0 by ‾ (ink in the way)")
 }
 
-fn clock_with(lines: Str) -> App { App.new(font_file.read("{sample_fonts.clock()}{lines}")) }
-
 test "a point with no advance leaves each temperature the same width" {
-  var state = clock_with("")
+  var state = opened(clock())
   readings = List.filled_by(10, digit => "21.{digit}")
   _ = press(edit state, "e\x15{readings.join(" ")}\r2A")
   for digit, reading in readings {
@@ -590,7 +586,7 @@ test "a point with no advance leaves each temperature the same width" {
   }
 
   expect all_marked(edit state, "*").is_empty()
-    and state.font.kerning == clock_with("").font.kerning
+    and state.font.kerning == opened(clock()).font.kerning
 }
 
 test "a steady pair that's opened for a third letter's ink names it, or the pair that carries it" {
@@ -599,7 +595,7 @@ test "a steady pair that's opened for a third letter's ink names it, or the pair
     ("kern x . -1", "x.5", "x . (set by hand)"),
   )
 
-  var state = clock_with(lines)
+  var state = opened(clock(lines))
   screen = press(edit state, "2g.5\r")
   expect screen.contains(". 5          +1")
   expect screen.lines().has("* . 5 is widened from +0 by {cause}")
@@ -611,7 +607,7 @@ test "a steady pair that's opened for a third letter's ink names it, or the pair
 }
 
 test "undo brings back the comment on steady digits" {
-  var state = pocket_with("digits steady // for the clock")
+  var state = opened(pocket("digits steady // for the clock"))
   _ = press(edit state, "2d")
   expect not font_file.write(state.font.value).contains("for the clock")
   _ = press(edit state, "u")
@@ -619,7 +615,7 @@ test "undo brings back the comment on steady digits" {
 }
 
 test "Alt-F at a prompt keeps the words, and Alt-D doesn't switch steady digits" {
-  var state = pocket_with("")
+  var state = opened(pocket())
   _ = press(edit state, "++e one two\x1bf\r")
   expect state.font.sample.ends_with("21°C! one two") and state.font.advance('A') == 8
   expect press(edit state, "2gT\x1bd").contains("Go to pair: T")
