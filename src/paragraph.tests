@@ -1,11 +1,10 @@
 // These tests read the proof back from the whole screen, cell by cell.
 import random
-import extra/term_ui as ui
 import ./app { App }
 import ./font { Letter, Pair }
 import ./ink { Pixel }
 import ./random_fonts { Palette }
-import ./view
+import ./screens { frame_after }
 
 // What's under the tabs or the grid. Pixels count right and down from its top left corner, and
 // cells are a column and a row. `widths` has each printed width, with its row.
@@ -33,12 +32,6 @@ fn dots_of(cell: Char, zoom: Zoom) -> List<(Int, Int)> {
 
 fn pixels_in_cell(zoom: Zoom) -> (Int, Int) {
   if zoom is :blocks { (1, 2) } else { (2, 4) }
-}
-
-fn frame_after(edit state: App, typed: Str, size: (Int, Int)) -> Frame {
-  var session = ui.Session.new(size)
-  session.send_keys(typed)
-  session.render((edit provider) => with ui.View = edit provider { view.show(edit state, "") })
 }
 
 // By default the screen is tall enough for the whole sample.

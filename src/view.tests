@@ -1,34 +1,13 @@
-// A Session runs the view with no terminal.
 import random
 import ./font { Font }
 import ./font_file
 import ./typeset
 import ./random_fonts
 import ./sample_fonts { clock, pocket }
+import ./screens {
+  frame_after, kerning_t, opened, press, screen_after, type_and_pause, with_sample,
+}
 import ./spacer
-
-// Types the keys together, and then pauses. Returns the screen as it is after that.
-fn type_and_pause(edit session: ui.Session, edit state: App, typed: Str) -> tui.Frame {
-  session.send_keys(typed, uses_alt: false)
-  _ = session.render((edit provider) => with ui.View = edit provider { show(edit state, "") })
-  session.advance(10ms)
-  session.render((edit provider) => with ui.View = edit provider { show(edit state, "tiny.font") })
-}
-
-fn frame_after(edit state: App, typed: Str, size: (Int, Int)) -> tui.Frame {
-  var session = ui.Session.new(size)
-  type_and_pause(edit session, edit state, typed)
-}
-
-// Returns the text on an 80 by 24 screen after these keys are typed.
-fn press(edit state: App, typed: Str) -> Text { frame_after(edit state, typed, (80, 24)).text() }
-
-fn opened(file: Str) -> App { App.new(font_file.read(file)) }
-
-fn screen_after(typed: Str) -> Text {
-  var state = App.new(Font.new())
-  press(edit state, typed)
-}
 
 test "the grid shows each guide" {
   screen = screen_after("")
@@ -60,12 +39,6 @@ test "the advance is stepped or fitted, and is never negative" {
 
 test "the grid scrolls to follow the cursor" {
   for key in ["h", "j", "k", "l"] { expect screen_after(key.repeat(50)).contains("[]") }
-}
-
-fn with_sample(sample: Str) -> App {
-  var face = Font.new()
-  face.sample = sample
-  App.new(face)
 }
 
 test "the proof changes with each pixel, and shows the line's width" {
@@ -255,13 +228,6 @@ test "the grid shows an accented form's marks in their places, after its base is
 test "an accented form that's refused adds no mark to the font" {
   var state = App.new(Font.new())
   expect press(edit state, "gé\ra\r").contains("and e isn't") and state.font.parts.is_empty()
-}
-
-// Draws a small T and a full stop, and goes to the kerning screen.
-fn kerning_t(sample: Str) -> App {
-  var state = with_sample(sample)
-  _ = press(edit state, "gT\rl k k h ll fg.\rhhjj f\t")
-  state
 }
 
 test "a suggestion is listed, and moves the letters once it's accepted" {
