@@ -1,11 +1,20 @@
+// What all the screens share, and the Guides and Proof screens.
 import ./font { Font }
 import ./font_file
-import ./typeset
-import ./sample_fonts { clock, pocket }
-import ./screens {
-  frame_after, kerning_t, opened, press, screen_after, type_and_pause, with_sample,
-}
+import ./screens { kerning_t, press, screen_after, type_and_pause, with_sample }
 import ./spacer
+import ./typeset
+
+const moves: List<Text> = [
+  "1 ", "1p", "1h", "1j", "1k", "1l", "1H", "1J", "1K", "1L", "1-", "1+", "1f", "1.", "1,", "1D",
+  "1n", "1m", "1x", "1o", "1gT\r", "1g.\r", "1gé\r", "1gdot\r", "1rdot\r", "1a\x15T dot\r",
+  "1a\x15. acute\r", "2j", "2k", "2h", "2l", "2\r", "2A", "2x", "2d", "3j", "3h", "3l", "4", "u",
+  "U", "z", "?",
+]
+
+fn hand_adjustments(face: Font) -> Map<font.Pair, font.Kerning> {
+  face.kerning.filter((_, kerning) => kerning is :by_hand(_))
+}
 
 test "the proof changes with each pixel, and shows the line's width" {
   var state = with_sample("AAA")
@@ -20,21 +29,11 @@ test "the proof goes to a line that has the letter being drawn" {
   expect press(edit state, " ").contains("▄    ▄    ▄")
 }
 
-test "an answer that's refused can be mended or given up" {
-  expect screen_after("gU+\r").contains("Type one letter")
-  expect screen_after("gU+\r42\r").contains("Letter B ")
-  expect screen_after("gB\x1b").contains("Letter A ")
-}
-
-test "the sample can be edited" {
-  var state = with_sample("AB")
-  expect press(edit state, "e q\r").contains("20 px") and state.font.sample == "AB q"
-}
-
-test "guides move, but don't cross" {
-  expect screen_after("3jjl").contains("x-height    6")
-  expect screen_after("3jjlll").contains("x-height    7")
-  expect screen_after("3jjlll").contains("The guides need")
+test "a font that's taller than the screen has room for still shows its pixels" {
+  var state = with_sample("AA")
+  proof = press(edit state, "3llllll1 ").cut_text("──\n").1 else panic("a line ends the grid")
+  expect proof.contains("▄    ▄") and proof.contains("10 px")
+  expect press(edit state, "2").contains("baseline ▁▁ ▕██▁▁▁▁▁▁▁▁▒▒")
 }
 
 test "the proof screen scrolls to the end of the sample, and can edit it" {
@@ -43,6 +42,12 @@ test "the proof screen scrolls to the end of the sample, and can edit it" {
   expect press(edit state, "\x1b[F").contains("60 px")
   expect press(edit state, "eb\re\x15q\r").contains(" 5 px") and state.font.sample == "q"
   expect press(edit state, "\t").contains("Letter A")
+}
+
+test "guides move, but don't cross" {
+  expect screen_after("3jjl").contains("x-height    6")
+  expect screen_after("3jjlll").contains("x-height    7")
+  expect screen_after("3jjlll").contains("The guides need")
 }
 
 test "the help lists the screen's keys, and takes no others" {
@@ -54,17 +59,6 @@ test "the help lists the screen's keys, and takes no others" {
 
 test "the hints fit on the screen" {
   expect screen_after(each("1", "2", "3", "4")).contains("q quit")
-}
-
-const moves: List<Text> = [
-  "1 ", "1p", "1h", "1j", "1k", "1l", "1H", "1J", "1K", "1L", "1-", "1+", "1f", "1.", "1,", "1D",
-  "1n", "1m", "1x", "1o", "1gT\r", "1g.\r", "1gé\r", "1gdot\r", "1rdot\r", "1a\x15T dot\r",
-  "1a\x15. acute\r", "2j", "2k", "2h", "2l", "2\r", "2A", "2x", "2d", "3j", "3h", "3l", "4", "u",
-  "U", "z", "?",
-]
-
-fn hand_adjustments(face: Font) -> Map<font.Pair, font.Kerning> {
-  face.kerning.filter((_, kerning) => kerning is :by_hand(_))
 }
 
 test "the rules hold through any session, on a screen of any size" (
@@ -99,58 +93,4 @@ test "the rules hold through any session, on a screen of any size" (
   expect state.font.value == first
   while state.font.value != last and not state.notice.contains("redo") { state.perform(:redo) }
   expect state.font.value == last
-}
-
-test "a font that's taller than the screen has room for still shows its pixels" {
-  var state = with_sample("AA")
-  proof = press(edit state, "3llllll1 ").cut_text("──\n").1 else panic("a line ends the grid")
-  expect proof.contains("▄    ▄") and proof.contains("10 px")
-  expect press(edit state, "2").contains("baseline ▁▁ ▕██▁▁▁▁▁▁▁▁▒▒")
-}
-
-test "Alt-F at a prompt keeps the words, and Alt-D doesn't switch steady digits" {
-  var state = opened(pocket())
-  _ = press(edit state, "++e one two\x1bf\r")
-  expect state.font.sample.ends_with("21°C! one two") and state.font.advance('A') == 8
-  expect press(edit state, "2gT\x1bd").contains("Go to pair: T")
-  expect not state.font.has_steady_digits
-}
-
-// The keys that open each prompt, on each screen that has it. In the last, Tab then takes the focus
-// away from it.
-const prompts: List<Text> = ["1g", "1r", "1a", "1e", "2g", "2e", "3e", "4e", "4e\t"]
-
-// Every ASCII key but Esc, and some that take several bytes.
-fn all_keys() -> List<Text> {
-  List.filled_by(128, code => "{Char(u8(code))}").filter(key => key != "\x1b")
-    + ["é", "\x1b[A", "\x1b[D", "\x1b[3~", "\x1bOP", "\x1b[13;3u", "\x1b[27;3u"]
-}
-
-test "at any prompt, no key but Enter changes the font, and none with Alt closes the prompt" {
-  set_time_limit(120s)
-  var state = App.new(kerning_t("T.").font.value), session = ui.Session.new((40, 10))
-  _ = type_and_pause(edit session, edit state, each(prompts))
-  (question, revision) = (state.question, state.revision)
-  expect question is not none
-
-  // Ctrl-C quits and Ctrl-Z suspends, and main.tests has those.
-  plain = all_keys().filter(key => key is not "\r" | "\x03" | "\x1a")
-  for typed in all_keys().map(key => "\x1b{key}") + plain {
-    _ = type_and_pause(edit session, edit state, typed)
-    expect state.question == question and state.revision == revision and not session.has_quit()
-  }
-
-  _ = type_and_pause(edit session, edit state, "\x1b")
-  expect state.question is none and state.revision == revision
-}
-
-test "outside a prompt, Esc and a quick second key are two keys" {
-  (opening, key) = (each("p", "?", "2"), each("l", "d", "e", "q", "\t", "\x1b[C"))
-  outcomes = [["{opening}\x1b{key}", ""], ["{opening}\x1b", key]].map(bursts => {
-    var state = App.new(kerning_t("T.").font.value), session = ui.Session.new((80, 24))
-    screens = bursts.map(typed => type_and_pause(edit session, edit state, typed).text())
-    (font_file.write(state.font.value), session.has_quit(), copy screens[1])
-  })
-
-  expect outcomes[0] == outcomes[1]
 }
