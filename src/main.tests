@@ -1,40 +1,13 @@
 // These tests run the real main on a simulated machine and terminal.
-import extra/tui
 import server/scenarios {
-  CommandResult, HostProcess, becomes_true, main_host, read_file, run_command, set_disk_fault,
-  start_command, wait, write_file,
+  CommandResult, HostProcess, read_file, run_command, set_disk_fault, wait, write_file,
+}
+import ./machine {
+  all_files, edited_pocket, flipped_pocket, one_pixel, one_pixel_font, press, quit, refused, run_on,
+  saved, saved_after, screen, screen_when_suspended, start, start_and_edit_outside, steady_pocket,
+  two_pixels,
 }
 import ./sample_fonts { exported, low_line, pocket, tiny }
-
-const one_pixel = "letter A advance 5\n  pixels 0 0\n  #\n"
-const two_pixels = "letter A advance 5\n  pixels 0 0\n  ##\n"
-
-fn shown_by(output: Str) -> Text {
-  var pane = tui.Pane.new(80, 24, 0)
-  _ = pane.push(output.bytes)
-  pane.frame(0).text()
-}
-
-fn screen(program: HostProcess) -> Text { shown_by(program.terminal_output()) }
-
-// Types the keys, and waits for the screen to show the text.
-fn press(program: HostProcess, keys: Str, expected: Str) {
-  program.type_text(keys)
-  expect becomes_true(3s, () => screen(program).contains(expected))
-}
-
-fn start() -> HostProcess {
-  program = start_command("tiny.font", has_terminal: true)
-  expect becomes_true(3s, () => screen(program).contains("baseline"))
-  program
-}
-
-fn saved() -> Text { read_file("tiny.font") else "" }
-
-fn quit(program: HostProcess) -> Int? {
-  program.type_text("q")
-  program.wait_for_exit(3s)
-}
 
 test "a font is saved as it's drawn, and opens again" with scenarios {
   scenarios.run(main, autostart: false, () => {
@@ -183,15 +156,6 @@ test "whatever fails during a save, the file is the old font or the new one" wit
   })
 }
 
-// Opens a file with this text, types the keys and quits. Returns what the file then holds.
-fn saved_after(text: Str, keys: Str) -> Text {
-  write_file("tiny.font", text)
-  program = start()
-  program.type_text(keys)
-  expect quit(program) == 0
-  saved()
-}
-
 test "comments at the top, at the end and in a letter outlast a save" with scenarios {
   scenarios.run(main, autostart: false, () => {
     top = "fontbench 1\n// Copyright 2027. Licence: OFL\n"
@@ -245,21 +209,6 @@ test "a smaller advance can stop suggestions, and the font says so when it's ope
     second = start()
     expect screen(second).contains(notice) and quit(second) == 0
   })
-}
-
-fn edited_pocket() -> Text { pocket("// outside\n") }
-
-// The example after Space, which flips the first pixel in the bottom row of its A.
-fn flipped_pocket() -> Text {
-  pocket().replace("  #...#\n\nletter B", "  ....#\n\nletter B")
-}
-
-// Opens the example, and then changes its file as an editor would.
-fn start_and_edit_outside() -> HostProcess {
-  write_file("tiny.font", pocket())
-  program = start()
-  write_file("tiny.font", edited_pocket())
-  program
 }
 
 fn close_terminal(program: HostProcess) {
@@ -321,12 +270,6 @@ fn Exit.code(self, is_saved: Bool) -> Int {
   }
 }
 
-fn all_files() -> Map<Text, List<u8>> { main_host().edit_disk(disk => copy disk.files) }
-
-fn one_pixel_font() -> List<u8> {
-  font_file.write(font_file.read("fontbench 1\n{one_pixel}")).into_bytes()
-}
-
 test "however the program ends, the drawing reaches one file, and no other changes" with scenarios {
   set_time_limit(120s)
   exit = each(exits)
@@ -369,12 +312,6 @@ test "a signal that comes during the last save doesn't cut it short" with scenar
     expect all_files().get(if is_edited { "tiny.font.unsaved" } else { "tiny.font" })
       == one_pixel_font()
   })
-}
-
-// Returns what was on the screen when the program gave the terminal back, if it has.
-fn screen_when_suspended(program: HostProcess) -> Text? {
-  (earlier, later) = program.terminal_output().cut_text("\x1b[?1049l")
-  if later is none { none } else { shown_by(earlier) }
 }
 
 test "it never suspends with a change unsaved, unless it has shown Not saved" with scenarios {
@@ -436,13 +373,6 @@ test "at a prompt Alt runs nothing, even with Ctrl, and Esc alone cancels" with 
   })
 }
 
-fn steady_pocket() -> Text {
-  pocket()
-    .replace("gap 1\nsample", "gap 1\ndigits steady\nsample")
-    .replace("kern 1 ° suggested // now -1", "kern 1 ° suggested // now 0")
-    .replace("kern 2 1 suggested // now -1", "kern 2 1 suggested // now 0")
-}
-
 test "steady digits are saved, and are still on when the font is opened" with scenarios {
   scenarios.run(main, autostart: false, () => {
     expect saved_after(pocket(), "2d") == steady_pocket()
@@ -454,18 +384,6 @@ test "steady digits are saved, and are still on when the font is opened" with sc
     press(program, "d", "18 px")
     expect quit(program) == 0 and saved_after(steady_pocket(), "2d") == pocket()
   })
-}
-
-// Runs the program on a file with this text, which has to be the same afterward.
-fn run_on(text: Str, options: Str) -> CommandResult {
-  write_file("tiny.font", text)
-  result = run_command("tiny.font {options}")
-  expect read_file("tiny.font") == text
-  result
-}
-
-fn refused(message: Str) -> CommandResult {
-  CommandResult { exit_code: 1, stderr: "fontbench: {message}\n" }
 }
 
 test "a table is printed with no terminal, and the file is left alone" with scenarios {
