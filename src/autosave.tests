@@ -1,10 +1,11 @@
 // The warning "Not saved", and Ctrl-S, Ctrl-R and Ctrl-Z.
-import server/scenarios { set_disk_fault, wait, write_file }
+import server/scenarios { remove_file, set_disk_fault, wait, write_file }
 import ./machine {
-  edited_pocket, one_pixel, one_pixel_font, press, quit, saved, screen, screen_when_suspended,
-  start, start_and_edit_outside, two_pixels,
+  all_files, edited_pocket, flipped_pocket, one_pixel, one_pixel_font, press, quit, saved, screen,
+  screen_when_suspended, start, start_and_edit_outside, two_pixels,
 }
 import ./main
+import ./sample_fonts { pocket }
 
 test "of two copies that draw at once, one saves and the other asks" with scenarios {
   scenarios.run(main.main, autostart: false, () => {
@@ -34,6 +35,33 @@ test "a file that was edited elsewhere can be loaded, and that can be undone" wi
     press(program, "\x12", "advance 9")
     press(program, "u", "advance 5")
     expect quit(program) == 0 and saved().ends_with(one_pixel)
+  })
+}
+
+test "a file that was deleted is written again only by Ctrl-S" with scenarios {
+  (typed, exit_code, home) = each(("", 1, "tiny.font.unsaved"), ("\x13", 0, "tiny.font"))
+  scenarios.run(main.main, autostart: false, () => {
+    write_file("tiny.font", pocket())
+    program = start()
+    remove_file("tiny.font")
+    press(program, " ", "Not saved: the file was changed")
+    program.type_text(typed)
+    expect quit(program) == exit_code
+    expect all_files().keys() == [home] and all_files()[home] == flipped_pocket().bytes
+  })
+}
+
+test "Ctrl-R at a prompt loads the file, and keeps what was typed" with scenarios {
+  scenarios.run(main.main, autostart: false, () => {
+    write_file("tiny.font", pocket())
+    program = start()
+    write_file("tiny.font", pocket().replace("letter A advance 6", "letter A advance 9"))
+    press(program, " e\x15AA", "Not saved")
+    press(program, "\x12", "advance 9")
+    expect screen(program).contains("Sample: AA") and not screen(program).contains("Not saved")
+    press(program, "\r", " 18 px")
+    expect quit(program) == 0 and saved().contains("\nsample AA\n")
+    expect saved().contains("letter A advance 9") and saved().contains("  #...#\n\nletter B")
   })
 }
 

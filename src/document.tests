@@ -42,6 +42,19 @@ test "just looking doesn't rewrite the file" with scenarios {
   })
 }
 
+test "nor does a prompt that's edited, and then canceled by Alt-Esc" with scenarios {
+  scenarios.run(main.main, autostart: false, () => {
+    write_file("tiny.font", pocket())
+    program = start()
+    press(program, "e\x15abc\x1b[D\x1b[DX", "Sample: aXbc")
+    program.type_text("\x1b\x7f")
+    wait(1s)
+    expect screen(program).contains("Sample: aXbc")
+    press(program, "\x1b\x1b", "q quit")
+    expect quit(program) == 0 and saved() == pocket()
+  })
+}
+
 test "whatever fails during a save, the file is the old font or the new one" with scenarios {
   scenarios.run(main.main, autostart: false, () => {
     before = font_file.write(font_file.read("fontbench 1\n{one_pixel}"))

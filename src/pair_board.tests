@@ -5,6 +5,8 @@ import ./screens { frame_after, kerning_t, opened, press, screen_after, with_sam
 
 const stop_notice = "The backward pair . . stops suggestions from pulling closer"
 
+const equals_sign = "letter = advance 3\npixels 0 4\n###\n...\n###\n"
+
 const steady_label = "Digits are steady"
 
 // Returns the pairs on the screen that have this mark.
@@ -248,10 +250,8 @@ test "a point with no advance leaves each temperature the same width" {
 }
 
 test "a steady pair that's opened for a third letter's ink names it, or the pair that carries it" {
-  (lines, text, cause) = each(
-    ("letter = advance 3\npixels 0 4\n###\n...\n###", "=.5", "= (ink in the way)"),
-    ("kern x . -1", "x.5", "x . (set by hand)"),
-  )
+  (lines, text, cause) =
+    each((equals_sign, "=.5", "= (ink in the way)"), ("kern x . -1", "x.5", "x . (set by hand)"))
 
   var state = opened(clock(lines))
   screen = press(edit state, "2g.5\r")
@@ -262,6 +262,44 @@ test "a steady pair that's opened for a third letter's ink names it, or the pair
     line = typeset.set_line(state.spacer.value, text.char_list())
     expect typeset.touching(line.ink()).is_empty() != is_red
   }
+}
+
+test "while suggestions are stopped, a steady pair is still opened just for ink that's drawn" {
+  notice = "The backward pair a a stops suggestions from pulling closer"
+  var state = opened(clock("kern a a -12"))
+  closed = press(edit state, "2g.5\r")
+  expect closed.contains(notice) and closed.contains(". 5          +0")
+  expect not marked(closed, "*").has(". 5") and not closed.contains("widened")
+
+  state = opened(clock("{equals_sign}kern a a -12"))
+  screen = press(edit state, "2g.5\r")
+  expect screen.contains(". 5          +1")
+  expect screen.contains("\n* . 5 is widened from +0 by = (ink in the way)\n{notice}")
+}
+
+test "a letter that opens a steady pair is named before a pair that would, whatever the gap" {
+  var state = opened(clock("{equals_sign}kern x . -1").replace("gap 1", "gap {each(1, 3)}"))
+  screen = press(edit state, "2g.5\r")
+  expect screen.contains(". 5          +1")
+  expect screen.lines().has("* . 5 is widened from +0 by = (ink in the way)")
+}
+
+test "a digit that hangs over a point with no advance is opened for the letter that follows" {
+  var state = opened(clock().replace("letter 7 advance 5", "letter 7 advance 4"))
+  expect press(edit state, "2g7.\r").contains("7 .          +0")
+
+  state = opened(clock().replace("letter 7 advance 5", "letter 7 advance 3"))
+  screen = press(edit state, "2g7.\r")
+  expect screen.contains("7 .          +2")
+  expect screen.lines().has("* 7 . is widened from +0 by ! (ink in the way)")
+}
+
+test "a steady pair that would touch and is widened further names only what widens it" {
+  file = pocket("digits steady\nletter _ advance 1\npixels 0 3\n########")
+  var state = opened(file.replace("letter 0 advance 5", "letter 0 advance 4"))
+  screen = press(edit state, "2g00\r")
+  expect screen.contains("0 0          +4") and not screen.contains("can't be steady")
+  expect screen.lines().has("* 0 0 is widened from +1 by _ (ink in the way)")
 }
 
 test "undo brings back the comment on steady digits" {

@@ -1,11 +1,15 @@
 // Where the drawing goes when the program ends.
+import file_details
 import unix { SignalKind }
-import server/scenarios { HostProcess, read_file, run_command, set_disk_fault, wait, write_file }
+import server/scenarios {
+  HostProcess, main_host, read_file, run_command, set_disk_fault, wait, write_file,
+}
 import ./machine {
   all_files, edited_pocket, flipped_pocket, one_pixel, one_pixel_font, press, quit, saved, start,
   start_and_edit_outside, two_pixels,
 }
 import ./main
+import ./sample_fonts { pocket }
 
 // A way for the program to end.
 type Exit = key(Text) | signal(SignalKind) | end_of_input | closed_terminal
@@ -120,5 +124,29 @@ test "a signal that comes during the last save doesn't cut it short" with scenar
     expect program.wait_for_exit(5s) == kind.exit_code()
     expect all_files().get(if is_edited { "tiny.font.unsaved" } else { "tiny.font" })
       == one_pixel_font()
+  })
+}
+
+test "a font's link stays a link, and a drawing that can't be saved goes beside it" with scenarios {
+  scenarios.run(main.main, autostart: false, () => {
+    write_file("fonts/real.font", pocket())
+    main_host().edit_disk(disk => with Fs, Disk, FileInfo, FileControl = edit disk {
+      file_details.make_symlink("fonts/real.font", "tiny.font")
+    })
+
+    first = start()
+    first.type_text(" ")
+    expect quit(first) == 0 and read_file("fonts/real.font") == flipped_pocket()
+    main_host().edit_disk(disk => with Fs, Disk, FileInfo, FileControl = edit disk {
+      expect file_details.link_target("tiny.font") == "fonts/real.font".bytes
+    })
+
+    second = start()
+    edited = "{flipped_pocket()}// outside\n"
+    write_file("fonts/real.font", edited)
+    second.type_text(" ")
+    expect quit(second) == 1 and read_file("tiny.font.unsaved") == pocket()
+    expect read_file("fonts/real.font") == edited
+    expect all_files().keys().filter(name => name.starts_with("fonts/")) == ["fonts/real.font"]
   })
 }
