@@ -171,7 +171,7 @@ fn App.apply(edit self, edit draft: Font, action: Action) {
 
   match action {
     :move(direction) => {
-      @cursor = @cursor.moved(direction.step) else fail out_of_reach()
+      @cursor = @cursor.moved(direction.step) else fail past_limit()
       @use_pen(edit draft)
     }
     :toggle_pixel => @paint(edit draft, not draft.own_pixels(@glyph).has(@cursor))
@@ -284,4 +284,4 @@ fn neighbor<T: Equal + Copy>(items: [T], current: T, change: Change) -> T {
 
 fn App.open(edit self, take glyph: Glyph) { (@glyph, @selected, @pen) = (glyph, none, :lifted) }
 
-fn out_of_reach() -> Refusal { Refusal { message: "That's as far as it goes" } }
+fn past_limit() -> Refusal { Refusal { message: "That's as far as it goes" } }

@@ -35,7 +35,7 @@ fn App.paint(self, edit draft: Font, is_inked: Bool) {
 }
 
 fn moved(pixel: Pixel, direction: Direction) -> Pixel {
-  pixel.moved(direction.step) else fail out_of_reach()
+  pixel.moved(direction.step) else fail past_limit()
 }
 
 // Moves the selected reference, or else the glyph's own pixels.
@@ -52,7 +52,7 @@ fn App.shift(self, edit draft: Font, direction: Direction) {
 }
 
 fn App.set_advance(self, edit draft: Font, advance: Int) {
-  checked = Distance.of(advance) else fail out_of_reach()
+  checked = Distance.of(advance) else fail past_limit()
   redraw(edit draft, @open_letter(), draft.own_pixels(@glyph), checked)
 }
 

@@ -166,7 +166,7 @@ test "a whole font is read back, whatever its letters and parts are called" (
       chars: dice.sample(awkward_chars.char_list(), 6) + [any_char],
       part_names: dice.sample(words, 4) + [PartName.of(spelled) else panic("it's a name")],
       overhang: random_fonts.pick(edit dice, [0, 3, 40]),
-      tightest: random_fonts.pick(edit dice, [2, ink.reach]),
+      tightest: random_fonts.pick(edit dice, [2, ink.max_distance]),
     })
 
     // The second text shows that each suggestion is as it was too, though the order has changed.
@@ -176,13 +176,13 @@ test "a whole font is read back, whatever its letters and parts are called" (
 }
 
 test "a font with every number at its limit is read back" {
-  limit: Coordinate = each(-ink.reach, ink.reach)
-  corner = Pixel { x: limit, y: each(-ink.reach, ink.reach) }
+  limit: Coordinate = each(-ink.max_distance, ink.max_distance)
+  corner = Pixel { x: limit, y: each(-ink.max_distance, ink.max_distance) }
   var face = Font.new()
-  face.guides = guides.from_values(_ => ink.reach) else panic("equal heights are allowed")
+  face.guides = guides.from_values(_ => ink.max_distance) else panic("equal heights are allowed")
   face.set_part("dot", Set.of([corner]))
   face.set_letter('a', Letter {
-    body: :drawn(Set.of([corner]), ink.reach),
+    body: :drawn(Set.of([corner]), ink.max_distance),
     references: [Reference { part: "dot", anchor: :below, offset: corner }],
   })
 

@@ -57,7 +57,7 @@ fn problem(reason: Str) -> Problem { Problem { reason } }
 
 fn coordinate(word: Str) -> Coordinate {
   if word.to_int() is some(number) and Coordinate.of(number) is some(checked) { return checked }
-  fail problem("expected a number from -{ink.reach} to {ink.reach}")
+  fail problem("expected a number from -{ink.max_distance} to {ink.max_distance}")
 }
 
 fn letter_named(word: Str) -> Char {
@@ -172,7 +172,7 @@ fn Entry.add_row(edit self, row: Str) {
   for at, cell in row.bytes {
     if cell == '.' { continue }
     (some(x), some(y)) = (Coordinate.of(start.x + at), Coordinate.of(start.y))
-      else fail problem("a pixel is more than {ink.reach} from the origin")
+      else fail problem("a pixel is more than {ink.max_distance} from the origin")
 
     pixels.add(Pixel { x, y })
   }

@@ -2,15 +2,15 @@
 // sits on the baseline.
 
 // How far anything that the maker places or sets can be from zero.
-pub const reach = 999
+pub const max_distance = 999
 
-pub type Coordinate = Int where -reach <= it <= reach
-pub type Distance = Int where 0 <= it <= reach
+pub type Coordinate = Int where -max_distance <= it <= max_distance
+pub type Distance = Int where 0 <= it <= max_distance
 
 // A place that the maker can draw on.
 pub data Pixel { x: Coordinate, y: Coordinate }
 
-// A place that was worked out, and so may be beyond `reach`.
+// A place that was worked out, and so may be beyond `max_distance`.
 pub data Point { x: Int, y: Int }
 
 // All four edges are inside the box.
@@ -19,7 +19,7 @@ pub data Bounds { left: Int, right: Int, bottom: Int, top: Int }
 // A letter as it's printed. `advance` is how far the pen moves on after it.
 pub data Shape { ink: List<Point>, advance: Distance }
 
-// Returns none if that would be out of reach.
+// Returns none if that would be beyond `max_distance`.
 pub fn Pixel.moved(self, by: Pixel) -> Pixel? {
   Pixel { x: try Coordinate.of(@x + by.x), y: try Coordinate.of(@y + by.y) }
 }
@@ -71,4 +71,4 @@ expect bounds([]) is none
 expect bounds([Point { x: 2, y: -1 }, Point { x: -3, y: 4 }])
   == Bounds { left: -3, right: 2, bottom: -1, top: 4 }
 
-expect Pixel { x: reach, y: 0 }.moved(Pixel { x: 1, y: 0 }) is none
+expect Pixel { x: max_distance, y: 0 }.moved(Pixel { x: 1, y: 0 }) is none

@@ -29,7 +29,7 @@ fn App.hold_pair(edit self) -> Pair {
 
 fn App.kern_by_hand(edit self, edit draft: Font, change: Change) {
   pair = @hold_pair()
-  amount = Coordinate.of(@spacer.adjustment(pair) + change.amount) else fail out_of_reach()
+  amount = Coordinate.of(@spacer.adjustment(pair) + change.amount) else fail past_limit()
   draft.set_by_hand(pair, amount)
 }
 
