@@ -34,40 +34,17 @@ pub fn Spacer.hindrance(self, pair: Pair) -> Hindrance? {
     return Hindrance { alone, cause: :pair(stopper) }
   }
 
-  if is_steady_alone and @nearby is some(nearby) {
-    return Hindrance { alone, cause: nearby.cause(@face.value, pair) }
+  at_rest = @face.advance(pair.left) + @face.advance(pair.right)
+  if is_steady_alone and @drawn_ink is some(found) {
+    return Hindrance { alone, cause: found.cause(@face.value, pair, at_rest + 1, steady_gap) }
   }
 
-  width = @face.advance(pair.left) + amount + @face.advance(pair.right)
-  Hindrance { alone, cause: @cause_of(pair, width) }
+  Hindrance { alone, cause: @cause_of(pair, at_rest + amount) }
 }
 
 // Returns what needs the pair to be this wide.
 fn Spacer.cause_of(self, pair: Pair, width: Int) -> Cause? {
-  gap = @gap_for(pair)
-  (left, right) = (@own_outline(:left, pair.left), @own_outline(:right, pair.right))
-  if outline.least_width(left, right, gap) >= width { return none }
-  if @obstacle(pair, width, left, right) is some(tip) { return tip.cause }
-
-  // Nothing is in the way of the pair's own letters, so ink from its two sides has to meet.
-  all_left = @before.outline_at(@face.value, pair.left)
-  all_right = @after.outline_at(@face.value, pair.right)
-  @obstacle(pair, width, all_left, all_right)?.cause else panic("the neighbors need this width")
-}
-
-// Returns some ink that's in the way of the outline on the other side from it. If each side has
-// some, the deeper is likelier to be what needs mending.
-fn Spacer.obstacle(self, pair: Pair, width: Int, left: Outline, right: Outline) -> Tip? {
-  found = [
-    @before.obstacle_at(pair.left, width, right, @gap_for(pair)),
-    @after.obstacle_at(pair.right, width, left, @gap_for(pair)),
-  ]
-
-  found.filter_map(tip => tip).max_by(tip => tip.depth)
-}
-
-fn Spacer.own_outline(self, side: Side, char: Char) -> Outline {
-  var own = Outline {}
-  own.add_letter(side, @face.shape(char), 0, @face.guides.gap, :letter(char))
-  own
+  (left, right) = @room.own_outlines(@face.value, pair)
+  if outline.least_width(left, right, @gap_for(pair)) >= width { return none }
+  @room.cause(@face.value, pair, width, @gap_for(pair))
 }

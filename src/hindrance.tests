@@ -3,6 +3,7 @@ import random
 import ./blame_model { all_causes, is_needed, with_only }
 import ./font { Letter }
 import ./font_file
+import ./outline { Outline, Side }
 import ./random_fonts { Palette }
 import ./sample_fonts { pixels, pocket }
 import ./spacing_model { letters_that_touch }
@@ -15,18 +16,20 @@ fn pocket_hindrance(lines: Str, left: Char, right: Char) -> Hindrance? {
 data Trial { pair: Pair, side: Side, facing: Outline }
 
 fn trials(spacer: Spacer, pair: Pair) -> List<Trial> {
+  (left, right) = spacer.room.own_outlines(spacer.face.value, pair)
+  (all_left, all_right) = spacer.room.whole_outlines(spacer.face.value, pair)
   [
-    Trial { pair, side: :left, facing: spacer.own_outline(:right, pair.right) },
-    Trial { pair, side: :right, facing: spacer.own_outline(:left, pair.left) },
-    Trial { pair, side: :left, facing: spacer.after.outline_at(spacer.face.value, pair.right) },
-    Trial { pair, side: :right, facing: spacer.before.outline_at(spacer.face.value, pair.left) },
+    Trial { pair, side: :left, facing: right },
+    Trial { pair, side: :right, facing: left },
+    Trial { pair, side: :left, facing: all_right },
+    Trial { pair, side: :right, facing: all_left },
   ]
 }
 
 // Whether the pair still needs all of its suggestion if its neighbors are only what's `kept`.
 fn Trial.is_enough(self, spacer: Spacer, kept: [Cause]) -> Bool {
   face = spacer.face.value
-  beyond = neighbors.find(with_only(face, kept), @side, spacer.before.scope)
+  beyond = neighbors.find(with_only(face, kept), @side, spacer.room.before.scope)
     else panic("less ink has a limit too")
   all = beyond.outline_at(face, if @side is :left { @pair.left } else { @pair.right })
   outline.least_width(all, @facing, spacer.gap_for(@pair))

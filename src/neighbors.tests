@@ -69,3 +69,16 @@ test "with a backward pair the search gives up on a long chain, whatever order i
   face = with_backward_pair(font_with_chain(max_rounds + 1, is_reversed))
   expect find(face, :left) is none and find(face, :left, :forward_lines) is not none
 }
+
+test "a search for ink has no wall, and keeps each pixel at its true depth" {
+  face = font_with_overhang()
+  found = find(face, :right, measure: :ink) else panic("no pair is backward")
+  expect found.outline_at(face, 'o')
+    == Outline { wall: none, rows: Map.of_pairs([(6, Tip { depth: -6, cause: :letter('f') })]) }
+}
+
+test "it follows a long chain to its end, even in a font with a backward pair" {
+  face = with_backward_pair(font_with_chain(24, each(false, true)))
+  found = find(face, :left, measure: :ink) else panic("no line runs backward")
+  expect found.outline_at(face, 'z').rows.get(6)?.depth == 5
+}

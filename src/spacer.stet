@@ -4,40 +4,45 @@ part hindrance, steady, proofs/spacer
 import ./backward
 import ./font { Font, Pair }
 import ./ink { Shape }
-import ./neighbors { NearbyInk, Neighbors, Scope }
-import ./outline { Cause, Outline, Side, Tip }
+import ./neighbors { Scope, Surroundings }
+import ./outline { Cause }
 import ./spacing
 
-// `before` and `after` are the letters that may stand on each side of a pair.
 pub type Spacer {
   pub readonly face: Frozen<Font>,
   // A backward pair that stops every suggestion in the font from pulling closer.
   pub readonly stopped_by: Pair?,
-  before: Neighbors,
-  after: Neighbors,
-  // Only steady pairs need this.
-  nearby: NearbyInk?,
+  // The room to leave for the letters that may stand on each side of a pair.
+  room: Surroundings,
+  // The ink that those letters really have. Only steady pairs need this.
+  drawn_ink: Surroundings?,
 }
-  claim @before.is_complete(@face.value, :left)
-  claim @after.is_complete(@face.value, :right)
-  claim @before.scope == @after.scope
-  claim (@stopped_by is not none) == (@before.scope is :forward_lines)
+  claim @room.before.is_complete(@face.value, :left)
+  claim @room.after.is_complete(@face.value, :right)
+  claim (@stopped_by is not none) == (@room.before.scope is :forward_lines)
   claim if @stopped_by is some(pair) { @face.is_backward(pair) }
-  claim (@nearby is not none) == @face.has_steady_digits
+  claim (@drawn_ink is not none) == @face.has_steady_digits
+  claim if @drawn_ink is some(found) { found.before.measure is :ink }
   claim every char, _ in @face.letters { @has_room_for(char, @face.shape(char)) }
 
 // Lines with this pair are allowed for. That's so of any pair that isn't backward, and of the rest
 // too if there's a limit to how far they can carry ink.
-pub spec fn Spacer.allows_for(self, pair: Pair) -> Bool { @before.scope.has(@face.value, pair) }
+pub spec fn Spacer.allows_for(self, pair: Pair) -> Bool {
+  @room.before.scope.has(@face.value, pair)
+}
 
 // This looks at every letter, so make one Spacer for many pairs.
 pub fn Spacer.new(take face: Font) -> Spacer {
   for scope in [Scope.any_line, :forward_lines] {
-    before = neighbors.find(face, :left, scope) else continue
-    after = neighbors.find(face, :right, scope) else continue
+    room = neighbors.find_both(face, scope, :room) else continue
     stopped_by = if scope is :forward_lines { backward.culprit(face) } else { none }
-    nearby = if face.has_steady_digits { NearbyInk(face, scope) } else { none }
-    return Spacer { face: Frozen.of(face), stopped_by, before, after, nearby }
+    drawn_ink: Surroundings? = if face.has_steady_digits {
+      neighbors.find_both(face, scope, :ink) else panic("ink has a limit wherever room has")
+    } else {
+      none
+    }
+
+    return Spacer { face: Frozen.of(face), stopped_by, room, drawn_ink }
   }
 
   panic("there's always a limit to the ink in forward lines")
@@ -56,8 +61,7 @@ fn Spacer.least_among_neighbors(self, pair: Pair) -> Int {
     }
   }
 
-  left = @before.outline_at(@face.value, pair.left)
-  right = @after.outline_at(@face.value, pair.right)
+  (left, right) = @room.whole_outlines(@face.value, pair)
   width = outline.least_width(left, right, @gap_for(pair))
   width - @face.advance(pair.left) - @face.advance(pair.right)
 }
@@ -75,7 +79,7 @@ pub fn Spacer.suggestion(self, pair: Pair) -> Int {
   if alone == 0 { return 0 }
 
   // In a line that runs backward the other ink could be anywhere, so nothing is pulled closer.
-  if alone < 0 and @before.scope is :forward_lines { return 0 }
+  if alone < 0 and @room.before.scope is :forward_lines { return 0 }
   least = max(alone, @least_among_neighbors(pair))
 
   // Other letters can stop a pair from closing up, but they're no reason to open it.

@@ -3,8 +3,10 @@
 part of spacer
 
 // A steady pair that has to be opened gets no more room than keeps its letters apart.
+const steady_gap = 1
+
 fn Spacer.gap_for(self, pair: Pair) -> Int {
-  if @face.is_steady(pair) { 1 } else { @face.guides.gap }
+  if @face.is_steady(pair) { steady_gap } else { @face.guides.gap }
 }
 
 // Whether the pair can do without an adjustment. Its own letters have to be apart, and one that
@@ -19,7 +21,7 @@ fn Spacer.can_stay_put(self, pair: Pair) -> Bool {
 
   if @touches_unadjusted(pair) { return false }
   not spacing.hangs_over(@face.shape(pair.left), @face.shape(pair.right))
-    or (@nearby is some(nearby) and nearby.is_clear(@face.value, pair))
+    or (@drawn_ink is some(found) and found.is_clear(@face.value, pair, steady_gap))
 }
 
 fn Spacer.touches_unadjusted(self, pair: Pair) -> Bool {

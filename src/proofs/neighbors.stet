@@ -14,21 +14,44 @@ pub spec fn Scope.has(self, face: Font, pair: Pair) -> Bool {
   self is :any_line or not face.is_backward(pair)
 }
 
-// Each letter's own ink is allowed for at any letter that can stand next to it.
+spec fn Neighbors.is_for(self, side: Side, scope: Scope, measure: Measure) -> Bool {
+  @side == side and @scope == scope and @measure == measure
+}
+
+// Each drawn letter's ink is allowed for at any letter that follows it unadjusted.
+spec fn Neighbors.has_letters(self, face: Font) -> Bool {
+  every char, _ in face.letters {
+    covers_letter(@anywhere, @side, face.shape(char), face.shape(char).advance)
+  }
+}
+
+// A search for room also allows for the far letter of each link, at its near one.
 spec fn has_adjacent(found: Neighbors, face: Font, links: [Link]) -> Bool {
-  (every char, _ in face.letters {
-    covers_letter(found.anywhere, found.side, face.shape(char), face.shape(char).advance)
-  })
-    and every link in links {
-      found.by_hand.get(link.near) is some(near)
-        and covers_letter(near, found.side, face.shape(link.far), link.step)
+  found.has_letters(face)
+    and if found.measure is :room {
+      every link in links {
+        found.by_hand.get(link.near) is some(near)
+          and covers_letter(near, found.side, face.shape(link.far), link.step)
+      }
     }
+}
+
+// What a search that has settled says.
+pub spec fn Neighbors.is_found(
+  self,
+  face: Font,
+  side: Side,
+  scope: Scope,
+  measure: Measure,
+) -> Bool {
+  @is_for(side, scope, measure)
+    and @has_letters(face)
+    and if measure is :room { @is_complete(face, side) }
 }
 
 // A round forgets no ink.
 spec fn keeps(next: Neighbors, last: Neighbors) -> Bool {
-  next.side == last.side
-    and next.scope == last.scope
+  next.is_for(last.side, last.scope, last.measure)
     and covers(next.anywhere, last.anywhere, 0)
     and every char, ink in last.by_hand {
       next.by_hand.get(char) is some(now) and covers(now, ink, 0)
@@ -52,9 +75,8 @@ proof fn same_reach_if_equal(next: Neighbors, last: Neighbors) {
 // for already.
 pub spec fn Neighbors.is_complete(self, face: Font, side: Side) -> Bool {
   @side == side
-    and (every char, _ in face.letters {
-      covers_letter(@anywhere, side, face.shape(char), face.shape(char).advance)
-    })
+    and @measure is :room
+    and @has_letters(face)
     and (every char, ink in @by_hand { covers(@anywhere, ink, face.advance(char)) })
     and every pair, kerning in face.kerning {
       if kerning is :by_hand(amount) and @scope.has(face, pair) {
@@ -120,42 +142,28 @@ pub proof fn passes_on_unless_pulled(
   )
 }
 
-// Each letter's own ink is allowed for, with its head start, at any letter that stands next to it.
-spec fn has_all_ink(found: Neighbors, face: Font, side: Side) -> Bool {
-  every char, _ in face.letters {
-    every point in face.shape(char).ink {
-      depth_of(side, face.shape(char), point.x) - face.shape(char).advance + head_start
-        <= reach(found.anywhere, point.y)
-    }
-  }
-}
-
-// The deepest that the next letter's ink can be in row `y`, if it's drawn and isn't adjusted.
-pub spec fn NearbyInk.reach_at_rest(self, side: Side, y: Int) -> Int {
-  (if side is :left { reach(@before.anywhere, y) } else { reach(@after.anywhere, y) }) - head_start
-}
-
 // This letter's ink is allowed for beyond the letters on either side of it.
-pub spec fn NearbyInk.has_room_for(self, shape: Shape) -> Bool {
-  every point in shape.ink {
-    point.x - shape.advance <= @reach_at_rest(:left, point.y)
-      and -1 - point.x <= @reach_at_rest(:right, point.y)
-  }
+pub spec fn Surroundings.has_room_for(self, shape: Shape) -> Bool {
+  covers_letter(@before.anywhere, :left, shape, shape.advance)
+    and covers_letter(@after.anywhere, :right, shape, shape.advance)
 }
 
 // In a stretch of a line in which no pair is adjusted, earlier ink can't meet later ink, the left
 // letter can't meet later ink, and the right letter can't meet earlier ink.
-pub spec fn NearbyInk.is_clear_at_rest(self, left: Shape, right: Shape) -> Bool {
+pub spec fn Surroundings.is_clear_at_rest(self, left: Shape, right: Shape) -> Bool {
+  (earlier, later) = (@before.anywhere, @after.anywhere)
   width = left.advance + right.advance
-  (every y: Int {
-    every near in y - 1..y + 2 {
-      @reach_at_rest(:left, y) + @reach_at_rest(:right, near) + 3 <= width
-    }
-  })
+  earlier.wall is none
+    and later.wall is none
+    and outline.are_clear(earlier, later, width)
     and (every a in left.ink {
-      every near in a.y - 1..a.y + 2 { a.x + @reach_at_rest(:right, near) + 3 <= width }
+      every near in a.y - 1..a.y + 2 {
+        if later.rows.get(near) is some(tip) { a.x + tip.depth + 3 <= width }
+      }
     })
     and every b in right.ink {
-      every near in b.y - 1..b.y + 2 { @reach_at_rest(:left, near) + 1 < left.advance + b.x }
+      every near in b.y - 1..b.y + 2 {
+        if earlier.rows.get(near) is some(tip) { tip.depth + 1 < left.advance + b.x }
+      }
     }
 }

@@ -3,12 +3,12 @@ part of spacer
 
 // The last column, from this letter's origin, in which earlier letters can have ink in row `y`.
 pub spec fn Spacer.left_reach(self, char: Char, shape: Shape, y: Int) -> Int {
-  @before.reach_at(char, shape, y)
+  @room.before.reach_at(char, shape, y)
 }
 
 // The first column in which later letters can.
 pub spec fn Spacer.right_reach(self, char: Char, shape: Shape, y: Int) -> Int {
-  shape.advance - 1 - @after.reach_at(char, shape, y)
+  shape.advance - 1 - @room.after.reach_at(char, shape, y)
 }
 
 // If the earlier ink is within the left letter's reach, then it and that letter are within the
@@ -49,12 +49,12 @@ pub spec fn Spacer.is_clear(self, pair: Pair, left: Shape, right: Shape, step: I
 
 // A steady pair allows for this letter's ink, if it's drawn.
 pub spec fn Spacer.has_room_for(self, char: Char, shape: Shape) -> Bool {
-  if @nearby is some(nearby) and @face.letters.has(char) { nearby.has_room_for(shape) }
+  if @drawn_ink is some(found) and @face.letters.has(char) { found.has_room_for(shape) }
 }
 
 // Like `is_clear`, for the drawn letters in a stretch of a line in which no pair is adjusted.
 pub spec fn Spacer.is_clear_at_rest(self, left: Shape, right: Shape) -> Bool {
-  @nearby is some(nearby) and nearby.is_clear_at_rest(left, right)
+  @drawn_ink is some(found) and found.is_clear_at_rest(left, right)
 }
 
 // Neither letter can touch one beyond the other. Each keeps to its own side, or else the pair is
@@ -76,7 +76,7 @@ pub spec fn Spacer.is_safe(self, pair: Pair, left: Shape, right: Shape, step: In
     and if is_moved {
       spacing.are_apart(left, right, step)
         and @is_clear(pair, left, right, step)
-        and (step > left.advance or @before.scope is :any_line)
+        and (step > left.advance or @room.before.scope is :any_line)
     }
 }
 
@@ -106,6 +106,6 @@ proof fn passes_unless_pulled(spacer: Spacer, pair: Pair, left: Shape, right: Sh
   claim spacer.passes_right(pair, left, right, left.advance + amount)
   claim spacer.passes_left(pair, left, right, left.advance + amount)
 
-  neighbors.passes_on_unless_pulled(spacer.before, spacer.face.value, :left, pair, amount)
-  neighbors.passes_on_unless_pulled(spacer.after, spacer.face.value, :right, pair, amount)
+  neighbors.passes_on_unless_pulled(spacer.room.before, spacer.face.value, :left, pair, amount)
+  neighbors.passes_on_unless_pulled(spacer.room.after, spacer.face.value, :right, pair, amount)
 }
