@@ -1,9 +1,16 @@
-// Says why a suggestion isn't what the pair's two letters would get alone.
+// Says why a pair's suggestion isn't the usual one.
 part of spacer
 
-// There's no cause if it's just that the right letter has no advance. Whatever follows that starts
-// where it does, so room is left for any letter at all.
-pub data Hindrance { alone: Int, cause: Cause? }
+pub type Hindrance =
+  // Other letters change the suggestion that the pair's two letters would get `alone`.
+  | held_back(alone: Int, cause: Cause)
+  | widened(alone: Int, cause: Cause)
+  // A steady pair is opened for a third letter's ink, or else just because its own letters touch.
+  | third_letter(Cause)
+  | own_letters
+
+// Whether the suggestion isn't what the pair's two letters would get alone.
+pub fn Hindrance.is_from_others(self) -> Bool { self is not :own_letters }
 
 // Returns none if nothing changes the pair's suggestion.
 pub fn Spacer.hindrance(self, pair: Pair) -> Hindrance? {
@@ -17,34 +24,47 @@ pub fn Spacer.hindrance(self, pair: Pair) -> Hindrance? {
     spacing.suggest(left, right, 1)
   }
 
-  claim (result is none) == (@suggestion(pair) == plain)
-
-  // A negative suggestion is held back, and a positive one is widened. So is a steady pair's 0.
-  claim if result is some(found) {
-    found.alone == plain
-      and plain < @suggestion(pair)
-      and (@suggestion(pair) <= 0 or 0 < plain or (plain == 0 and @face.is_steady(pair)))
+  claim (result is some(found) and found.is_from_others()) == (@suggestion(pair) != plain)
+  claim match result {
+    some(:held_back(alone, _)) => alone == plain and plain < @suggestion(pair) <= 0
+    some(:widened(alone, _)) => alone == plain and 0 < plain < @suggestion(pair)
+    some(:third_letter(_)) => @face.is_steady(pair) and plain == 0 and 0 < @suggestion(pair)
+    some(:own_letters) => @face.is_steady(pair) and not spacing.are_apart(left, right, left.advance)
+    none => not @face.is_steady(pair) or @suggestion(pair) == 0
   }
 
-  is_steady_alone = @face.is_steady(pair) and not @touches_unadjusted(pair)
-  alone = if is_steady_alone { 0 } else { @suggestion_alone(pair) }
   amount = @suggestion(pair)
-  if amount == alone { return none }
-  if alone < 0 and @stopped_by is some(stopper) {
-    return Hindrance { alone, cause: :pair(stopper) }
-  }
-
-  at_rest = @face.advance(pair.left) + @face.advance(pair.right)
-  if is_steady_alone and @drawn_ink is some(found) {
-    return Hindrance { alone, cause: found.cause(@face.value, pair, at_rest + 1, steady_gap) }
-  }
-
-  Hindrance { alone, cause: @cause_of(pair, at_rest + amount) }
+  if not @face.is_steady(pair) { return @change_by_neighbors(pair, amount) }
+  if amount == 0 { return none }
+  if @touches_unadjusted(pair) { return @change_by_neighbors(pair, amount) else :own_letters }
+  :third_letter(@ink_in_the_way(pair))
 }
 
-// Returns what needs the pair to be this wide.
-fn Spacer.cause_of(self, pair: Pair, width: Int) -> Cause? {
-  (left, right) = @room.own_outlines(@face.value, pair)
-  if outline.least_width(left, right, @gap_for(pair)) >= width { return none }
-  @room.cause(@face.value, pair, width, @gap_for(pair))
+// Compares the suggestion, `amount`, with the one that the pair's two letters would get alone.
+fn Spacer.change_by_neighbors(self, pair: Pair, amount: Int) -> Hindrance? {
+  alone = @suggestion_alone(pair)
+  if amount == alone { return none }
+  if alone > 0 { return :widened(alone, @cause_of(pair, amount)) }
+  :held_back(
+    alone,
+    if @stopped_by is some(stopper) { :pair(stopper) } else { @cause_of(pair, amount) },
+  )
+}
+
+// Returns what needs the pair to have all of this adjustment.
+fn Spacer.cause_of(self, pair: Pair, amount: Int) -> Cause {
+  (face, gap) = (@face.value, @gap_for(pair))
+  width = face.advance(pair.left) + amount + face.advance(pair.right)
+
+  // The pair's own letters need more than they'd get alone only if the right one has no advance.
+  (left, right) = @room.own_outlines(face, pair)
+  if outline.least_width(left, right, gap) >= width { return :no_advance(pair.right) }
+  @room.cause(face, pair, width, gap)
+}
+
+// Returns what needs a steady pair to be any wider than it is with no adjustment.
+fn Spacer.ink_in_the_way(self, pair: Pair) -> Cause {
+  found = @drawn_ink else panic("the ink is found whenever digits are steady")
+  width = @face.advance(pair.left) + @face.advance(pair.right)
+  found.cause(@face.value, pair, width + 1, steady_gap)
 }

@@ -36,23 +36,32 @@ fn Trial.is_enough(self, spacer: Spacer, kept: [Cause]) -> Bool {
     >= face.advance(@pair.left) + spacer.suggestion(@pair) + face.advance(@pair.right)
 }
 
+fn makes_a_difference(spacer: Spacer, pair: Pair, named: Cause) -> Bool {
+  face = spacer.face.value
+  if named == :no_advance(pair.right) {
+    return face.advance(pair.right) == 0 and trials(spacer, pair)[0].is_enough(spacer, [])
+  }
+
+  others = all_causes(face).filter(cause => cause != named)
+  trials(spacer, pair)
+    .any(trial => is_needed(named, [], others, kept => trial.is_enough(spacer, kept)))
+}
+
 test "a pair isn't blamed for ink that was in the way without it" {
   underscore = "letter _ advance 4\npixels 0 -1\n########\n"
   expect pocket_hindrance("{underscore}kern _ r {each(-1, 0, 1)}", 'r', ',')
-    == Hindrance { alone: -2, cause: :letter('_') }
-  expect pocket_hindrance("kern T . -6\nkern . ' -1", '\'', 's')
-    == Hindrance { alone: -1, cause: :pair(t_stop) }
+    == :held_back(-2, :letter('_'))
+  expect pocket_hindrance("kern T . -6\nkern . ' -1", '\'', 's') == :held_back(-1, :pair(t_stop))
 }
 
 test "nor is one that only brings the same ink round again" {
-  expect pocket_hindrance("kern T . -4\nkern . a -7", '.', 'V')
-    == Hindrance { alone: -1, cause: :pair(t_stop) }
+  expect pocket_hindrance("kern T . -4\nkern . a -7", '.', 'V') == :held_back(-1, :pair(t_stop))
 }
 
 test "a right letter with no advance leaves room for whatever follows it" {
   var face = font_with_t()
   face.set_letter('.', Letter.drawn(pixels([(0, 0)]), 0))
-  expect Spacer(face).hindrance(t_stop) == Hindrance { alone: -1, cause: none }
+  expect Spacer(face).hindrance(t_stop) == :held_back(-1, :no_advance('.'))
 }
 
 test "where ink from the two sides meets, the one that sticks out further is blamed" {
@@ -63,7 +72,8 @@ test "where ink from the two sides meets, the one that sticks out further is bla
   face.set_letter('f', Letter.drawn(pixels([(to_right, 6)]), 7))
   face.set_letter('j', Letter.drawn(pixels([(to_left, 6)]), 7))
   face.guides = face.guides.changed(:gap, 2) else panic("the gap may be widened")
-  expect Spacer(face).hindrance(Pair { left: 'o', right: 'c' })?.cause == :letter(blamed)
+  expect Spacer(face).hindrance(Pair { left: 'o', right: 'c' }) is some(:held_back(_, cause))
+    and cause == :letter(blamed)
 }
 
 test "each suggestion that's changed has a cause, which makes a difference to it" (seed: u64) {
@@ -77,18 +87,14 @@ test "each suggestion that's changed has a cause, which makes a difference to it
   for left in palette.chars {
     for right in palette.chars {
       pair = Pair { left, right }
+      are_apart = letters_that_touch(face, [left, right], [0]).is_empty()
       found = spacer.hindrance(pair) else continue
-      if found.alone < 0 and spacer.stopped_by is some(stopper) {
-        expect found.cause == :pair(stopper)
-      } else if found.alone == 0 {
-        // A test in steady.tests checks its cause.
-        expect face.is_steady(pair) and letters_that_touch(face, [left, right], [0]).is_empty()
-      } else if found.cause is some(named) {
-        others = all_causes(face).filter(cause => cause != named)
-        expect trials(spacer, pair)
-          .any(trial => is_needed(named, [], others, kept => trial.is_enough(spacer, kept)))
-      } else {
-        expect face.advance(right) == 0 and trials(spacer, pair)[0].is_enough(spacer, [])
+      match found {
+        :held_back(_, named) if spacer.stopped_by is some(stopper) => expect named == :pair(stopper)
+        :held_back(_, named) | :widened(_, named) => expect makes_a_difference(spacer, pair, named)
+        // A test in steady.tests checks this one's cause.
+        :third_letter(_) => expect face.is_steady(pair) and are_apart
+        :own_letters => expect face.is_steady(pair) and not are_apart
       }
     }
   }

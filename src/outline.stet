@@ -12,8 +12,11 @@ pub fn Side.depth(self, shape: Shape, x: Int) -> Int {
   if self is :left { x } else { shape.advance - 1 - x }
 }
 
-// Why ink can be somewhere: it's a letter's own, or a pair that's set by hand carried it there.
-pub type Cause = letter(Char) | pair(Pair)
+// Why ink can be somewhere.
+pub type Cause =
+  | letter(Char)      // It's this letter's own.
+  | pair(Pair)        // This pair is set by hand, and carries it there.
+  | no_advance(Char)  // Whatever follows this letter starts where it does.
 
 pub data Tip { depth: Int, cause: Cause }
 

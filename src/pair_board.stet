@@ -6,6 +6,7 @@ import ./board
 import ./font { Pair }
 import ./grid { Scene, Source }
 import ./names
+import ./outline { Cause }
 import ./spacer { Spacer }
 import ./typeset
 
@@ -36,19 +37,22 @@ fn steady_note(state: App) {
 // Says what changes the open pair's suggestion, if anything does.
 pub fn footnote(state: App) -> Text? {
   pair = try state.open_pair()
-  hindrance = state.spacer.hindrance(pair) else {
-    if not state.font.is_steady(pair) or state.spacer.suggestion(pair) == 0 { return none }
-    return "{pair.words()} can't be steady, since its letters would touch"
+  match try state.spacer.hindrance(pair) {
+    :held_back(alone, cause) => change_note(pair, "held back", alone, cause)
+    :widened(alone, cause) => change_note(pair, "widened", alone, cause)
+    :third_letter(cause) => change_note(pair, "widened", 0, cause)
+    :own_letters => "{pair.words()} can't be steady, since its letters would touch"
+  }
+}
+
+fn change_note(pair: Pair, effect: Str, alone: Int, cause: Cause) -> Text {
+  blamed = match cause {
+    :letter(char) => "{names.of_letter(char)} (ink in the way)"
+    :pair(carrier) => "{carrier.words()} (set by hand)"
+    :no_advance(char) => "{names.of_letter(char)} (no advance)"
   }
 
-  effect = if hindrance.alone < 0 { "held back" } else { "widened" }
-  cause = match hindrance.cause {
-    some(:letter(char)) => "{names.of_letter(char)} (ink in the way)"
-    some(:pair(carrier)) => "{carrier.words()} (set by hand)"
-    none => "{names.of_letter(pair.right)} (no advance)"
-  }
-
-  "{hindered_mark} {pair.words()} is {effect} from {names.signed(hindrance.alone)} by {cause}"
+  "{hindered_mark} {pair.words()} is {effect} from {names.signed(alone)} by {blamed}"
 }
 
 pub fn affected(state: App) -> Set<List<Char>> {
@@ -89,7 +93,10 @@ fn pair_list(state: App, open: Pair, rows: Size) {
     }
 
     var row = columns(pair.words(), names.signed(state.spacer.suggestion(pair)), in_use)
-    if state.spacer.hindrance(pair) is not none { row.add(" {hindered_mark}") }
+    if state.spacer.hindrance(pair) is some(found) and found.is_from_others() {
+      row.add(" {hindered_mark}")
+    }
+
     if state.font.is_backward(pair) { row.add(" backward") }
     ui.label(row, style: Style { reverse: pair == open })
   }

@@ -69,7 +69,7 @@ test "a digit that hangs over its neighbor stays put, until it could touch a thi
   spacer = Spacer(font_with_long_seven(4))
   pair = Pair { left: '7', right: '.' }
   expect spacer.suggestion(pair) == 2
-  expect spacer.hindrance(pair) == Hindrance { alone: 0, cause: :letter('T') }
+  expect spacer.hindrance(pair) == :third_letter(:letter('T'))
 }
 
 test "the box that stands in for a missing letter opens no steady pair" {
@@ -93,8 +93,8 @@ test "a steady pair is opened only for ink that's drawn, and names what brings i
       if not face.is_steady(pair) { continue }
       expect (spacer.suggestion(pair) != 0) == needs_room(face, palette.chars, pair)
       if spacer.suggestion(pair) != 0 and letters_that_touch(face, [left, right], [0]).is_empty() {
-        named = spacer.hindrance(pair)?.cause
-        expect named is some(cause) and brings_ink(face, palette.chars, pair, cause)
+        expect spacer.hindrance(pair) is some(:third_letter(cause))
+          and brings_ink(face, palette.chars, pair, cause)
       }
     }
   }
