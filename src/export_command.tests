@@ -1,7 +1,5 @@
 // Exporting, from the command line.
 import server/scenarios { CommandResult, read_file, run_command }
-import ./bdf
-import ./byte_table
 import ./machine { refused, run_on, steady_pocket }
 import ./main
 import ./sample_fonts { exported, low_line, pocket, tiny }

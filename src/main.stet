@@ -5,20 +5,16 @@ import cli
 import io
 import screen_io { ScreenIo }
 import sockets
-import system
 import tasks
 import terminal
-import unicode
 import unix { SignalKind }
 import extra/term_ui as ui
 import extra/tui { Style }
 import ./app { App }
-import ./bdf
-import ./byte_table
-import ./export { Export }
+import ./export_command { Format }
+import ./failure { Failure }
 import ./font { Font }
 import ./font_file
-import ./spacer { Spacer }
 import ./storage { Storage }
 import ./view
 
@@ -34,13 +30,9 @@ Options is cli.Cli {
   file as "FILE", format as "--export FORMAT", only as "--only TEXT"
 }
 
-type Format = table | bdf
-
 // How long the program has to finish after a signal such as SIGTERM.
 const time_to_stop = 5s
 const save_interval = 1s
-
-type Failure { message: LogLine }
 
 // Why the last save didn't work.
 type Trouble = changed_elsewhere | other(Text)
@@ -64,18 +56,6 @@ fn State.mark_saved(edit self) {
   (@saved_revision, @trouble, @is_warned) = (@app.revision, none, false)
 }
 
-fn open(path: Path) -> (Font, Storage) {
-  storage.open(path) catch e {
-    fail Failure {
-      message: match e {
-        io.Error(problem) => "can't read the font: {problem}"
-        font_file.Invalid(invalid) =>
-          "line {invalid.line_number}: {system.unquoted_line(invalid.reason)}"
-      },
-    }
-  }
-}
-
 // Drawing goes on after a failure, and the save is tried again.
 fn State.save(edit self, path: Path, overwrites: Bool = false) {
   @storage.save(path, @app.font.value, overwrites) catch e {
@@ -87,7 +67,7 @@ fn State.save(edit self, path: Path, overwrites: Bool = false) {
 }
 
 fn State.reload(edit self, path: Path) {
-  (face, reopened) = open(path) catch failure { return @app.tell("{failure.message}") }
+  (face, reopened) = storage.open(path) catch e { return @app.tell("{e.message}") }
   @app.replace_font(face)
   @storage = reopened
   @mark_saved()
@@ -125,7 +105,7 @@ fn keep_saved(path: Path, edit state: State) {
 fn run(file: cli.File) -> ui.Ending {
   path = file.path()
   name = Text(file.text())
-  (face, opened) = open(path)
+  (face, opened) = storage.open(path)
   var state = State { app: App.new(face), storage: opened }, last_save = LastSave.saved
   options = ui.Options { uses_mouse: false, uses_alt: false }
   (ending, received) = terminal.full_screen(time_to_stop, screen => until_other_signal(() => {
@@ -187,41 +167,17 @@ fn report(last_save: LastSave, face: Font) {
   }
 }
 
-fn refusal(message: Str) -> Failure { Failure { message: system.unquoted_line(message) } }
-
-// Nothing is printed until the whole export is known to fit.
-fn print_export(file: cli.File, format: Format, only: Str?) {
-  // Exporting never changes or creates the font's file, or any other.
-  claim never uses files except [files.read]
-
-  (face, opened) = open(file.path())
-  if opened.has_no_font() {
-    fail Failure { message: "{file.text()} is missing or blank" }
-  }
-
-  composed = only.map(text => unicode.nfc(text))
-  chosen = Export(Spacer(face), composed) catch undrawn { fail refusal(undrawn.message()) }
-  text = match format {
-    :table => byte_table.write(chosen) catch misfit { fail refusal(misfit.message()) }
-    :bdf => bdf.write(chosen, file.text())
-  }
-
-  warnings = chosen.warnings() + if format is :bdf { bdf.warnings(chosen) } else { [] }
-  for warning in warnings { io.print_error("fontbench: warning: {warning}") }
-  io.write_stdout(text) catch e { fail Failure { message: "can't write the export: {e}" } }
-}
-
 fn main() -> u8 {
   options = cli.read<Options>("fontbench") catch e { return cli.report(e) }
   if options.format is some(format) {
-    print_export(options.file, format, options.only?.text()) catch failure {
-      return io.report(1, "fontbench: {failure.message}")
+    export_command.run(options.file, format, options.only?.text()) catch e {
+      return io.report(1, "fontbench: {e.message}")
     }
 
     return 0
   }
 
-  ending = run(options.file) catch failure { return io.report(1, "fontbench: {failure.message}") }
+  ending = run(options.file) catch e { return io.report(1, "fontbench: {e.message}") }
   match ending {
     :quit => 0
     :interrupted => 130  // as a shell reports Ctrl-C

@@ -2,6 +2,8 @@
 // here.
 import file_changes
 import io
+import system
+import ./failure { Failure }
 import ./font { Font }
 import ./font_file
 
@@ -14,6 +16,18 @@ pub type Storage {
 
 // A file that's missing or blank holds a new font.
 pub fn open(path: Path) -> (Font, Storage) {
+  read_font(path) catch e {
+    fail Failure {
+      message: match e {
+        io.Error(problem) => "can't read the font: {problem}"
+        font_file.Invalid(invalid) =>
+          "line {invalid.line_number}: {system.unquoted_line(invalid.reason)}"
+      },
+    }
+  }
+}
+
+fn read_font(path: Path) -> (Font, Storage) {
   known = file_changes.snapshot(path).bytes
   text = (known else []).utf8() else fail io.error(path, :not_utf8)
   (if text.is_blank() { Font.new() } else { font_file.read(text) }, Storage { known })
