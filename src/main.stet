@@ -9,13 +9,12 @@ import tasks
 import terminal
 import unix { SignalKind }
 import extra/term_ui as ui
-import extra/tui { Style }
-import ./app { App }
+import ./autosave
+import ./document { LastSave }
 import ./export_command { Format }
 import ./failure { Failure }
 import ./font { Font }
 import ./font_file
-import ./storage { Storage }
 import ./view
 
 // Draws a pixel font, and saves it in FILE as it changes. Press ? in the program for its keys.
@@ -32,92 +31,21 @@ Options is cli.Cli {
 
 // How long the program has to finish after a signal such as SIGTERM.
 const time_to_stop = 5s
-const save_interval = 1s
-
-// Why the last save didn't work.
-type Trouble = changed_elsewhere | other(Text)
-
-// Where the font was written when the program ended, and why that wasn't its own file.
-type LastSave = saved | beside(name: Text, problem: io.Error) | nowhere(io.Error)
-
-type State {
-  app: App,
-  storage: Storage,
-  // The app's revision that the file holds.
-  saved_revision: Int = 0,
-  trouble: Trouble? = none,
-  // "Not saved" has reached the terminal.
-  is_warned: Bool = false,
-}
-
-fn State.is_saved(self) -> Bool { @app.revision == @saved_revision }
-
-fn State.mark_saved(edit self) {
-  (@saved_revision, @trouble, @is_warned) = (@app.revision, none, false)
-}
-
-// Drawing goes on after a failure, and the save is tried again.
-fn State.save(edit self, path: Path, overwrites: Bool = false) {
-  @storage.save(path, @app.font.value, overwrites) catch e {
-    @trouble = if e.reason is :changed { :changed_elsewhere } else { :other("{e}") }
-    return
-  }
-
-  @mark_saved()
-}
-
-fn State.reload(edit self, path: Path) {
-  (face, reopened) = storage.open(path) catch e { return @app.tell("{e.message}") }
-  @app.replace_font(face)
-  @storage = reopened
-  @mark_saved()
-}
-
-fn keep_saved(path: Path, edit state: State) {
-  if not state.is_saved() and ui.every("save", save_interval) { state.save(path) }
-
-  // Ctrl-Z suspends the program unless it's taken here.
-  ui.intercept_keys(event => {
-    if event is not :key(:char('z'), :ctrl) or state.is_saved() { return false }
-    state.save(path)
-    not (state.is_saved() or state.is_warned)
-  })
-
-  trouble = state.trouble else return
-  warning = match trouble {
-    :changed_elsewhere => "the file was changed. Ctrl-S overwrites it, Ctrl-R loads it"
-    :other(reason) => reason
-  }
-
-  // The warning has a row kept for it, but floats, so that the list of keys can't cover it.
-  ui.label("")
-  ui.overlay(:bottom_left, () => {
-    ui.label("Not saved: {warning}", style: Style { color: :red, bold: true })
-  })
-
-  if not state.is_warned and ui.after("warned", view.next_frame) { state.is_warned = true }
-  if trouble is :changed_elsewhere {
-    if ui.is_pressed(:char('s'), mods: :ctrl) { state.save(path, overwrites: true) }
-    if ui.is_pressed(:char('r'), mods: :ctrl) { state.reload(path) }
-  }
-}
 
 fn run(file: cli.File) -> ui.Ending {
-  path = file.path()
   name = Text(file.text())
-  (face, opened) = storage.open(path)
-  var state = State { app: App.new(face), storage: opened }, last_save = LastSave.saved
+  var state = document.open(file.path()), last_save = LastSave.saved
   options = ui.Options { uses_mouse: false, uses_alt: false }
   (ending, received) = terminal.full_screen(time_to_stop, screen => until_other_signal(() => {
     ended = with ScreenIo = screen.io() {
       ui.run(edit state, options, (edit draft, edit provider) => with ui.View = edit provider {
         view.show(edit draft.app, title: if draft.is_saved() { name } else { "* {name}" })
-        keep_saved(path, edit draft)
+        autosave.show(edit draft)
       })
     }
 
     // Signals are still caught here, so one that comes now doesn't cut the save short.
-    last_save = as_cleanup(() => state.save_at_exit(path))
+    last_save = as_cleanup(() => state.save_at_exit())
     ended
   })) catch e {
     // The terminal may have failed after the maker had drawn something.
@@ -141,16 +69,6 @@ fn until_other_signal(f: fn() -> ui.Ending) -> ui.Ending {
   sockets.receive_signals(others, signals => tasks.cancel_when(f, () => {
     if signals.next() is some(signal) { Signals.exit_with_signal(signal) }
   }))
-}
-
-fn State.save_at_exit(edit self, path: Path) -> LastSave {
-  if @is_saved() { return :saved }
-  @storage.save(path, @app.font.value) catch problem {
-    spare = storage.save_beside(path, @app.font.value) catch _ { return :nowhere(problem) }
-    return :beside(spare, problem)
-  }
-
-  :saved
 }
 
 // Fails unless the font is in its own file.

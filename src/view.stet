@@ -5,16 +5,13 @@ import extra/tui { Run, Style }
 import ./app { App, Question, Screen }
 import ./backward
 import ./board
+import ./frames
 import ./keys { Shortcut }
 import ./pair_board
 import ./paragraph { Look }
 
 const scrollbar_columns = 1
 const notice_style = Style { color: :yellow }
-
-// Keys that arrive together are handled at one instant, and then a frame is drawn. So a timer this
-// short fires after all of them, and after that frame.
-pub const next_frame = 1ms
 
 // This runs again after every key or timer, so it changes the state only inside a handler.
 pub fn show(edit state: App, title: Str) {
@@ -134,7 +131,7 @@ fn is_escape_alone() -> Bool {
       has_alt or is_waiting
     })
 
-    if is_waiting and ui.after("alone", next_frame) { (is_waiting, is_alone) = (false, true) }
+    if is_waiting and frames.has_drawn("alone") { (is_waiting, is_alone) = (false, true) }
   })
 
   is_alone
