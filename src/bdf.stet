@@ -1,10 +1,10 @@
 // An export as BDF 2.1, for other font tools. The format has no place for pairs.
 import codec
 import unicode
-import ./bitmap { Extent }
+import ./bitmap
 import ./export { Export }
 import ./font { Font, Place }
-import ./ink { Point }
+import ./ink { Bounds }
 import ./spacing
 
 // `path` is that of the font's file, which gives the font its name.
@@ -19,7 +19,7 @@ pub fn write(chosen: Export, path: Str) -> Text {
   out.add("""
     FONT {on_one_line(font_name(path))}
     SIZE {size(face)} 72 72
-    FONTBOUNDINGBOX {box_words(whole_extent(face, chosen.chars))}
+    FONTBOUNDINGBOX {box_words(whole_box(face, chosen.chars))}
     STARTPROPERTIES 4
     FONT_ASCENT {face.guides.ascent}
     FONT_DESCENT {face.guides.descent}
@@ -57,7 +57,7 @@ fn letter_text(face: Font, char: Char) -> Text {
     ENCODING {Int(char)}
     SWIDTH {1000 * shape.advance / size(face)} 0
     DWIDTH {shape.advance} 0
-    BBX {box_words(bitmap.extent(shape.ink))}
+    BBX {box_words(bitmap.box_of(shape.ink))}
     BITMAP
 
     """
@@ -68,17 +68,17 @@ fn letter_text(face: Font, char: Char) -> Text {
 
 fn size(face: Font) -> Int { face.guides.ascent + face.guides.descent }
 
-fn box_words(box: Extent) -> Text { "{box.width} {box.height} {box.left} {box.bottom}" }
+fn box_words(box: Bounds) -> Text { "{box.width()} {box.height()} {box.left} {box.bottom}" }
 
 // The box around all of these letters' ink, when they share an origin.
-fn whole_extent(face: Font, chars: [Char]) -> Extent {
-  var corners = List<Point>()
+fn whole_box(face: Font, chars: [Char]) -> Bounds {
+  var whole: Bounds? = none
   for char in chars {
     box = ink.bounds(face.shape(char).ink) else continue
-    corners.extend([Point { x: box.left, y: box.bottom }, Point { x: box.right, y: box.top }])
+    whole = box.joined(whole else box)
   }
 
-  bitmap.extent(corners)
+  whole else bitmap.blank_box
 }
 
 // The comments that a save puts above `ascent`: those at the top, and then that guide's own.

@@ -1,5 +1,6 @@
 import random
 import ./font_file
+import ./ink { Point }
 import ./sample_fonts { exported, low_line, tiny }
 import ./spacer { Spacer }
 import ./typeset

@@ -1,30 +1,17 @@
 // A letter's ink as rows of bits, which is how both export formats hold it.
-import ./ink { Point }
+import ./ink { Bounds, Point, height_of, width_of }
 
-// The smallest box around some ink. It's all 0 if there is none.
-pub data Extent { width: Int = 0, height: Int = 0, left: Int = 0, bottom: Int = 0 }
+// The box of a letter with no ink. Its width, height, left column and bottom row are all 0.
+pub const blank_box = Bounds { left: 0, right: -1, bottom: 0, top: -1 }
 
-pub spec fn is_extent_of(box: Extent, points: [Point]) -> Bool {
-  if points.is_empty() { return box == Extent {} }
-  (every point in points {
-    0 <= point.x - box.left < box.width and 0 <= point.y - box.bottom < box.height
-  })
-    and (any point in points { point.x == box.left })
-    and (any point in points { point.x == box.left + box.width - 1 })
-    and (any point in points { point.y == box.bottom })
-    and (any point in points { point.y == box.bottom + box.height - 1 })
-}
-
-pub fn extent(points: [Point]) -> Extent {
-  claim is_extent_of(result, points)
-
-  box = ink.bounds(points) else return Extent {}
-  Extent {
-    width: box.right - box.left + 1,
-    height: box.top - box.bottom + 1,
-    left: box.left,
-    bottom: box.bottom,
+pub fn box_of(points: [Point]) -> Bounds {
+  claim if points.is_empty() {
+    width_of(result) == 0 and height_of(result) == 0 and result.left == 0 and result.bottom == 0
+  } else {
+    ink.is_box_of(result, points)
   }
+
+  ink.bounds(points) else blank_box
 }
 
 spec fn is_set(row: [u8], column: Int) -> Bool {
@@ -32,27 +19,26 @@ spec fn is_set(row: [u8], column: Int) -> Bool {
 }
 
 // A bit is set just where there's ink.
-pub spec fn is_picture_of(packed: [List<u8>], box: Extent, points: [Point]) -> Bool {
-  packed.size == box.height and every down, row in packed {
-    row.size == (box.width + 7) / 8 and every across: Int {
-      is_set(row, across) == any point in points {
-        point.x == box.left + across and point.y == box.bottom + box.height - 1 - down
-      }
+pub spec fn is_picture_of(packed: [List<u8>], box: Bounds, points: [Point]) -> Bool {
+  packed.size == height_of(box) and every down, row in packed {
+    row.size == (width_of(box) + 7) / 8 and every across: Int {
+      is_set(row, across)
+        == any point in points { point.x == box.left + across and point.y == box.top - down }
     }
   }
 }
 
-// Returns the rows of the ink's extent, from the top. A row's leftmost pixel is in its highest bit,
+// Returns the rows of the ink's box, from the top. A row's leftmost pixel is in its highest bit,
 // and it's padded with zeros to whole bytes.
 pub fn rows(points: [Point]) -> List<List<u8>> {
-  claim is_picture_of(result, extent(points), points)
+  claim is_picture_of(result, box_of(points), points)
 
-  box = extent(points)
-  var packed = List.filled(box.height, List.filled(box.width.ceil_div(8), u8(0)))
+  box = box_of(points)
+  var packed = List.filled(box.height(), List.filled(box.width().ceil_div(8), u8(0)))
   for at, point in points {
     invariant is_picture_of(packed, box, points[..at])
 
-    set_bit(edit packed[box.bottom + box.height - 1 - point.y], point.x - box.left)
+    set_bit(edit packed[box.top - point.y], point.x - box.left)
   }
 
   packed
@@ -69,11 +55,11 @@ fn set_bit(edit row: List<u8>, column: Int) {
   row[column / 8] |= u8(0x80) >> (column % 8)
 }
 
-expect extent([]) == Extent {} and rows([]).is_empty()
+expect box_of([]) == blank_box and rows([]).is_empty()
 
 test "rows go from the top, with the leftmost pixel in the highest bit" {
   corners = [Point { x: -1, y: -3 }, Point { x: 7, y: -1 }]
-  expect extent(corners) == Extent { width: 9, height: 3, left: -1, bottom: -3 }
+  expect box_of(corners) == Bounds { left: -1, right: 7, bottom: -3, top: -1 }
   expect rows(corners) == [[0x00, 0x80], [0x00, 0x00], [0x80, 0x00]]
 }
 

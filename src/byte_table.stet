@@ -1,8 +1,8 @@
 // An export as bytes for a display's firmware. README.md describes the layout.
-import ./bitmap { Extent }
+import ./bitmap
 import ./export { Export, Kerned }
 import ./font { Pair }
-import ./ink { Shape }
+import ./ink { Bounds, Shape, height_of, width_of }
 import ./names
 
 // Each number in the table, with its size in bytes and the values that fit.
@@ -59,12 +59,12 @@ spec fn is_head_line(line: [u8], chosen: Export) -> Bool {
     and two_bytes(line, 4) == chosen.pairs.size
 }
 
-spec fn is_letter_line(line: [u8], char: Char, advance: Int, box: Extent, offset: Int) -> Bool {
+spec fn is_letter_line(line: [u8], char: Char, advance: Int, box: Bounds, offset: Int) -> Bool {
   line.size == 11
     and three_bytes(line, 0) == Int(char)
     and line[3] == advance
-    and line[4] == box.width
-    and line[5] == box.height
+    and line[4] == width_of(box)
+    and line[5] == height_of(box)
     and signed(line[6]) == box.left
     and signed(line[7]) == box.bottom
     and three_bytes(line, 8) == offset
@@ -108,12 +108,12 @@ fn head_line(chosen: Export) -> List<u8> {
   line
 }
 
-fn letter_line(char: Char, advance: Int, box: Extent, offset: Int) -> List<u8> {
+fn letter_line(char: Char, advance: Int, box: Bounds, offset: Int) -> List<u8> {
   claim if succeeds { is_letter_line(result, char, advance, box, offset) }
   claim succeeds
     == (0 <= advance <= 255
-      and 0 <= box.width <= 255
-      and 0 <= box.height <= 255
+      and 0 <= width_of(box) <= 255
+      and 0 <= height_of(box) <= 255
       and -128 <= box.left <= 127
       and -128 <= box.bottom <= 127
       and 0 <= offset <= 0xFF_FFFF)
@@ -122,8 +122,8 @@ fn letter_line(char: Char, advance: Int, box: Extent, offset: Int) -> List<u8> {
   var line = List<u8>()
   put(edit line, owner, :code, Int(char))
   put(edit line, owner, :advance, advance)
-  put(edit line, owner, :width, box.width)
-  put(edit line, owner, :height, box.height)
+  put(edit line, owner, :width, box.width())
+  put(edit line, owner, :height, box.height())
   put(edit line, owner, :left, box.left)
   put(edit line, owner, :bottom, box.bottom)
   put(edit line, owner, :offset, offset)
@@ -159,7 +159,7 @@ fn lines(chosen: Export) -> List<List<u8>> {
         result[1 + at],
         char,
         face.shape(char).advance,
-        bitmap.extent(face.shape(char).ink),
+        bitmap.box_of(face.shape(char).ink),
         three_bytes(result[1 + at], 8),
       )
     }
@@ -188,7 +188,7 @@ fn lines(chosen: Export) -> List<List<u8>> {
     }
 
     shape = chosen.spacer.face.shape(char)
-    all.push(letter_line(char, shape.advance, bitmap.extent(shape.ink), offset))
+    all.push(letter_line(char, shape.advance, bitmap.box_of(shape.ink), offset))
     picture = picture_of(shape)
     offset += picture.size
     if not picture.is_empty() { pictures.push(picture) }

@@ -26,6 +26,19 @@ pub fn Pixel.moved(self, by: Pixel) -> Pixel? {
 
 pub fn Pixel.point(self) -> Point { Point { x: @x, y: @y } }
 
+pub fn Bounds.width(self) -> Int { @right - @left + 1 }
+pub fn Bounds.height(self) -> Int { @top - @bottom + 1 }
+
+// Returns the smallest box around both.
+pub fn Bounds.joined(self, other: Bounds) -> Bounds {
+  Bounds {
+    left: min(@left, other.left),
+    right: max(@right, other.right),
+    bottom: min(@bottom, other.bottom),
+    top: max(@top, other.top),
+  }
+}
+
 // The points are the pixels, each moved by the same amount.
 pub spec fn is_moved_copy(ink: [Point], pixels: Set<Pixel>, dx: Int, dy: Int) -> Bool {
   ink.size == pixels.size
@@ -37,6 +50,9 @@ pub fn points(pixels: Set<Pixel>) -> List<Point> {
 
   pixels.keys().map(pixel => pixel.point())
 }
+
+pub spec fn width_of(box: Bounds) -> Int { box.right - box.left + 1 }
+pub spec fn height_of(box: Bounds) -> Int { box.top - box.bottom + 1 }
 
 pub spec fn is_box_of(box: Bounds, ink: [Point]) -> Bool {
   (every point in ink {
