@@ -11,9 +11,7 @@ fn has_limit(face: Font) -> Bool { Side.all.all(side => neighbors.find(face, sid
 pub fn culprit(face: Font) -> Pair {
   claim face.is_backward(result)
 
-  suspects = face.kerning.keys()
-    .filter(pair => face.is_backward(pair))
-    .sorted_by(pair => (pair.left, pair.right))
+  suspects = face.kerning.keys().filter(pair => face.is_backward(pair)).sorted()
   if suspects is [only] { return only }
 
   // A line that runs backward does so whatever its ink, and the search is much quicker with none.

@@ -89,7 +89,7 @@ fn kerned_among(spacer: Spacer, chars: Set<Char>) -> List<Kerned> {
   }
 
   var found = List<Kerned>()
-  ordered = spacer.face.kerning.keys().sorted_by(pair => (pair.left, pair.right))
+  ordered = spacer.face.kerning.keys().sorted()
   for at, pair in ordered {
     invariant every done in ordered[..at] {
       if chars.has(done.left) and chars.has(done.right) and spacer.adjustment(done) != 0 {

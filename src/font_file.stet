@@ -37,7 +37,7 @@ pub fn write(face: Font) -> Text {
 
   if not face.kerning.is_empty() { out.add("\n") }
   spacer = Spacer(face)
-  for pair in face.kerning.keys().sorted_by(pair => (pair.left, pair.right)) {
+  for pair in face.kerning.keys().sorted() {
     amount = match face.kerning[pair] {
       :by_hand(columns) => "{columns}"
       :suggested => "suggested // now {spacer.adjustment(pair)}"

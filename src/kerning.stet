@@ -3,6 +3,9 @@ part of font
 
 pub data Pair { left: Char, right: Char }
 
+// By the left letter's code, and then the right one's. The file and the table list pairs so.
+Pair is Ordered
+
 pub fn Pair.words(self) -> Text { "{names.of_letter(@left)} {names.of_letter(@right)}" }
 
 // An accepted suggestion keeps no number, since that could make the letters touch once one of them

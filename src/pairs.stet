@@ -14,7 +14,7 @@ pub fn App.pairs(self) -> List<Pair> {
 
   var others = @font.kerning.keys()
   if @pair is some(open) { others.push(open) }
-  listed.extend(others.sorted_by(pair => (pair.left, pair.right)))
+  listed.extend(others.sorted())
   listed.keys()
 }
 
