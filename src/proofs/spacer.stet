@@ -1,4 +1,5 @@
-// What each pair has to do for a whole line to be safe. A line's proof needs only `is_safe`.
+// What each pair has to do for a whole line to be safe. `is_safe` keeps letters apart across a pair
+// that a suggestion has moved, and `is_settled` across a stretch of pairs that may not have moved.
 part of spacer
 
 // The last column, from this letter's origin, in which earlier letters can have ink in row `y`.
