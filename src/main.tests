@@ -1,7 +1,31 @@
-// What stops the program from starting, and its help.
-import server/scenarios { run_command, write_file }
-import ./machine { refused, run_on, saved }
+// The command line: README.md's example, what stops the program from starting, and its help.
+import server/scenarios { CommandResult, run_command, write_file }
+import ./machine { press, quit, refused, run_on, saved, start }
 import ./sample_fonts { tiny }
+
+test "the first font of README.md is drawn, kerned and exported as it shows" with scenarios {
+  (up, down, right, left) = ("\x1b[A", "\x1b[B", "\x1b[C", "\x1b[D")
+  scenarios.run(main, autostart: false, () => {
+    program = start()
+    press(program, "gL\r{up.repeat(4)}p{down.repeat(4)}{right.repeat(2)}f", "Letter L  advance 4")
+    press(program, "gT\r{left}p{up.repeat(4)}{left}{right.repeat(2)}f", "Letter T  advance 4")
+    press(program, "e\x15LT\r2", "L T          -1")
+    press(program, "\r", "-1 accepted")
+    expect quit(program) == 0
+
+    stdout = """
+      0x0A, 0x02, 0x00, 0x03, 0x00, 0x01,
+      0x00, 0x00, 0x20, 0x05, 0x00, 0x00, 0x00, 0x00, 0x00, 0x00, 0x00,
+      0x00, 0x00, 0x4C, 0x04, 0x03, 0x05, 0x00, 0x00, 0x00, 0x00, 0x00,
+      0x00, 0x00, 0x54, 0x04, 0x03, 0x05, 0x00, 0x00, 0x00, 0x00, 0x05,
+      0x00, 0x00, 0x4C, 0x00, 0x00, 0x54, 0xFF,
+      0x80, 0x80, 0x80, 0x80, 0xE0,
+      0xE0, 0x40, 0x40, 0x40, 0x40,
+
+      """
+    expect run_command("tiny.font --export table") == CommandResult { stdout }
+  })
+}
 
 test "a file that isn't a font is left alone" with scenarios {
   scenarios.run(main, autostart: false, () => {
