@@ -4,9 +4,8 @@ import os
 import signal
 import subprocess
 
-from shell_job import EDITED, EXAMPLE, Job
+from shell_job import EDITED, FLIPPED, Job
 
-FLIPPED = EXAMPLE.replace("  #...#\n\nletter B", "  ....#\n\nletter B")
 KEPT_BESIDE = {"my.font": EDITED, "my.font.unsaved": FLIPPED}
 
 job = Job()

@@ -12,6 +12,7 @@ from pathlib import Path
 
 EXAMPLE = (Path(__file__).parent / "../examples/pocket.font").read_text(encoding="utf-8")
 EDITED = EXAMPLE + "// outside\n"
+FLIPPED = EXAMPLE.replace("  #...#\n\nletter B", "  ....#\n\nletter B")
 
 
 def shell(font, reports):
@@ -38,18 +39,23 @@ def shell(font, reports):
     os.write(reports, f"exit {os.waitstatus_to_exitcode(status)}\n".encode())
 
 
-class Job:
-    """The program, open on a copy of the example that's outside its working folder."""
+def write_example(font):
+    font.write_text(EXAMPLE, encoding="utf-8")
 
-    def __init__(self, name="my.font"):
+
+class Job:
+    """The program, open on a font that's outside its working folder. `prepare` writes that font."""
+
+    def __init__(self, name="my.font", prepare=write_example, umask=0o022):
         self.font = Path(tempfile.mkdtemp(dir=".")).resolve() / name
-        self.font.write_text(EXAMPLE, encoding="utf-8")
+        prepare(self.font)
         os.makedirs("elsewhere", exist_ok=True)
         self.reports, to_script = os.pipe()
         self.shell, self.keyboard = pty.fork()
         if self.shell == 0:
             try:
                 os.chdir("elsewhere")
+                os.umask(umask)
                 shell(self.font, to_script)
             finally:
                 os._exit(0)
