@@ -205,7 +205,13 @@ You can also edit a font in a text editor. This is a small one:
 ## Limits
 - An outside change or deletion of the file is noticed only at the next save.
 - Undo's memory grows with each change, and faster in a large font.
-- A save breaks a hard link, and a new file can be read by its owner alone.
+- A new font's file gets the usual permissions, which your umask decides, so with 022 anyone can read it. An
+  `.unsaved` file is a new file too, and follows the umask even if the font's own file is more private.
+  - So does the file that Ctrl-S writes after yours was deleted.
+  - In a folder that has a default ACL, that decides a new file's permissions, and the umask doesn't.
+- A save keeps an existing file's permissions, and breaks a hard link.
+  - It undoes a `chmod` that comes in the middle of the save, so quit before you make a font private.
+  - It drops any setuid, setgid or sticky bit, and another user's file becomes yours unless you're root.
 - At a prompt on the Proof screen, Tab stops typing until the next Tab.
 
 ## What's proved
@@ -275,6 +281,7 @@ These are tested mostly by examples:
 - A file that can't be read is refused and left alone.
 - Saving holds up through crashes, a full disk, outside edits, Ctrl-S, Ctrl-R and Ctrl-Z. However the program ends,
   the `.unsaved` file is written if the last save fails.
+- A saved file has the permissions that [Limits](#limits) gives.
 - An export's letters and pairs are in order, the text of `--only` is composed, and the rest of BDF's text is right.
 - An export gives its other warnings, and is refused just past each of the table's limits.
 - The first example on this page prints the table that it shows.
